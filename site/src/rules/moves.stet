@@ -1,0 +1,80 @@
+// A move is one line of the books. It takes animals out of one group, or puts them into one, or
+// does both.
+import json { Json }
+import ./herd { Class, Group, Name, Place, suits }
+
+// The days since the season opened on 1 June.
+pub type Day = Int where 0 <= it <= 365
+
+// The limit is far above any farm's herd, and catches a number that's typed in the wrong field.
+pub type Head = Int where 1 <= it <= 99_999, "Enter a whole number from 1 to 99,999."
+
+pub type Arrival = opening | born | bought | found
+pub type Departure = sold | died | missing
+
+pub type Change =
+  | arrive(Arrival)
+  | leave(Departure)
+  | move_up(Class)
+  | move_back(Class)
+  | shift(Place)
+  | split(Name)
+
+// `group` is where an arrival's animals go, and where any other move's come from.
+pub data Move { day: Day, head: Head, group: Group, change: Change, note: Text = "" }
+
+pub Arrival is Json
+pub Departure is Json
+pub Change is Json
+pub Move is Json
+
+pub fn Move.source(self) -> Group? {
+  if @change is :arrive(_) { none } else { @group }
+}
+
+pub fn Move.destination(self) -> Group? {
+  match @change {
+    :arrive(_) => @group
+    :leave(_) => none
+    :move_up(class) => Group { ..@group, class, standing: :moved_up }
+    :move_back(class) => Group { ..@group, class }
+    :shift(place) => Group { ..@group, place }
+    :split(name) => Group { ..@group, name }
+  }
+}
+
+// Whether this can ever happen to the group, however many animals it has.
+pub fn is_allowed(group: Group, change: Change) -> Bool {
+  match change {
+    :arrive(:opening) => suits(group.class, group.sex) and group.standing == :carried_in
+    :arrive(:born) => group.class == :calves and group.standing == :new
+    :arrive(_) => suits(group.class, group.sex) and group.standing == :new
+    :leave(_) => true
+    :move_up(class) => group.next_class() == class
+    :move_back(class) => group.can_go_back_to(class)
+    :shift(place) => place != group.place
+    :split(name) => name != group.name
+  }
+}
+
+// The books don't name single animals. But whichever moves one animal takes part in, each starts
+// from the group that the one before left it in.
+pub spec fn is_one_animals_path(path: [Move]) -> Bool {
+  (every move in path { is_allowed(move.group, move.change) }) and every i in 1..path.size {
+    path[i].source() is not none and path[i].source() == path[i - 1].destination()
+  }
+}
+
+pub proof fn an_animal_moves_up_once(path: [Move]) {
+  require path.size > 0 and is_one_animals_path(path)
+
+  spec moves_up = path.count(move => move.change is :move_up(_))
+  claim moves_up <= 1
+  claim if path[path.size - 1].destination() is some(last) {
+    // No mix of splits, shifts and corrections leaves it more than one class older either.
+    last.class.stage <= path[0].group.class.stage + moves_up
+      and (moves_up == 0 or last.standing == :moved_up)
+  }
+
+  if path.size > 1 { an_animal_moves_up_once(path[..path.size - 1]) }
+}
