@@ -1,0 +1,57 @@
+import json
+import ./moves { Change, Day, Head }
+
+const calves = Group { name: "Blue tags", class: :calves }
+const yearlings = Group { ..calves, class: :yearlings, standing: :moved_up }
+
+fn of_calves(day: Day, head: Head, change: Change) -> Move {
+  Move { day, head, group: calves, change }
+}
+
+fn ten_calves() -> Ledger { Ledger.of([of_calves(0, 10, :arrive(:opening))]) }
+
+test "a backdated move is refused if a later sale would be short" {
+  var ledger = ten_calves()
+  sale = of_calves(200, 8, :leave(:sold))
+  ledger.record([sale])
+  expect ledger.record([of_calves(50, 3, :leave(:died))]) fails Refusal.short(sale, 1)
+  ledger.record([of_calves(50, 2, :leave(:died))])
+  expect ledger.cards(199) == [Card { group: calves, head: 8 }]
+  expect ledger.cards(200).is_empty()
+}
+
+test "a dip below zero is refused, even though the closing count would be fine" {
+  var ledger = ten_calves()
+  trip = of_calves(100, 10, :shift(:away))
+  away = Group { ..calves, place: :away }
+  ledger.record([trip, Move { day: 150, head: 10, group: away, change: :shift(:home) }])
+  expect ledger.record([of_calves(20, 1, :leave(:died))]) fails Refusal.short(trip, 1)
+}
+
+test "the rest of a split group may move up, but no animal goes twice" {
+  var ledger = ten_calves()
+  ledger.record([of_calves(30, 6, :move_up(:yearlings)), of_calves(60, 4, :move_up(:yearlings))])
+  expect ledger.cards(60) == [Card { group: yearlings, head: 10 }]
+  again = Move { day: 90, head: 1, group: yearlings, change: :move_up(:heifers) }
+  expect ledger.record([again]) fails Refusal.not_allowed(again)
+  expect ledger.record([of_calves(10, 1, :move_up(:yearlings))]) fails Refusal.short(_, 1)
+}
+
+test "an entry that later ones rest on can't be deleted, shrunk or put after them" {
+  var ledger = ten_calves()
+  move_up = of_calves(30, 6, :move_up(:yearlings))
+  sale = Move { day: 40, head: 5, group: yearlings, change: :leave(:sold) }
+  ledger.record([move_up, sale])
+  expect ledger.delete(move_up) fails Refusal.short(sale, 5)
+  expect ledger.amend(move_up, Move { ..move_up, head: 4 }) fails Refusal.short(sale, 1)
+  expect ledger.amend(move_up, Move { ..move_up, day: 41 }) fails Refusal.short(sale, 5)
+  ledger.amend(move_up, Move { ..move_up, day: 40 })
+  ledger.delete(sale)
+  expect ledger.delete(sale) fails Refusal.gone
+}
+
+test "saved moves that break a rule aren't read" {
+  text = json.encode(ten_calves())
+  expect json.try_decode<Ledger>(text) == ten_calves()
+  expect json.try_decode<Ledger>(json.encode([of_calves(5, 1, :leave(:sold))])) is none
+}
