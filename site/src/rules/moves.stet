@@ -3,8 +3,11 @@
 import json { Json }
 import ./herd { Class, Group, Name, Place, suits }
 
+// No move is later than this day, which is the last of a season that has a 29 February.
+pub const closing_day = 365
+
 // The days since the season opened on 1 June.
-pub type Day = Int where 0 <= it <= 365
+pub type Day = Int where 0 <= it <= closing_day
 
 // The limit is far above any farm's herd, and catches a number that's typed in the wrong field.
 pub type Head = Int where 1 <= it <= 99_999, "Enter a whole number from 1 to 99,999."
