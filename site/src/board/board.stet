@@ -1,0 +1,69 @@
+// The herd on one day, with a column for each class and a card for each group.
+import icons { Icon }
+import ../books
+import ../rules/counts { Card, count_class }
+import ../rules/herd { Class, Group, Place }
+import ../rules/moves { Departure }
+import ./pictures { Animal, Dots }
+
+pub view Board() {
+  <div class="board">
+    for class in Class.all { <Column class={class}/> }
+    <section class="gates" aria-label="Left the herd">
+      <h2>"Left the herd"<small>"So far this season"</small></h2>
+      <Gate departure={:sold}><Icon name={icons.truck}/>"Sold"</Gate>
+      <Gate departure={:died}><Icon name={icons.flower_2}/>"Died"</Gate>
+      <Gate departure={:missing}><Icon name={icons.search}/>"Missing"</Gate>
+    </section>
+  </div>
+}
+
+view Column(class: Class) {
+  <section class="column of-{class.name}" aria-label={class.title}>
+    <header>
+      <h2>{class.title}<b>"{count_class(books.ledger.moves, class, books.day)}"</b></h2>
+      <Animal class={class}/>
+    </header>
+    for place in Place.all { <Paddock class={class} place={place}/> }
+  </section>
+}
+
+view Paddock(class: Class, place: Place) {
+  live cards = books.cards.filter(card => card.group.class == class and card.group.place == place)
+
+  <div class="paddock at-{place.name}">
+    <h3>{place.title}</h3>
+    for card in @cards key card.group { <GroupCard card={card}/> }
+    if @cards.is_empty() { <p class="nobody">"None"</p> }
+  </div>
+}
+
+view GroupCard(card: Card) {
+  <div class="mob">
+    <span class="mob-title"><span>"{card.group.name} "</span><b>"{card.head}"</b></span>
+    <Dots head={card.head}/>
+    <Tags group={card.group}/>
+  </div>
+}
+
+view Tags(group: Group) {
+  <span class="tags">
+    if group.standing == :moved_up { <span><Icon name={icons.check}/>"Moved up"</span> }
+    if group.standing == :new { <span>"New this season"</span> }
+    if group.is_due() {
+      <span class="due"><Icon name={icons.arrow_right}/>"Due to move up"</span>
+    }
+    if group.sex == :male and group.class != :bulls { <span>"Males"</span> }
+  </span>
+}
+
+view Gate(departure: Departure, children: view()) {
+  live gone = books.ledger.moves
+    .filter(move => move.change == :leave(departure) and move.day <= books.day)
+    .sum(move => Int(move.head))
+
+  <div class="gate">
+    <h3>children()</h3>
+    <b>"{@gone}"</b>
+  </div>
+}

@@ -1,0 +1,20 @@
+html, body { background: var(--paper) }
+
+.app { --gutter: max(1rem, (100vw - 88rem) / 2) }
+.app > main { padding: 1rem var(--gutter) 3rem }
+
+.masthead {
+  --tint: #f3ead0;
+  --animal: 3rem;
+  display: flex;
+  flex-wrap: wrap;
+  align-items: center;
+  gap: 0.5rem 0.9rem;
+  padding: 0.7rem var(--gutter);
+  background: var(--bush);
+}
+
+.masthead .animal .patch { fill: #6f8f72 }
+.masthead hgroup { display: block; flex: 1 1 12rem; min-width: 0 }
+.masthead h1 { color: #fffaf0; font-size: 1.4rem; overflow-wrap: anywhere }
+.masthead hgroup p { color: #b9d2b6; font-size: 0.8rem }
