@@ -1,6 +1,7 @@
 @import "stet/look";
 @import "./styles/frame.css";
 @import "./styles/board.css";
+@import "./styles/timeline.css";
 
 @palette { color: #2c6a45; gray: warm }
 

@@ -1,5 +1,6 @@
 import ./board/board { Board }
 import ./board/pictures { Animal }
+import ./board/timeline { Timeline }
 import ./books
 
 view Page() {
@@ -11,6 +12,6 @@ view Page() {
         <h1>"{books.farm.name}, {books.calendar.title()}"</h1>
       </hgroup>
     </header>
-    <main><Board/></main>
+    <main><Timeline/><Board/></main>
   </div>
 }
