@@ -2,6 +2,7 @@
 @import "./styles/frame.css";
 @import "./styles/board.css";
 @import "./styles/timeline.css";
+@import "./styles/forms.css";
 
 @palette { color: #2c6a45; gray: warm }
 

@@ -1,17 +1,33 @@
+import widgets/shortcuts
+import widgets/toasts
+import widgets/tooltips
 import ./board/board { Board }
-import ./board/pictures { Animal }
 import ./board/timeline { Timeline }
 import ./books
+import ./forms/forms { OpenForm }
+import ./masthead { Masthead }
+
+type Shortcut = undo | redo
 
 view Page() {
-  <div class="app">
-    <header class="masthead">
-      <Animal class={:cows}/>
-      <hgroup>
-        <p>"Herd Class Tally"</p>
-        <h1>"{books.farm.name}, {books.calendar.title()}"</h1>
-      </hgroup>
-    </header>
+  var listener = shortcuts.Listener()
+  live commands = [
+    shortcuts.Command { id: Shortcut.undo, label: "Undo", keys: "mod+z" },
+    shortcuts.Command { id: Shortcut.redo, label: "Redo", keys: "mod+shift+z" },
+  ]
+
+  fn press(key: KeyEvent) {
+    match @listener.press(key, @commands) else return {
+      :undo => books.undo_change()
+      :redo => books.redo_change()
+    }
+  }
+
+  <div class="app" on.keydown={press(event)}>
+    <Masthead/>
     <main><Timeline/><Board/></main>
+    <OpenForm/>
+    <toasts.ToastList/>
+    <tooltips.Tooltips/>
   </div>
 }

@@ -1,10 +1,21 @@
 // The farm's books as they're saved in this browser, and the day that the page is showing.
 import storage
+import extra/undo
+import widgets/toasts
+import ./rules/farm { Edit, Farm }
 import ./rules/moves { Day, closing_day }
 import ./rules/sample { sample_farm }
+import ./rules/words { explain }
 
-live saved = storage.slot("farm", sample_farm(), area: :unsent)
+// The books, with the words for the change that made them so.
+data Version { farm: Farm, summary: Text }
+
+var history = undo.History<Version>.new(max_steps: 100)
+var latest_summary = ""
 var chosen_day: Day = closing_day
+
+// After another tab has saved, Undo would erase its work.
+live saved = storage.slot("farm", sample_farm(), area: :unsent, on.outside_change: @history.clear())
 
 pub live farm = @saved.value
 pub live season = @farm.seasons[@farm.seasons.size - 1]
@@ -12,5 +23,53 @@ pub live calendar = @season.calendar
 pub live ledger = @season.ledger
 pub live day: Day = min(@chosen_day, @calendar.last_day())
 pub live cards = @ledger.cards(@day)
+pub live can_undo = @history.can_undo()
+pub live can_redo = @history.can_redo()
 
 pub fn show_day(wanted: Day) { @chosen_day = wanted }
+
+// Why the edit would be refused, so that a form can say so before it's sent.
+pub fn objection_to(change: Edit) -> Text? {
+  var trial = copy @season
+  trial.apply(change) catch refusal { return explain(refusal, @calendar) }
+  none
+}
+
+// Makes the edit and says so, or else says why not and returns false.
+pub fn apply(change: Edit, summary: Str) -> ignorable Bool {
+  @saved.read_again()
+  (before, shown) = (copy @farm, @calendar)
+  @saved.change(it => it.apply(shown, change)) catch refusal {
+    toasts.show(explain(refusal, shown), kind: :error, duration: 10s)
+    return false
+  }
+
+  remember(before, summary)
+  toasts.show(summary, kind: :success)
+  true
+}
+
+fn remember(before: Farm, summary: Str) {
+  if before == @farm { return }
+  @history.record(Version { farm: before, summary: @latest_summary })
+  @latest_summary = summary
+}
+
+pub fn undo_change() {
+  var version = Version { farm: @farm, summary: @latest_summary }
+  if not @history.undo(edit version) { return }
+  toasts.show("Undone. {@latest_summary}")
+  restore(version)
+}
+
+pub fn redo_change() {
+  var version = Version { farm: @farm, summary: @latest_summary }
+  if not @history.redo(edit version) { return }
+  toasts.show("Redone. {version.summary}")
+  restore(version)
+}
+
+fn restore(version: Version) {
+  @saved.set(version.farm)
+  @latest_summary = version.summary
+}

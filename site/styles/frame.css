@@ -18,3 +18,7 @@ html, body { background: var(--paper) }
 .masthead hgroup { display: block; flex: 1 1 12rem; min-width: 0 }
 .masthead h1 { color: #fffaf0; font-size: 1.4rem; overflow-wrap: anywhere }
 .masthead hgroup p { color: #b9d2b6; font-size: 0.8rem }
+
+.tools > button { border-color: #fff3; background: #ffffff14; color: #fffaf0 }
+.tools > button:hover:enabled { background: #fff3 }
+.tools > button:focus-visible { outline-color: #fffaf0 }

@@ -1,9 +1,10 @@
 // The herd on one day, with a column for each class and a card for each group.
 import icons { Icon }
 import ../books
+import ../forms/forms
 import ../rules/counts { Card, count_class }
 import ../rules/herd { Class, Group, Place }
-import ../rules/moves { Departure }
+import ../rules/moves { Change, Departure }
 import ./pictures { Animal, Dots }
 
 pub view Board() {
@@ -39,11 +40,15 @@ view Paddock(class: Class, place: Place) {
 }
 
 view GroupCard(card: Card) {
-  <div class="mob">
+  <button class="plain mob" on.click={forms.start_move(card, likeliest_change(card.group))}>
     <span class="mob-title"><span>"{card.group.name} "</span><b>"{card.head}"</b></span>
     <Dots head={card.head}/>
     <Tags group={card.group}/>
-  </div>
+  </button>
+}
+
+fn likeliest_change(group: Group) -> Change {
+  if group.is_due() and group.next_class() is some(class) { :move_up(class) } else { :leave(:sold) }
 }
 
 view Tags(group: Group) {

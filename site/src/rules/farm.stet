@@ -1,7 +1,8 @@
 // All that's saved about a farm.
 import json { Json }
 import ./calendar { Calendar }
-import ./ledger { Ledger }
+import ./ledger { Ledger, Refusal }
+import ./moves { Move }
 
 pub data Season { calendar: Calendar, ledger: Ledger = Ledger() }
 
@@ -10,3 +11,21 @@ pub data Farm { name: Text, seasons: List<Season>, is_sample: Bool = false } whe
 
 pub Season is Json
 pub Farm is Json
+
+// Something that the bookkeeper does to a season's books.
+pub type Edit = record(List<Move>) | amend(Move, Move) | delete(Move)
+
+pub fn Season.apply(edit self, change: Edit) {
+  claim if fails { identical(self, old self) }
+
+  match change {
+    :record(moves) => @ledger.record(moves)
+    :amend(move, amended) => @ledger.amend(move, amended)
+    :delete(move) => @ledger.delete(move)
+  }
+}
+
+pub fn Farm.apply(edit self, calendar: Calendar, change: Edit) {
+  at = @seasons.find_where(season => season.calendar == calendar) else fail Refusal.gone
+  @seasons[at].apply(change)
+}

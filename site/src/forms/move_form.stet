@@ -1,0 +1,110 @@
+// Records what happened to some or all of a group.
+import time { Date }
+import unicode
+import ../books
+import ../rules/counts { count_group }
+import ../rules/herd { Class, Group, Name }
+import ../rules/moves { Change, Head, Move, is_allowed }
+import ../rules/words { action_title }
+import ./parts { DateField, EntryDialog, HeadField, day_in_season }
+
+// Deaths usually come one at a time, and other moves usually take the whole group.
+pub fn usual_head(change: Change, present: Int) -> Head {
+  match change {
+    :leave(:died) | :leave(:missing) => 1
+    :split(_) => Head.of(present / 2) else 1
+    else => Head.of(present) else 1
+  }
+}
+
+// The split has the group's own name here, since its new one is typed in another field.
+fn choices_for(group: Group) -> List<Change> {
+  ups = Class.all.map(class => Change.move_up(class))
+  backs = Class.all.reversed().map(class => Change.move_back(class))
+  usual: List<Change> = [
+    :leave(:sold),
+    :leave(:died),
+    :leave(:missing),
+    :split(group.name),
+    :shift(:away),
+    :shift(:home),
+  ]
+  (ups + usual + backs).filter(change => change is :split(_) or is_allowed(group, change))
+}
+
+pub view MoveForm(draft: Move, is_recorded: Bool, on.close) {
+  var change: Change = if draft.change is :split(_) {
+    :split(draft.group.name)
+  } else {
+    draft.change
+  }
+
+  var new_name: Text = if draft.change is :split(name) { name } else { "" }
+  var date: Date? = books.calendar.date(draft.day)
+  var head: Head? = draft.head
+  var note = draft.note
+  var is_head_chosen = is_recorded
+
+  live present = count_group(books.ledger.moves, draft.group, day_in_season(@date) else draft.day)
+
+  // The number follows the choice and the date, until she has entered one of her own.
+  task offer_head {
+    restart on @change, @present
+
+    if not @is_head_chosen { @head = usual_head(@change, @present) }
+  }
+
+  fn entered() -> Move? {
+    chosen: Change = if @change is :split(_) {
+      :split(try Name.of(unicode.trim(@new_name)))
+    } else {
+      @change
+    }
+
+    Move {
+      day: try day_in_season(@date),
+      head: try @head,
+      group: draft.group,
+      change: chosen,
+      note: unicode.trim(@note),
+    }
+  }
+
+  kind = "{draft.group.class.title}, {draft.group.place.title.lower_ascii()}"
+
+  <EntryDialog
+    title={draft.group.name}
+    detail={if is_recorded { kind } else { "{kind}. {@present} head on this date." }}
+    move={entered()}
+    original={if is_recorded { draft } else { none }}
+    on.close={on.close()}
+  >
+    <fieldset class="choices">
+      <legend>"What happened?"</legend>
+      for choice in choices_for(draft.group) key choice {
+        <label>
+          <input
+            type="radio"
+            name="change"
+            checked={choice == @change}
+            on.change={@change = choice}
+          />
+          {action_title(choice)}
+        </label>
+      }
+    </fieldset>
+    if @change is :split(_) {
+      <label>"Name for those split off" <input value={edit @new_name}/></label>
+    }
+    if @change is :move_back(_) and draft.group.standing == :moved_up {
+      <p class="muted">
+        "They won't be able to move up again this season. To take back the move up itself, change it in the journal."
+      </p>
+    }
+    <div class="pair">
+      <HeadField head={edit @head} autofocus on.input={@is_head_chosen = true}/>
+      <DateField date={edit @date}/>
+    </div>
+    <label>"Note" <input placeholder="Buyer, docket number or cause" value={edit @note}/></label>
+  </EntryDialog>
+}

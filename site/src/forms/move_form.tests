@@ -1,0 +1,73 @@
+import test_tabs { css, open_tab }
+import ../helpers { card, class_totals, fill_move, record_move }
+
+with test_tabs
+
+test "a sale counts from its date, and is still there after a reload" {
+  tab = open_tab("/")
+  record_move(tab, "Milkers", "Sold", 10, "2026-05-10")
+  expect tab.is_visible("Milkers: 10 sold on 10 May 2026.")
+  tab.reload()
+  expect class_totals(tab) == ["90", "78", "68", "299", "4"]
+  expect tab.texts(css(".gate b")) == ["322", "5", "0"]
+  tab.type("Board date", "2026-05-09")
+  expect class_totals(tab)[3] == "309"
+}
+
+test "a split needs a new name, and leaves the class's total alone" {
+  tab = open_tab("/")
+  fill_move(tab, "Green tags", "Split", 8, "2026-05-20")
+  expect tab.is_disabled("Record")
+  tab.type("Name for those split off", " Green tags ")
+  expect tab.is_visible("Give the animals that are split off a different name.")
+  tab.type("Name for those split off", "Lights")
+  tab.click("Record")
+  expect tab.texts(css(".of-heifers .mob-title")) == ["Green tags 60", "Lights 8"]
+  expect class_totals(tab)[2] == "68"
+}
+
+test "a backdated death is refused if a later move needs the animal" {
+  tab = open_tab("/")
+  fill_move(tab, "Empties", "Died", 10, "2026-03-01")
+  expect tab.is_visible(
+    "That would leave Empties 1 head short on 18 Mar 2026, with 29 sold that day."
+  )
+  expect tab.is_disabled("Record")
+  tab.press_in("How many", "enter")
+  tab.type("How many", "9")
+  tab.click("Record")
+  expect tab.texts(css(".gate b"))[1] == "14"
+}
+
+test "a group that has moved up isn't offered it again" {
+  tab = open_tab("/")
+  record_move(tab, "Autumn born", "Move up to yearlings", 14, "2025-07-01")
+  tab.click(card("Autumn born"))
+  expect tab.texts(css(".choices label"))
+    == ["Sold", "Died", "Missing", "Split", "Send to grazing", "Reclass as calves"]
+}
+
+test "the number follows the choice and the date until one is typed" {
+  tab = open_tab("/")
+  tab.click(card("Empties"))
+  expect tab.value("How many") == "9"
+  tab.type("Date", "2026-03-01")
+  expect tab.value("How many") == "38"
+  tab.click("Died")
+  expect tab.value("How many") == "1"
+  tab.type("How many", "2")
+  tab.type("How many", "1")
+  tab.click("Sold")
+  expect tab.value("How many") == "1"
+}
+
+test "a form with a bad number or date can't be sent, and Escape records nothing" {
+  tab = open_tab("/")
+  (field, text) =
+    each(("How many", "0"), ("How many", "2.5"), ("How many", ""), ("Date", "2026-06-01"))
+  tab.click(card("Milkers"))
+  tab.type(field, text)
+  expect tab.is_disabled("Record")
+  tab.press("escape")
+  expect tab.count(css("dialog")) == 0 and tab.is_disabled("Undo")
+}

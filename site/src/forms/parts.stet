@@ -1,0 +1,93 @@
+// The pieces that the forms share.
+import time { Date }
+import widgets/dialog
+import ../books
+import ../rules/farm { Edit }
+import ../rules/moves { Day, Head, Move }
+import ../rules/words { describe }
+
+// A click outside doesn't close this, since that would lose a form that's half filled.
+pub view FormDialog(
+  title: Str,
+  detail: Str,
+  accept: Str,
+  objection: Text?,
+  is_complete: Bool,
+  on.accept,
+  on.close,
+  children: view(),
+) {
+  <dialog.AlertDialog aria-label={title} class="entry" on.close={on.close()}>
+    <form on.submit={on.accept()}>
+      <hgroup><h2>{title}</h2><p>{detail}</p></hgroup>
+      children()
+      if objection is some(reason) { <p class="alert danger" role="alert">{reason}</p> }
+      <footer>
+        <button type="button" on.click={on.close()}>"Cancel"</button>
+        <button class="primary" disabled={not is_complete or objection is not none}>
+          {accept}
+        </button>
+      </footer>
+    </form>
+  </dialog.AlertDialog>
+}
+
+// A form that records `move`, in place of `original` if there is one. The move is none until the
+// fields have been filled.
+pub view EntryDialog(
+  title: Str,
+  detail: Str,
+  move: Move?,
+  original: Move?,
+  on.close,
+  children: view(),
+) {
+  live change = move.map(it => edit_for(it, original))
+  live objection = if @change is some(change) { books.objection_to(change) } else { none }
+
+  fn record() {
+    entry = move else return
+    summary = "{describe(entry)} on {books.calendar.label(entry.day)}."
+    if not books.apply(edit_for(entry, original), summary) { return }
+    books.show_day(entry.day)
+    on.close()
+  }
+
+  <FormDialog
+    title={title}
+    detail={detail}
+    accept={if original is none { "Record" } else { "Save" }}
+    objection={@objection}
+    is_complete={move is not none}
+    on.accept={record()}
+    on.close={on.close()}
+  >
+    children()
+  </FormDialog>
+}
+
+fn edit_for(move: Move, original: Move?) -> Edit {
+  if original is some(was) { :amend(was, move) } else { :record([move]) }
+}
+
+pub fn day_in_season(date: Date?) -> Day? { books.calendar.day_of(try date) }
+
+pub view DateField(edit date: Date?) {
+  <label>
+    "Date"
+    <input type="date" aria-label="Date" value={edit @date}/>
+    if day_in_season(@date) is none {
+      <small class="danger">
+        "Choose a date in {books.calendar.title()}, from 1 June to 31 May."
+      </small>
+    }
+  </label>
+}
+
+pub view HeadField(edit head: Head?, ...input) {
+  <label>
+    "How many"
+    <input inputmode="numeric" aria-label="How many" value={edit @head} .../>
+    if @head is none { <small>"A whole number from 1 to 99,999."</small> }
+  </label>
+}

@@ -1,0 +1,18 @@
+import test_tabs { BrowserTab, css }
+
+pub fn card(name: Str) -> Text { css(".board .mob", showing: name) }
+
+pub fn class_totals(tab: BrowserTab) -> List<Text> { tab.texts(css(".column h2 b")) }
+
+// Fills in a card's form, and leaves it open.
+pub fn fill_move(tab: BrowserTab, group: Str, choice: Str, head: Int, date: Str) {
+  tab.click(card(group))
+  tab.click(choice)
+  tab.type("Date", date)
+  tab.type("How many", "{head}")
+}
+
+pub fn record_move(tab: BrowserTab, group: Str, choice: Str, head: Int, date: Str) {
+  fill_move(tab, group, choice, head, date)
+  tab.click("Record")
+}

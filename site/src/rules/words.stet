@@ -1,0 +1,62 @@
+// How moves and refusals are put to the bookkeeper.
+import ./calendar { Calendar }
+import ./herd { Group }
+import ./ledger { Refusal }
+import ./moves { Change, Move }
+
+// What a change is called while it's being chosen.
+pub fn action_title(change: Change) -> Text {
+  match change {
+    :arrive(:opening) => "Opening stock"
+    :arrive(:born) => "Born"
+    :arrive(:bought) => "Bought"
+    :arrive(:found) => "Found"
+    :leave(:sold) => "Sold"
+    :leave(:died) => "Died"
+    :leave(:missing) => "Missing"
+    :move_up(class) => "Move up to {class.noun}"
+    :move_back(class) => "Reclass as {class.noun}"
+    :shift(:away) => "Send to grazing"
+    :shift(:home) => "Bring home"
+    :split(_) => "Split"
+  }
+}
+
+// What happened to a move's animals, as in "sent to grazing".
+pub fn outcome(change: Change) -> Text {
+  match change {
+    :arrive(:opening) => "on hand at opening"
+    :arrive(_) | :leave(_) => action_title(change).lower_ascii()
+    :move_up(class) => "moved up to {class.noun}"
+    :move_back(class) => "reclassed as {class.noun}"
+    :shift(:away) => "sent to grazing"
+    :shift(:home) => "brought home"
+    :split(name) => "split off to {name}"
+  }
+}
+
+pub fn describe(move: Move) -> Text { "{move.group.name}: {move.head} {outcome(move.change)}" }
+
+pub fn explain(refusal: Refusal, calendar: Calendar) -> Text {
+  match refusal {
+    :short(move, by) => "That would leave {move.group.name} {by} head short on "
+      + "{calendar.label(move.day)}, with {move.head} {outcome(move.change)} that day."
+    :not_allowed(move) => why_not(move.group, move.change)
+    :gone => "That entry is no longer in the books."
+  }
+}
+
+// The reason for a change that isn't allowed.
+pub fn why_not(group: Group, change: Change) -> Text {
+  match change {
+    :move_up(_) if group.standing == :moved_up =>
+      "{group.name} have already moved up this season, and an animal only moves up once a year."
+    :move_up(_) => match group.next_class() {
+      some(class) => "{group.name} can only move up to {class.noun}."
+      none => "{group.name} are fully grown, so they don't move up."
+    }
+    :move_back(class) => "{group.name} can't be {class.noun}."
+    :split(_) => "Give the animals that are split off a different name."
+    else => "That can't be recorded for {group.name}."
+  }
+}

@@ -1,0 +1,9 @@
+dialog.entry { width: min(33rem, 100vw - 1.5rem) }
+dialog.entry h2 { font-size: 1.5rem; overflow-wrap: anywhere }
+
+.pair { display: grid; grid-template-columns: repeat(2, minmax(0, 1fr)); align-items: start; gap: 1rem }
+
+.choices { display: flex; flex-flow: row wrap; gap: 0.4rem; padding: 0; border: 0 }
+.choices legend { margin-bottom: 0.4rem; padding: 0 }
+.choices label { padding: 0.35rem 0.75rem 0.35rem 0.55rem; border: 1px solid var(--border); border-radius: 2rem; cursor: pointer }
+.choices label:has(:checked) { border-color: var(--primary); background: color-mix(in srgb, var(--primary) 12%, transparent) }
