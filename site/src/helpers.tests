@@ -6,7 +6,7 @@ pub fn class_totals(tab: BrowserTab) -> List<Text> { tab.texts(css(".column h2 b
 
 // Fills in a card's form, and leaves it open.
 pub fn fill_move(tab: BrowserTab, group: Str, choice: Str, head: Int, date: Str) {
-  tab.click(card(group))
+  tab.press_in(card(group), "enter")
   tab.click(choice)
   tab.type("Date", date)
   tab.type("How many", "{head}")

@@ -73,6 +73,36 @@
 .gate h3 { display: flex; align-items: center; gap: 0.4rem; font-size: 0.9rem }
 .gate b { font: 700 1.6rem var(--font-heading) }
 
+button.mob { cursor: grab; user-select: none; -webkit-touch-callout: none; transition: box-shadow 0.15s }
+button.mob:hover { box-shadow: 0 0 0 2px var(--tint), 0 3px 8px #0003 }
+.mob.lifted { opacity: 0.35 }
+
+.mob.carried {
+  position: fixed;
+  z-index: 10;
+  width: 12rem;
+  translate: -70% 0.75rem;
+  rotate: -3deg;
+  box-shadow: 0 0 0 2px var(--tint), 0 12px 28px #0005;
+  pointer-events: none;
+}
+
+.drop-hint {
+  position: absolute;
+  inset: 0.2rem;
+  display: grid;
+  place-items: center;
+  border: 2px solid color-mix(in srgb, var(--primary) 50%, transparent);
+  border-radius: 0.6rem;
+  background: color-mix(in srgb, var(--sheet) 80%, transparent);
+}
+
+.paddock:has(.drop-hint) .nobody { visibility: hidden }
+.drop-hint span { padding: 0.3rem 0.8rem; border-radius: 1rem; background: var(--sheet); font-weight: 600; text-align: center }
+.gate .drop-hint { inset: -2px; background: var(--sheet) }
+.drop-hint.aimed { border-color: var(--primary); background: color-mix(in srgb, var(--primary) 22%, var(--sheet)) }
+.drop-hint.aimed span { background: var(--primary); color: var(--primary-foreground) }
+
 @media (width < 62rem) {
   .board { grid-template: none / minmax(0, 1fr); gap: 0.75rem }
   .column { grid-row: auto; grid-template: none / repeat(2, minmax(0, 1fr)) }

@@ -5,10 +5,11 @@ import ../forms/forms
 import ../rules/counts { Card, count_class }
 import ../rules/herd { Class, Group, Place }
 import ../rules/moves { Change, Departure }
+import ./drag { DropHint }
 import ./pictures { Animal, Dots }
 
 pub view Board() {
-  <div class="board">
+  <div class="board" on.touchmove={if drag.held is not none { event.prevent_default() }}>
     for class in Class.all { <Column class={class}/> }
     <section class="gates" aria-label="Left the herd">
       <h2>"Left the herd"<small>"So far this season"</small></h2>
@@ -17,6 +18,7 @@ pub view Board() {
       <Gate departure={:missing}><Icon name={icons.search}/>"Missing"</Gate>
     </section>
   </div>
+  <CarriedCard/>
 }
 
 view Column(class: Class) {
@@ -36,15 +38,38 @@ view Paddock(class: Class, place: Place) {
     <h3>{place.title}</h3>
     for card in @cards key card.group { <GroupCard card={card}/> }
     if @cards.is_empty() { <p class="nobody">"None"</p> }
+    <DropHint target={:paddock(class, place)}/>
   </div>
 }
 
 view GroupCard(card: Card) {
-  <button class="plain mob" on.click={forms.start_move(card, likeliest_change(card.group))}>
-    <span class="mob-title"><span>"{card.group.name} "</span><b>"{card.head}"</b></span>
-    <Dots head={card.head}/>
-    <Tags group={card.group}/>
+  <button
+    class="plain mob"
+    class.lifted={drag.held?.group == card.group}
+    on.pointerdown={drag.gesture.begin(card, event.handle)}
+    on.click={forms.start_move(card, likeliest_change(card.group))}
+  >
+    <CardFace card={card}/>
   </button>
+}
+
+view CarriedCard() {
+  card = drag.held else return
+
+  <div
+    class="mob carried of-{card.group.class.name}"
+    aria-hidden="true"
+    style.left="{drag.gesture.pointer.x}px"
+    style.top="{drag.gesture.pointer.y}px"
+  >
+    <CardFace card={card}/>
+  </div>
+}
+
+view CardFace(card: Card) {
+  <span class="mob-title"><span>"{card.group.name} "</span><b>"{card.head}"</b></span>
+  <Dots head={card.head}/>
+  <Tags group={card.group}/>
 }
 
 fn likeliest_change(group: Group) -> Change {
@@ -67,8 +92,9 @@ view Gate(departure: Departure, children: view()) {
     .filter(move => move.change == :leave(departure) and move.day <= books.day)
     .sum(move => Int(move.head))
 
-  <div class="gate">
+  <div class="gate to-{departure.name}">
     <h3>children()</h3>
     <b>"{@gone}"</b>
+    <DropHint target={:gate(departure)}/>
   </div>
 }
