@@ -3,6 +3,7 @@ import widgets/toasts
 import widgets/tooltips
 import ./board/board { Board }
 import ./board/timeline { Timeline }
+import ./board/toolbar { Toolbar }
 import ./books
 import ./forms/forms { OpenForm }
 import ./masthead { Masthead }
@@ -25,7 +26,7 @@ view Page() {
 
   <div class="app" on.keydown={press(event)}>
     <Masthead/>
-    <main><Timeline/><Board/></main>
+    <main><Timeline/><Toolbar/><Board/></main>
     <OpenForm/>
     <toasts.ToastList/>
     <tooltips.Tooltips/>

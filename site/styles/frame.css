@@ -22,3 +22,8 @@ html, body { background: var(--paper) }
 .tools > button { border-color: #fff3; background: #ffffff14; color: #fffaf0 }
 .tools > button:hover:enabled { background: #fff3 }
 .tools > button:focus-visible { outline-color: #fffaf0 }
+
+.toolbar { margin-block: 0.75rem }
+.toolbar > :first-child { flex: 1 1 18rem }
+.toolbar p { color: var(--muted-foreground) }
+.toolbar b { color: var(--foreground) }

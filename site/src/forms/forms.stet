@@ -1,10 +1,11 @@
 // Only one form is open at a time, and any part of the page can open it.
 import ../books
 import ../rules/counts { Card }
-import ../rules/moves { Change, Move }
+import ../rules/moves { Arrival, Change, Move }
+import ./arrival_form { ArrivalForm }
 import ./move_form { MoveForm, usual_head }
 
-pub type Form = new_entry(Move)
+pub type Form = new_entry(Move) | arrival(Arrival)
 
 var current: Form? = none
 
@@ -24,6 +25,11 @@ pub view OpenForm() {
   form = @current else return
 
   match form {
+    :arrival(arrival) => <ArrivalForm
+      first_choice={arrival}
+      original={none}
+      on.close={@current = none}
+    />
     :new_entry(draft) => <MoveForm draft={draft} is_recorded={false} on.close={@current = none}/>
   }
 }

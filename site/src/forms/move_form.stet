@@ -5,7 +5,7 @@ import ../books
 import ../rules/counts { count_group }
 import ../rules/herd { Class, Group, Name }
 import ../rules/moves { Change, Head, Move, is_allowed }
-import ../rules/words { action_title }
+import ../rules/words { action_title, kind_of }
 import ./parts { DateField, EntryDialog, HeadField, day_in_season }
 
 // Deaths usually come one at a time, and other moves usually take the whole group.
@@ -70,7 +70,7 @@ pub view MoveForm(draft: Move, is_recorded: Bool, on.close) {
     }
   }
 
-  kind = "{draft.group.class.title}, {draft.group.place.title.lower_ascii()}"
+  kind = kind_of(draft.group)
 
   <EntryDialog
     title={draft.group.name}

@@ -46,6 +46,13 @@ pub table suits(class: Class, sex: Sex) -> Bool {
   _                 | _       => true
 }
 
+// A grown class settles an animal's sex, and a young one takes whichever is given.
+pub table sex_in(class: Class, given: Sex) -> Sex {
+  :heifers or :cows | _ => :female
+  :bulls            | _ => :male
+  _                 | _ => given
+}
+
 // The class that an animal grows into, or none if it's fully grown.
 pub table class_above(class: Class, sex: Sex) -> Class? {
   :calves         | _       => :yearlings

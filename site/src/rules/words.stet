@@ -35,6 +35,8 @@ pub fn outcome(change: Change) -> Text {
   }
 }
 
+pub fn kind_of(group: Group) -> Text { "{group.class.title}, {group.place.title.lower_ascii()}" }
+
 pub fn describe(move: Move) -> Text { "{move.group.name}: {move.head} {outcome(move.change)}" }
 
 pub fn explain(refusal: Refusal, calendar: Calendar) -> Text {

@@ -1,0 +1,24 @@
+import icons { Icon }
+import ../books
+import ../forms/forms
+
+pub view Toolbar() {
+  live is_setting_up = books.day == 0 or books.ledger.moves.is_empty()
+
+  <div class="row toolbar">
+    <p>
+      if books.ledger.moves.is_empty() {
+        "Start by adding each group that the farm owned on "<b>{books.calendar.label(0)}</b>"."
+      } else {
+        "Drag a card to record a move on "<b>{books.calendar.label(books.day)}</b>
+        ", or click one to split it."
+      }
+    </p>
+    <button
+      class="primary"
+      on.click={forms.open(:arrival(if @is_setting_up { :opening } else { :born }))}
+    >
+      <Icon name={icons.plus}/>"Add animals"
+    </button>
+  </div>
+}
