@@ -14,6 +14,9 @@ pub view Toolbar() {
         ", or click one to split it."
       }
     </p>
+    <button on.click={forms.open(:aging)}>
+      <Icon name={icons.chevrons_right}/>"Yearly move up"
+    </button>
     <button
       class="primary"
       on.click={forms.open(:arrival(if @is_setting_up { :opening } else { :born }))}

@@ -2,10 +2,11 @@
 import ../books
 import ../rules/counts { Card }
 import ../rules/moves { Arrival, Change, Move }
+import ./aging_form { AgingForm }
 import ./arrival_form { ArrivalForm }
 import ./move_form { MoveForm, usual_head }
 
-pub type Form = new_entry(Move) | arrival(Arrival)
+pub type Form = new_entry(Move) | arrival(Arrival) | aging
 
 var current: Form? = none
 
@@ -25,6 +26,7 @@ pub view OpenForm() {
   form = @current else return
 
   match form {
+    :aging => <AgingForm on.close={@current = none}/>
     :arrival(arrival) => <ArrivalForm
       first_choice={arrival}
       original={none}
