@@ -1,4 +1,5 @@
 import widgets/shortcuts
+import widgets/tabs
 import widgets/toasts
 import widgets/tooltips
 import ./board/board { Board }
@@ -6,9 +7,17 @@ import ./board/timeline { Timeline }
 import ./board/toolbar { Toolbar }
 import ./books
 import ./forms/forms { OpenForm }
+import ./journal { Journal }
 import ./masthead { Masthead }
 
 type Shortcut = undo | redo
+
+table Screen | title: Str {
+  board      | "Board"
+  journal    | "Journal"
+}
+
+var screen = Screen.board
 
 view Page() {
   var listener = shortcuts.Listener()
@@ -26,7 +35,28 @@ view Page() {
 
   <div class="app" on.keydown={press(event)}>
     <Masthead/>
-    <main><Timeline/><Toolbar/><Board/></main>
+    <tabs.Tabs
+      id="screens"
+      class="screens"
+      aria-label="Screens"
+      items={Screen.all}
+      selected={@screen}
+      on.select={@screen = value}
+    >
+      view label(choice) { {choice.title} }
+    </tabs.Tabs>
+    <main>
+      <tabs.Panel id="screens">
+        match @screen {
+          :board => {
+            <Timeline/>
+            <Toolbar/>
+            <Board/>
+          }
+          :journal => <Journal/>
+        }
+      </tabs.Panel>
+    </main>
     <OpenForm/>
     <toasts.ToastList/>
     <tooltips.Tooltips/>

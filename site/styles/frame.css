@@ -27,3 +27,19 @@ html, body { background: var(--paper) }
 .toolbar > :first-child { flex: 1 1 18rem }
 .toolbar p { color: var(--muted-foreground) }
 .toolbar b { color: var(--foreground) }
+
+.screens { padding-inline: var(--gutter); background: var(--sheet) }
+.app [role=tabpanel] { margin: 0; padding: 0 }
+
+.leaf { min-width: 0; padding: 1rem 1.25rem; border-radius: 0.75rem; background: var(--sheet); box-shadow: 0 1px 3px #0002 }
+.journal { display: grid; grid-template-columns: minmax(0, 1fr); gap: 0.75rem }
+
+.class-dot::before {
+  content: "";
+  display: inline-block;
+  width: 0.6em;
+  height: 0.6em;
+  margin-right: 0.45em;
+  border-radius: 50%;
+  background: var(--tint);
+}

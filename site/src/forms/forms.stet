@@ -6,7 +6,7 @@ import ./aging_form { AgingForm }
 import ./arrival_form { ArrivalForm }
 import ./move_form { MoveForm, usual_head }
 
-pub type Form = new_entry(Move) | arrival(Arrival) | aging
+pub type Form = new_entry(Move) | recorded(Move) | arrival(Arrival) | aging
 
 var current: Form? = none
 
@@ -22,16 +22,19 @@ pub fn start_move(card: Card, change: Change) {
   }))
 }
 
+fn close() { @current = none }
+
 pub view OpenForm() {
   form = @current else return
 
   match form {
-    :aging => <AgingForm on.close={@current = none}/>
-    :arrival(arrival) => <ArrivalForm
-      first_choice={arrival}
-      original={none}
-      on.close={@current = none}
-    />
-    :new_entry(draft) => <MoveForm draft={draft} is_recorded={false} on.close={@current = none}/>
+    :aging => <AgingForm on.close={close()}/>
+    :arrival(arrival) => <ArrivalForm first_choice={arrival} original={none} on.close={close()}/>
+    :new_entry(draft) => <MoveForm draft={draft} is_recorded={false} on.close={close()}/>
+    :recorded(move) => if move.change is :arrive(arrival) {
+      <ArrivalForm first_choice={arrival} original={move} on.close={close()}/>
+    } else {
+      <MoveForm draft={move} is_recorded={true} on.close={close()}/>
+    }
   }
 }

@@ -65,7 +65,7 @@ test "a form with a bad number or date can't be sent, and Escape records nothing
   tab = open_tab("/")
   (field, text) =
     each(("How many", "0"), ("How many", "2.5"), ("How many", ""), ("Date", "2026-06-01"))
-  tab.click(card("Milkers"))
+  tab.press_in(card("Milkers"), "enter")
   tab.type(field, text)
   expect tab.is_disabled("Record")
   tab.press("escape")

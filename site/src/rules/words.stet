@@ -22,6 +22,16 @@ pub fn action_title(change: Change) -> Text {
   }
 }
 
+// The heading that the journal files a change under.
+pub fn entry_kind(change: Change) -> Text {
+  match change {
+    :arrive(_) | :leave(_) | :split(_) => action_title(change)
+    :move_up(_) => "Moved up"
+    :move_back(_) => "Reclassed"
+    :shift(_) => "Grazing"
+  }
+}
+
 // What happened to a move's animals, as in "sent to grazing".
 pub fn outcome(change: Change) -> Text {
   match change {
