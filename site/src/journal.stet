@@ -66,11 +66,6 @@ pub view Journal() {
 }
 
 view Actions(move: Move) {
-  // The second click of a double click would land on the row that takes this one's place.
-  fn delete(click: PointerEvent) {
-    if click.click_count <= 1 { books.apply(:delete(move), "Deleted “{describe(move)}”.") }
-  }
-
   <button
     class="icon ghost small"
     aria-label="Change {describe(move)}"
@@ -83,7 +78,7 @@ view Actions(move: Move) {
     class="icon ghost small"
     aria-label="Delete {describe(move)}"
     data-tip="Delete"
-    on.click={delete(event)}
+    on.click={books.apply(:delete(move), "Deleted “{describe(move)}”.")}
   >
     <Icon name={icons.trash_2}/>
   </button>
