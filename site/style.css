@@ -3,6 +3,7 @@
 @import "./styles/board.css";
 @import "./styles/timeline.css";
 @import "./styles/forms.css";
+@import "./styles/tally.css";
 
 @palette { color: #2c6a45; gray: warm }
 

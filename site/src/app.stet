@@ -9,11 +9,13 @@ import ./books
 import ./forms/forms { OpenForm }
 import ./journal { Journal }
 import ./masthead { Masthead }
+import ./tally/tally { Tally, VerdictBadge }
 
 type Shortcut = undo | redo
 
 table Screen | title: Str {
   board      | "Board"
+  tally      | "Year-end tally"
   journal    | "Journal"
 }
 
@@ -43,7 +45,10 @@ view Page() {
       selected={@screen}
       on.select={@screen = value}
     >
-      view label(choice) { {choice.title} }
+      view label(choice) {
+        "{choice.title} "
+        if choice == :tally { <VerdictBadge/> }
+      }
     </tabs.Tabs>
     <main>
       <tabs.Panel id="screens">
@@ -53,6 +58,7 @@ view Page() {
             <Toolbar/>
             <Board/>
           }
+          :tally => <Tally/>
           :journal => <Journal/>
         }
       </tabs.Panel>

@@ -3,7 +3,9 @@ import storage
 import extra/undo
 import widgets/toasts
 import ./rules/farm { Edit, Farm }
+import ./rules/herd { Class, Place }
 import ./rules/moves { Day, closing_day }
+import ./rules/paddock { Counted }
 import ./rules/sample { sample_farm }
 import ./rules/words { explain }
 
@@ -37,6 +39,20 @@ pub fn objection_to(change: Edit) -> Text? {
 
 // Makes the edit and says so, or else says why not and returns false.
 pub fn apply(change: Edit, summary: Str) -> ignorable Bool {
+  is_saved = save(change, summary)
+  if is_saved { toasts.show(summary, kind: :success) }
+  is_saved
+}
+
+// This says nothing, since the field already shows the figure.
+pub fn enter_count(class: Class, place: Place, head: Counted?) {
+  @saved.read_again()
+  var count = @season.count
+  count.set(class, place, head)
+  _ = save(:recount(count), "Changed the count of {class.noun}.")
+}
+
+fn save(change: Edit, summary: Str) -> Bool {
   @saved.read_again()
   (before, shown) = (copy @farm, @calendar)
   @saved.change(it => it.apply(shown, change)) catch refusal {
@@ -45,7 +61,6 @@ pub fn apply(change: Edit, summary: Str) -> ignorable Bool {
   }
 
   remember(before, summary)
-  toasts.show(summary, kind: :success)
   true
 }
 

@@ -16,3 +16,7 @@ pub fn record_move(tab: BrowserTab, group: Str, choice: Str, head: Int, date: St
   fill_move(tab, group, choice, head, date)
   tab.click("Record")
 }
+
+pub fn open_tally(tab: BrowserTab) { tab.click(css("[role=tab]", showing: "Year-end tally")) }
+
+pub fn differences(tab: BrowserTab) -> List<Text> { tab.texts(css(".statement tfoot td")) }

@@ -3,8 +3,13 @@ import json { Json }
 import ./calendar { Calendar }
 import ./ledger { Ledger, Refusal }
 import ./moves { Move }
+import ./paddock { PaddockCount }
 
-pub data Season { calendar: Calendar, ledger: Ledger = Ledger() }
+pub data Season {
+  calendar: Calendar,
+  ledger: Ledger = Ledger(),
+  count: PaddockCount = PaddockCount {},
+}
 
 // The seasons are oldest first.
 pub data Farm { name: Text, seasons: List<Season>, is_sample: Bool = false } where seasons.size > 0
@@ -13,7 +18,7 @@ pub Season is Json
 pub Farm is Json
 
 // Something that the bookkeeper does to a season's books.
-pub type Edit = record(List<Move>) | amend(Move, Move) | delete(Move)
+pub type Edit = record(List<Move>) | amend(Move, Move) | delete(Move) | recount(PaddockCount)
 
 pub fn Season.apply(edit self, change: Edit) {
   claim if fails { identical(self, old self) }
@@ -22,6 +27,7 @@ pub fn Season.apply(edit self, change: Edit) {
     :record(moves) => @ledger.record(moves)
     :amend(move, amended) => @ledger.amend(move, amended)
     :delete(move) => @ledger.delete(move)
+    :recount(count) => @count = count
   }
 }
 

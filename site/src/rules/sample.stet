@@ -4,6 +4,7 @@ import ./farm { Farm, Season }
 import ./herd { Group }
 import ./ledger { Ledger }
 import ./moves { Change, Day, Head, Move }
+import ./paddock { PaddockCount }
 
 const yellow_tags = Group { name: "Yellow tags", class: :calves, place: :away }
 const autumn_born = Group { name: "Autumn born", class: :calves }
@@ -55,8 +56,22 @@ fn sample_moves() -> List<Move> {
   ]
 }
 
+// The farmer's count differs in three ways. The autumn calves were never moved up in the books,
+// nobody counted the carryovers at the grazier's, and one cow has really gone.
+fn sample_count() -> PaddockCount {
+  var count = PaddockCount {}
+  count.set(:calves, :home, 0)
+  count.set(:calves, :away, 76)
+  count.set(:yearlings, :home, 20)
+  count.set(:yearlings, :away, 72)
+  count.set(:heifers, :home, 68)
+  count.set(:cows, :home, 296)
+  count.set(:bulls, :home, 4)
+  count
+}
+
 pub fn sample_farm() -> Farm {
   ledger = Ledger.of(sample_moves()) catch _ { panic("the sample keeps the rules") }
-  season = Season { calendar: Calendar { year: 2025 }, ledger }
+  season = Season { calendar: Calendar { year: 2025 }, ledger, count: sample_count() }
   Farm { name: "Tōtara Flats", seasons: [season], is_sample: true }
 }

@@ -1,0 +1,40 @@
+.tally { display: grid; grid-template-columns: minmax(0, 1fr) 26rem; align-items: start; gap: 1.25rem }
+.tally h2 { font-size: 1.3rem }
+.tally header { display: flex; flex-wrap: wrap; align-items: center; gap: 0.5rem }
+.tally hgroup { flex: 1 1 14rem }
+.scrolls { overflow-x: auto }
+
+.statement { width: 100%; font-variant-numeric: tabular-nums }
+.statement :is(th, td) { height: auto; padding: 0.35rem 0.6rem; border: 0; text-align: right; vertical-align: middle; white-space: nowrap }
+.statement th { color: inherit; font-size: inherit }
+.statement th[scope=row] { position: sticky; left: 0; background: var(--row, var(--sheet)); font-weight: inherit; text-align: left }
+.statement thead th { width: 12.5%; border-bottom: 3px solid var(--tint, var(--foreground)); font-weight: 600; vertical-align: bottom }
+.statement .animal { display: block; width: calc(var(--animal) * 0.7); margin: 0 0 0.2rem auto }
+.statement tbody { border-bottom: 1px solid var(--border) }
+.statement .balance { font-weight: 700 }
+.statement .aside { color: var(--muted-foreground); font-size: 0.8rem }
+.statement .departures { border-bottom: 2px solid var(--foreground) }
+.statement .counted { --row: color-mix(in srgb, var(--primary) 7%, var(--sheet)); background: var(--row) }
+.statement td:has(input) { padding-inline: 0.1rem }
+.statement input { width: 4.75rem; min-width: 0; padding-inline: 0.45rem; text-align: right }
+
+:is(.arrivals, .departures) th::before { display: inline-block; width: 1.1rem; font-weight: 700 }
+.arrivals th::before { content: "+"; color: var(--agrees) }
+.departures th::before { content: "−"; color: var(--differs) }
+
+.nil { color: var(--muted-foreground) }
+.figure { display: inline; width: auto; text-decoration: underline dotted var(--muted-foreground); text-underline-offset: 0.25em; cursor: pointer }
+.behind { display: grid; gap: 0.5rem; margin: 0; padding: 0; font-weight: 400; list-style: none; text-align: left; white-space: normal }
+.behind small { display: block; color: var(--muted-foreground) }
+
+.agrees { color: var(--agrees) }
+.differs { margin-right: -0.4rem; padding: 0.2rem 0.4rem; border-radius: 0.4rem; background: color-mix(in srgb, var(--differs) 13%, transparent); color: var(--differs) }
+.statement tfoot :is(th, td) { padding-block: 0.7rem }
+
+@media (width < 72rem) {
+  .tally { grid-template-columns: minmax(0, 1fr) }
+}
+
+@media (width < 40rem) {
+  .statement th[scope=row] { min-width: 8rem; padding-left: 0; white-space: normal }
+}
