@@ -1,0 +1,120 @@
+// Looks for misclassified groups that would explain how the farmer's count differs from the books.
+// It takes the best fit, sets that aside, and looks again, so no two suggestions share a group.
+import ./counts { Card }
+import ./farm { Season }
+import ./herd { Class, Group }
+import ./moves { closing_day }
+import ./paddock { PaddockCount, difference }
+import ./suspects { Suspect, corrected_count, lookalikes }
+
+// How many more the farmer counted than the books have, for each of `Class.all`.
+type Gaps = List<Int>
+
+// One suspect, or several that only fit the differences together.
+pub type Suggestion = List<Suspect>
+
+// `unexplained` is what would still differ if every suggestion were right.
+pub data Review { suggestions: List<Suggestion>, unexplained: List<Int> }
+
+pub fn review(season: Season, take ruled_out: List<Group>) -> Review {
+  cards = season.ledger.cards(closing_day)
+  var count = season.count
+  var suggestions = List<Suggestion>()
+  loop {
+    gaps = Class.all.map(class => difference(season.ledger, count, class) else 0)
+    suspects = whole_groups(cards, count).filter(it => not ruled_out.has(it.card.group))
+    best = best_whole_fit(suspects, gaps, count)
+      else best_partial_fit(suspects, gaps)
+      else return Review { suggestions, unexplained: gaps }
+    count = corrected_count(best, count) else return Review { suggestions, unexplained: gaps }
+    ruled_out += best.map(suspect => suspect.card.group)
+    suggestions.push(best)
+  }
+}
+
+// Each way that a whole card could have been miscounted, among the classes that have been counted.
+fn whole_groups(cards: [Card], count: PaddockCount) -> List<Suspect> {
+  var suspects = List<Suspect>()
+  for card in cards {
+    if count.total(card.group.class) is none { continue }
+    if may_be_left_out(card, cards, count) {
+      suspects.push(Suspect { card, head: card.head, counted_as: none })
+    }
+
+    for class in lookalikes(card.group) {
+      if count.total(class) is not none {
+        suspects.push(Suspect { card, head: card.head, counted_as: class })
+      }
+    }
+  }
+
+  suspects
+}
+
+fn may_be_left_out(card: Card, cards: [Card], count: PaddockCount) -> Bool {
+  class = card.group.class
+  away = cards.filter(it => it.group.class == class and it.group.place == :away).sum(it => it.head)
+  card.group.place == :away and away - (count.get(class, :away) else 0) >= card.head
+}
+
+fn best_whole_fit(suspects: [Suspect], gaps: Gaps, count: PaddockCount) -> Suggestion? {
+  if size_of(gaps) == 0 { return none }
+  possible =
+    combinations(suspects).filter(it => fits(it, gaps) and corrected_count(it, count) is not none)
+  possible.min_by(suggestion => {
+    after = gaps_after(suggestion, gaps)
+    (-settled(gaps, after), suggestion.size, suggestion.sum(it => it.doubt()), size_of(after))
+  })
+}
+
+// Slips in neighboring classes hide each other. If 60 calves and 58 yearlings are both a class
+// behind, the yearlings are only out by 2. So the slips that share a cause are also tried together.
+fn combinations(suspects: [Suspect]) -> List<Suggestion> {
+  var found: List<Suggestion> = suspects.map(suspect => [suspect])
+  never_moved_up = suspects.filter(it => it.is_usual() and it.counted_as is not none)
+  for family in [never_moved_up, suspects.filter(it => it.is_old_habit())] {
+    for at, first in family {
+      for second in family[at + 1..] { found.push([first, second]) }
+    }
+
+    if family.size > 2 { found.push(family) }
+  }
+
+  found
+}
+
+// Almost any group would narrow a large gap, so only a usual slip is offered without an exact fit.
+fn fits(suggestion: Suggestion, gaps: Gaps) -> Bool {
+  after = gaps_after(suggestion, gaps)
+  narrowed_by = size_of(gaps) - size_of(after)
+  if narrowed_by <= 0 { return false }
+  [only] = suggestion else return settled(gaps, after) >= 2
+  classes_touched = if only.counted_as is none { 1 } else { 2 }
+  settled(gaps, after) >= 1 or (only.is_usual() and narrowed_by == only.head * classes_touched)
+}
+
+// Part of a group, from a class that's short to one that's over.
+fn best_partial_fit(suspects: [Suspect], gaps: Gaps) -> Suggestion? {
+  parts = suspects.filter_map(suspect => {
+    (short, over) = (-gaps[Int(suspect.card.group.class)], gaps[Int(try suspect.counted_as)])
+    Suspect { ..suspect, head: min(suspect.head, min(short, over)) }
+  })
+
+  [try parts.filter(it => it.head > 0).min_by(it => (-it.head, it.doubt(), -it.card.head))]
+}
+
+fn gaps_after(suggestion: Suggestion, take gaps: Gaps) -> Gaps {
+  for suspect in suggestion {
+    gaps[Int(suspect.card.group.class)] += suspect.head
+    if suspect.counted_as is some(class) { gaps[Int(class)] -= suspect.head }
+  }
+
+  gaps
+}
+
+fn size_of(gaps: Gaps) -> Int { gaps.sum(gap => gap.abs()) }
+
+// How many more classes agree than did before.
+fn settled(before: Gaps, after: Gaps) -> Int {
+  after.count(gap => gap == 0) - before.count(gap => gap == 0)
+}
