@@ -31,6 +31,16 @@
 .differs { margin-right: -0.4rem; padding: 0.2rem 0.4rem; border-radius: 0.4rem; background: color-mix(in srgb, var(--differs) 13%, transparent); color: var(--differs) }
 .statement tfoot :is(th, td) { padding-block: 0.7rem }
 
+.findings { display: grid; gap: 0.75rem; outline: none }
+.findings > h2 { margin-top: 1rem }
+.finding { display: grid; gap: 0.4rem }
+.finding h3 { font: 600 0.95rem/1.35 var(--font-sans); overflow-wrap: anywhere; text-wrap: wrap }
+.findings p { color: var(--muted-foreground) }
+.finding .row { --gap: 0.4rem; margin-top: 0.3rem }
+
+.all-clear { display: grid; justify-items: center; gap: 0.5rem; padding-block: 2rem; text-align: center }
+.all-clear > svg { width: 3.5rem; height: 3.5rem; color: var(--agrees) }
+
 @media (width < 72rem) {
   .tally { grid-template-columns: minmax(0, 1fr) }
 }

@@ -1,9 +1,14 @@
 import icons { Icon }
 import ../books
+import ../forms/arrival_form { ArrivalDraft }
 import ../forms/forms
 
 pub view Toolbar() {
   live is_setting_up = books.day == 0 or books.ledger.moves.is_empty()
+  live draft = ArrivalDraft {
+    arrival: if @is_setting_up { :opening } else { :born },
+    day: books.day,
+  }
 
   <div class="row toolbar">
     <p>
@@ -17,10 +22,7 @@ pub view Toolbar() {
     <button on.click={forms.open(:aging)}>
       <Icon name={icons.chevrons_right}/>"Yearly move up"
     </button>
-    <button
-      class="primary"
-      on.click={forms.open(:arrival(if @is_setting_up { :opening } else { :born }))}
-    >
+    <button class="primary" on.click={forms.open(:arrival(@draft))}>
       <Icon name={icons.plus}/>"Add animals"
     </button>
   </div>

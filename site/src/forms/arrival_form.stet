@@ -5,19 +5,22 @@ import unicode
 import widgets/combobox { Combobox }
 import ../books
 import ../rules/herd { Class, Group, Name, sex_in }
-import ../rules/moves { Arrival, Head, Move }
+import ../rules/moves { Arrival, Day, Head, Move }
 import ../rules/words { action_title, kind_of }
 import ./parts { DateField, EntryDialog, HeadField, day_in_season }
 
+// What's known when the form opens.
+pub data ArrivalDraft { arrival: Arrival, day: Day, class: Class = :cows, head: Head? = none }
+
 // `original` is the entry that's being changed, if this isn't a new one.
-pub view ArrivalForm(first_choice: Arrival, original: Move?, on.close) {
-  var arrival = first_choice
+pub view ArrivalForm(draft: ArrivalDraft, original: Move?, on.close) {
+  var arrival = draft.arrival
   var name: Text = original?.group.name else ""
-  var chosen_class = original?.group.class else Class.cows
+  var chosen_class = draft.class
   var is_male = original?.group.sex == :male
   var is_away = original?.group.place == :away
-  var head: Head? = original?.head
-  var date: Date? = books.calendar.date(original?.day else books.day)
+  var head = draft.head
+  var date: Date? = books.calendar.date(draft.day)
   var note: Text = original?.note else ""
 
   live class: Class = if @arrival == :born { :calves } else { @chosen_class }

@@ -1,12 +1,18 @@
 // Only one form is open at a time, and any part of the page can open it.
 import ../books
 import ../rules/counts { Card }
-import ../rules/moves { Arrival, Change, Move }
+import ../rules/moves { Change, Move }
 import ./aging_form { AgingForm }
-import ./arrival_form { ArrivalForm }
+import ./arrival_form { ArrivalDraft, ArrivalForm }
 import ./move_form { MoveForm, usual_head }
 
-pub type Form = new_entry(Move) | recorded(Move) | arrival(Arrival) | aging
+pub type Form =
+  | new_entry(Move)
+  // A new entry whose number comes from the farmer's count.
+  | shortfall(Move)
+  | recorded(Move)
+  | arrival(ArrivalDraft)
+  | aging
 
 var current: Form? = none
 
@@ -29,12 +35,14 @@ pub view OpenForm() {
 
   match form {
     :aging => <AgingForm on.close={close()}/>
-    :arrival(arrival) => <ArrivalForm first_choice={arrival} original={none} on.close={close()}/>
-    :new_entry(draft) => <MoveForm draft={draft} is_recorded={false} on.close={close()}/>
+    :arrival(draft) => <ArrivalForm draft={draft} original={none} on.close={close()}/>
+    :new_entry(draft) => <MoveForm draft={draft} on.close={close()}/>
+    :shortfall(draft) => <MoveForm draft={draft} keeps_head on.close={close()}/>
     :recorded(move) => if move.change is :arrive(arrival) {
-      <ArrivalForm first_choice={arrival} original={move} on.close={close()}/>
+      draft = ArrivalDraft { arrival, day: move.day, class: move.group.class, head: move.head }
+      <ArrivalForm draft={draft} original={move} on.close={close()}/>
     } else {
-      <MoveForm draft={move} is_recorded={true} on.close={close()}/>
+      <MoveForm draft={move} is_recorded keeps_head on.close={close()}/>
     }
   }
 }

@@ -32,7 +32,7 @@ fn choices_for(group: Group) -> List<Change> {
   (ups + usual + backs).filter(change => change is :split(_) or is_allowed(group, change))
 }
 
-pub view MoveForm(draft: Move, is_recorded: Bool, on.close) {
+pub view MoveForm(draft: Move, is_recorded: Bool = false, keeps_head: Bool = false, on.close) {
   var change: Change = if draft.change is :split(_) {
     :split(draft.group.name)
   } else {
@@ -43,7 +43,7 @@ pub view MoveForm(draft: Move, is_recorded: Bool, on.close) {
   var date: Date? = books.calendar.date(draft.day)
   var head: Head? = draft.head
   var note = draft.note
-  var is_head_chosen = is_recorded
+  var is_head_chosen = keeps_head
 
   live present = count_group(books.ledger.moves, draft.group, day_in_season(@date) else draft.day)
 

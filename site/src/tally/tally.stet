@@ -1,6 +1,7 @@
 // The year-end screen.
 import ../books
 import ../rules/paddock { verdict }
+import ./findings { Findings }
 import ./statement_table { StatementTable }
 
 pub view Tally() {
@@ -14,6 +15,7 @@ pub view Tally() {
       </header>
       <div class="scrolls"><StatementTable/></div>
     </section>
+    <Findings key={books.calendar.year}/>
   </div>
 }
 

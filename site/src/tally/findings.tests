@@ -1,0 +1,80 @@
+import test_tabs { BrowserTab, css, open_tab }
+import ../helpers { differences, open_tally }
+
+with test_tabs
+
+fn headlines(tab: BrowserTab) -> List<Text> { tab.texts(css(".finding h3")) }
+
+fn enter(tab: BrowserTab, class: Str, head: Int) {
+  tab.type("{class} counted on the farm", "{head}")
+  tab.press("enter")
+}
+
+test "the sample's three differences are explained and put right" {
+  tab = open_tab("/")
+  open_tally(tab)
+  expect headlines(tab) == [
+    "The 14 Autumn born may have been counted as yearlings",
+    "The 12 Carryovers may have been left out of the count",
+    "Cows: 1 short, still unexplained",
+  ]
+  tab.click("Record the move up")
+  tab.click("Add them to the count")
+  expect differences(tab) == ["0", "0", "0", "−1", "0", "−1"]
+  expect not tab.is_visible("Every animal is accounted for")
+  tab.click("Record as missing")
+  tab.click("From Milkers (224)")
+  expect tab.value("How many") == "1"
+
+  // The number is the count's, so it stays if the cow turns out to have been sold.
+  tab.click(css(".choices label", text: "Sold"))
+  tab.click("Record")
+  expect tab.is_visible("Every animal is accounted for") and tab.is_visible("Agrees")
+  expect tab.texts(css(".closing .balance td")) == ["76", "92", "68", "308", "4", "548"]
+}
+
+test "if the books were right, the count is corrected and the books are left alone" {
+  tab = open_tab("/")
+  open_tally(tab)
+  tab.click("Correct the count")
+  expect tab.value("Calves counted on the farm") == "14"
+  expect tab.value("Yearlings counted on the farm") == "6"
+  expect tab.texts(css(".closing .balance td")) == ["90", "78", "68", "309", "4", "549"]
+}
+
+test "a suggestion never offers a second move up" {
+  tab = open_tab("/")
+  open_tally(tab)
+  tab.click("Record the move up")
+  enter(tab, "Older heifers", 0)
+  enter(tab, "Cows", 377)
+  expect headlines(tab) == ["The 68 Green tags may have been counted as cows"]
+  expect tab.texts(css(".finding button")) == ["Correct the count", "Rule out"]
+  expect tab.is_visible("2 classes differ")
+}
+
+test "ruling a group out brings up the next likeliest" {
+  tab = open_tab("/")
+  open_tally(tab)
+  tab.click("Record the move up")
+  enter(tab, "Older heifers", 77)
+  enter(tab, "Cows", 300)
+  expect headlines(tab) == ["The 9 Empties may have been counted as older heifers"]
+  tab.click("Rule out")
+  expect headlines(tab) == ["9 of the 64 Blue tags may have been counted as older heifers"]
+  tab.click("Look again at what was ruled out")
+  tab.click("Reclass them")
+  expect tab.is_visible("Empties: 9 reclassed as older heifers.") and tab.is_visible("Agrees")
+}
+
+test "extra animals can be recorded as found, at the season's end" {
+  tab = open_tab("/")
+  tab.type("Board date", "2025-09-01")
+  open_tally(tab)
+  enter(tab, "Bulls", 6)
+  expect headlines(tab).has("Bulls: 2 over, still unexplained")
+  tab.click("Record as found")
+  tab.type("Group's name", "Strays")
+  tab.click("Record")
+  expect tab.is_visible("Strays: 2 found on 31 May 2026.") and differences(tab)[4] == "0"
+}
