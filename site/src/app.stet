@@ -9,6 +9,7 @@ import ./books
 import ./forms/forms { OpenForm }
 import ./journal { Journal }
 import ./masthead { Masthead }
+import ./seasons { OutOfStepNotice }
 import ./tally/tally { Tally, VerdictBadge }
 
 type Shortcut = undo | redo
@@ -51,6 +52,7 @@ view Page() {
       }
     </tabs.Tabs>
     <main>
+      <OutOfStepNotice/>
       <tabs.Panel id="screens">
         match @screen {
           :board => {

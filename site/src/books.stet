@@ -1,7 +1,9 @@
-// The farm's books as they're saved in this browser, and the day that the page is showing.
+// The farm's books as they're saved in this browser, and the season and day that the page is
+// showing.
 import storage
 import extra/undo
 import widgets/toasts
+import ./rules/calendar { Calendar }
 import ./rules/farm { Edit, Farm }
 import ./rules/herd { Class, Place }
 import ./rules/moves { Day, closing_day }
@@ -14,13 +16,14 @@ data Version { farm: Farm, summary: Text }
 
 var history = undo.History<Version>.new(max_steps: 100)
 var latest_summary = ""
+var chosen_season: Calendar? = none
 var chosen_day: Day = closing_day
 
 // After another tab has saved, Undo would erase its work.
 live saved = storage.slot("farm", sample_farm(), area: :unsent, on.outside_change: @history.clear())
 
 pub live farm = @saved.value
-pub live season = @farm.seasons[@farm.seasons.size - 1]
+pub live season = @farm.seasons.first_where(it => it.calendar == @chosen_season) else @farm.latest()
 pub live calendar = @season.calendar
 pub live ledger = @season.ledger
 pub live day: Day = min(@chosen_day, @calendar.last_day())
@@ -29,6 +32,22 @@ pub live can_undo = @history.can_undo()
 pub live can_redo = @history.can_redo()
 
 pub fn show_day(wanted: Day) { @chosen_day = wanted }
+
+pub fn show_season(wanted: Calendar) {
+  @chosen_season = wanted
+  @chosen_day = closing_day
+}
+
+pub fn open_next_season() {
+  @saved.read_again()
+  before = copy @farm
+  @saved.change(it => it.add_season())
+  @chosen_season = none
+  @chosen_day = 0
+  summary = "Opened {@calendar.title()} with the closing herd."
+  remember(before, summary)
+  toasts.show(summary, kind: :success)
+}
 
 // Why the edit would be refused, so that a form can say so before it's sent.
 pub fn objection_to(change: Edit) -> Text? {

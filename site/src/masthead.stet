@@ -1,15 +1,17 @@
 import icons { Icon }
 import ./board/pictures { Animal }
 import ./books
+import ./seasons { SeasonMenu }
 
 pub view Masthead() {
   <header class="masthead">
     <Animal class={:cows}/>
     <hgroup>
       <p>"Herd Class Tally"</p>
-      <h1>"{books.farm.name}, {books.calendar.title()}"</h1>
+      <h1>{books.farm.name}</h1>
     </hgroup>
     <div class="row tools">
+      <SeasonMenu/>
       <button
         class="icon"
         aria-label="Undo"

@@ -43,3 +43,18 @@ html, body { background: var(--paper) }
   border-radius: 50%;
   background: var(--tint);
 }
+
+.notice {
+  display: flex;
+  flex-wrap: wrap;
+  align-items: center;
+  gap: 0.4rem 1rem;
+  margin-bottom: 0.75rem;
+  padding: 0.4rem 0.5rem 0.4rem 1rem;
+  border-radius: 0.6rem;
+  background: color-mix(in srgb, var(--primary) 12%, var(--paper));
+}
+
+.notice.warns { background: color-mix(in srgb, var(--differs) 15%, var(--paper)) }
+.notice p { flex: 1 1 18rem }
+.notice button { background: var(--sheet) }

@@ -14,6 +14,8 @@ pub fn Calendar.around(date: Date) -> Calendar? {
   Calendar { year: try Year.of(if date.month >= 6 { date.year } else { date.year - 1 }) }
 }
 
+pub fn Calendar.next(self) -> Calendar? { Calendar { year: try Year.of(@year + 1) } }
+
 pub fn Calendar.title(self) -> Text { "{@year}/{((@year + 1) % 100).zero_pad(2)}" }
 
 pub fn Calendar.opens(self) -> Date { Date { year: @year, month: 6, day: 1 } }

@@ -10,7 +10,8 @@ pub const closing_day = 365
 pub type Day = Int where 0 <= it <= closing_day
 
 // The limit is far above any farm's herd, and catches a number that's typed in the wrong field.
-pub type Head = Int where 1 <= it <= 99_999, "Enter a whole number from 1 to 99,999."
+pub const max_head = 99_999
+pub type Head = Int where 1 <= it <= max_head, "Enter a whole number from 1 to 99,999."
 
 pub type Arrival = opening | born | bought | found
 pub type Departure = sold | died | missing

@@ -1,0 +1,46 @@
+import test_tabs { BrowserTab, css, open_tab }
+import ./helpers { class_totals, record_move }
+
+with test_tabs
+
+fn open_second_season() -> BrowserTab {
+  tab = open_tab("/")
+  tab.click("Season 2025/26")
+  tab.click("Carry the herd into 2026/27")
+  tab
+}
+
+fn lose_a_bull_last_season(tab: BrowserTab) {
+  tab.click("Season 2026/27")
+  tab.click("2025/26")
+  record_move(tab, "Jersey bulls", "Died", 1, "2026-05-01")
+  tab.click("Season 2025/26")
+  tab.click("2026/27")
+}
+
+test "a new season opens with the closing herd, which may all move up again" {
+  tab = open_second_season()
+  expect tab.value("Board date") == "2026-06-01" and tab.is_visible("5 to count")
+  expect class_totals(tab) == ["90", "78", "68", "309", "4"]
+  tab.click("Yearly move up")
+  tab.click("Move up 236 head")
+  expect class_totals(tab) == ["0", "90", "72", "377", "10"]
+  expect tab.is_visible("549 head owned, 160 of them away")
+}
+
+test "a late change to last season is noticed, and can be carried forward" {
+  tab = open_second_season()
+  lose_a_bull_last_season(tab)
+  expect tab.is_visible("This season's opening count of bulls isn't what 2025/26 closed with.")
+  tab.click("Carry forward again")
+  expect class_totals(tab) == ["90", "78", "68", "309", "3"]
+  expect not tab.is_visible("Carry forward again")
+}
+
+test "carrying forward again is refused if this season has sold those animals" {
+  tab = open_second_season()
+  lose_a_bull_last_season(tab)
+  record_move(tab, "Jersey bulls", "Sold", 4, "2026-07-01")
+  tab.click("Carry forward again")
+  expect tab.has_text(css(".toasts"), "That would leave Jersey bulls 1 head short on 1 Jul 2026")
+}
