@@ -6,6 +6,7 @@ import ./board/board { Board }
 import ./board/timeline { Timeline }
 import ./board/toolbar { Toolbar }
 import ./books
+import ./files { SampleNotice }
 import ./forms/forms { OpenForm }
 import ./journal { Journal }
 import ./masthead { Masthead }
@@ -52,6 +53,7 @@ view Page() {
       }
     </tabs.Tabs>
     <main>
+      <SampleNotice/>
       <OutOfStepNotice/>
       <tabs.Panel id="screens">
         match @screen {

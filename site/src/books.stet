@@ -28,6 +28,7 @@ pub live calendar = @season.calendar
 pub live ledger = @season.ledger
 pub live day: Day = min(@chosen_day, @calendar.last_day())
 pub live cards = @ledger.cards(@day)
+pub live is_unreadable = @saved.is_unreadable
 pub live can_undo = @history.can_undo()
 pub live can_redo = @history.can_redo()
 
@@ -45,6 +46,16 @@ pub fn open_next_season() {
   @chosen_season = none
   @chosen_day = 0
   summary = "Opened {@calendar.title()} with the closing herd."
+  remember(before, summary)
+  toasts.show(summary, kind: :success)
+}
+
+pub fn replace_farm(other: Farm, summary: Str) {
+  @saved.read_again()
+  before = copy @farm
+  @saved.set(other)
+  @chosen_season = none
+  @chosen_day = if @ledger.moves.is_empty() { 0 } else { closing_day }
   remember(before, summary)
   toasts.show(summary, kind: :success)
 }

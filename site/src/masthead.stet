@@ -1,6 +1,7 @@
 import icons { Icon }
 import ./board/pictures { Animal }
 import ./books
+import ./files { BooksMenu }
 import ./seasons { SeasonMenu }
 
 pub view Masthead() {
@@ -12,6 +13,7 @@ pub view Masthead() {
     </hgroup>
     <div class="row tools">
       <SeasonMenu/>
+      <BooksMenu/>
       <button
         class="icon"
         aria-label="Undo"

@@ -4,6 +4,7 @@ import ../rules/counts { Card }
 import ../rules/moves { Change, Move }
 import ./aging_form { AgingForm }
 import ./arrival_form { ArrivalDraft, ArrivalForm }
+import ./farm_form { FarmForm }
 import ./move_form { MoveForm, usual_head }
 
 pub type Form =
@@ -13,6 +14,7 @@ pub type Form =
   | recorded(Move)
   | arrival(ArrivalDraft)
   | aging
+  | farm
 
 var current: Form? = none
 
@@ -34,6 +36,7 @@ pub view OpenForm() {
   form = @current else return
 
   match form {
+    :farm => <FarmForm on.close={close()}/>
     :aging => <AgingForm on.close={close()}/>
     :arrival(draft) => <ArrivalForm draft={draft} original={none} on.close={close()}/>
     :new_entry(draft) => <MoveForm draft={draft} on.close={close()}/>

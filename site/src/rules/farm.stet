@@ -10,10 +10,12 @@ pub data Season {
   calendar: Calendar,
   ledger: Ledger = Ledger(),
   count: PaddockCount = PaddockCount {},
-}
+} where every move in ledger.moves { move.day <= calendar.last_day() }
 
-// The seasons are oldest first.
-pub data Farm { name: Text, seasons: List<Season>, is_sample: Bool = false } where seasons.size > 0
+pub data Farm { name: Text, seasons: List<Season>, is_sample: Bool = false }
+  where seasons.size > 0 and every at in 1..seasons.size {
+    seasons[at].calendar.year == seasons[at - 1].calendar.year + 1
+  }
 
 pub Season is Json
 pub Farm is Json
