@@ -4,6 +4,7 @@
 @import "./styles/timeline.css";
 @import "./styles/forms.css";
 @import "./styles/tally.css";
+@import "./styles/print.css";
 
 @palette { color: #2c6a45; gray: warm }
 

@@ -1,4 +1,5 @@
 // The rows of the year-end table, which the page and the spreadsheet share.
+import csv
 import ./farm { Season }
 import ./herd { Class }
 import ./moves { closing_day }
@@ -46,4 +47,19 @@ pub fn counted_row(season: Season) -> Row {
 
 pub fn difference_row(season: Season) -> Row {
   row_of("Counted less books", class => difference(season.ledger, season.count, class))
+}
+
+pub fn spreadsheet(farm_name: Str, season: Season) -> Text {
+  var writer = csv.Writer.for_people(',')
+  writer.write_row(
+    ["{farm_name} {season.calendar.title()}"] + Class.all.map(class => "{class.title}") + ["Herd"]
+  )
+  totals = [closing_row(season), away_row(season), counted_row(season), difference_row(season)]
+  for row in lines_in_use(season).map(line => line_row(season, line)) + totals {
+    figures = (row.figures + [row.total()]).map(head => head.map(it => "{it}") else "")
+    writer.write_row([row.title] + figures)
+  }
+
+  // Without this mark, Excel garbles the macrons in a name.
+  "\u{feff}{writer.take_text()}"
 }

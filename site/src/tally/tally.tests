@@ -61,3 +61,17 @@ test "a count is saved, a blank isn't zero, and nonsense is turned down" {
   open_tally(tab)
   expect differences(tab) == ["−14", "+14", "0", "0", "", ""]
 }
+
+test "the spreadsheet has the table's figures" {
+  tab = open_tab("/")
+  open_tally(tab)
+  tab.click("Download CSV")
+  file = tab.downloads()[0]
+  expect file.name == "Tōtara Flats tally 2026-05-31.csv"
+  lines = file.text().replace("\"", "").lines()
+  expect lines.size == 12
+  expect lines[0].ends_with("Tōtara Flats 2025/26,Calves,Yearlings,Older heifers,Cows,Bulls,Herd")
+  expect lines[5] == "Sold,257,0,0,50,5,312"
+  expect lines[8] == "Closing count,90,78,68,309,4,549"
+  expect lines[11] == "Counted less books,-14,14,0,-13,0,-13"
+}
