@@ -57,7 +57,7 @@ pub view Journal() {
           "date" => "{books.calendar.label(move.day)}"
           "class" => <span class="class-dot of-{move.group.class.name}">{row.class}</span>
           "kind" => "{row.outcome}"
-          "actions" => <Actions move={move}/>
+          "actions" => <span class="entry-actions"><Actions move={move}/></span>
           else => "{@table.cell_text(row, field)}"
         }
       }

@@ -32,7 +32,9 @@ html, body { background: var(--paper) }
 .app [role=tabpanel] { margin: 0; padding: 0 }
 
 .leaf { min-width: 0; padding: 1rem 1.25rem; border-radius: 0.75rem; background: var(--sheet); box-shadow: 0 1px 3px #0002 }
-.journal { display: grid; grid-template-columns: minmax(0, 1fr); gap: 0.75rem }
+.journal { --background: var(--sheet); display: grid; grid-template-columns: minmax(0, 1fr); gap: 0.75rem }
+.entry-actions { display: inline-flex; gap: 0.25rem; margin-block: -0.4rem; vertical-align: middle }
+.journal .entry-actions button { margin: 0 }
 
 .class-dot::before {
   content: "";
@@ -56,5 +58,5 @@ html, body { background: var(--paper) }
 }
 
 .notice.warns { background: color-mix(in srgb, var(--differs) 15%, var(--paper)) }
-.notice p { flex: 1 1 18rem }
+.notice p { flex: 1 1 18rem; margin: 0 }
 .notice button { background: var(--sheet) }

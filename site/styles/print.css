@@ -1,5 +1,5 @@
 @media print {
-  :root { --paper: #fff; --sheet: #fff }
+  html:root { --paper: #fff; --sheet: #fff }
   .app { --gutter: 0 }
   .app :is(.tools, .screens, .toolbar, .toasts, .notice button, .tally header button, .findings button) { display: none }
   .masthead { --tint: #000; background: none }

@@ -1,10 +1,10 @@
 .tally { display: grid; grid-template-columns: minmax(0, 1fr) 26rem; align-items: start; gap: 1.25rem }
-.tally h2 { font-size: 1.3rem }
+.tally h2 { font: 700 1.4rem var(--font-heading) }
 .tally header { display: flex; flex-wrap: wrap; align-items: center; gap: 0.5rem }
 .tally hgroup { flex: 1 1 14rem }
 .scrolls { overflow-x: auto }
 
-.statement { width: 100%; font-variant-numeric: tabular-nums }
+.statement { width: 100%; border-collapse: collapse; font-variant-numeric: tabular-nums }
 .statement :is(th, td) { height: auto; padding: 0.35rem 0.6rem; border: 0; text-align: right; vertical-align: middle; white-space: nowrap }
 .statement th { color: inherit; font-size: inherit }
 .statement th[scope=row] { position: sticky; left: 0; background: var(--row, var(--sheet)); font-weight: inherit; text-align: left }
@@ -35,7 +35,7 @@
 .findings > h2 { margin-top: 1rem }
 .finding { display: grid; gap: 0.4rem }
 .finding h3 { font: 600 0.95rem/1.35 var(--font-sans); overflow-wrap: anywhere; text-wrap: wrap }
-.findings p { color: var(--muted-foreground) }
+.findings p { margin: 0; color: var(--muted-foreground) }
 .finding .row { --gap: 0.4rem; margin-top: 0.3rem }
 
 .all-clear { display: grid; justify-items: center; gap: 0.5rem; padding-block: 2rem; text-align: center }
@@ -45,6 +45,13 @@
   .tally { grid-template-columns: minmax(0, 1fr) }
 }
 
-@media (width < 40rem) {
-  .statement th[scope=row] { min-width: 8rem; padding-left: 0; white-space: normal }
+/* On a phone, a row's title goes above its figures, so that every class stays in view. */
+@media screen and (width < 46rem) {
+  .tally > .leaf { padding-inline: 0.6rem }
+  .statement tr { display: grid; grid-template-columns: repeat(6, minmax(0, 1fr)) }
+  .statement :is(th, td) { padding: 0.2rem 0.45rem }
+  .statement thead td { display: none }
+  .statement thead th { align-content: end; width: auto; padding-inline: 0 0.2rem; font-size: 0.7rem; white-space: normal }
+  .statement th[scope=row] { grid-column: 1 / -1; padding-bottom: 0; font-size: 0.8rem }
+  .statement input { width: 100%; padding-inline: 0.3rem }
 }
