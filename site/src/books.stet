@@ -19,7 +19,8 @@ var latest_summary = ""
 var chosen_season: Calendar? = none
 var chosen_day: Day = closing_day
 
-// After another tab has saved, Undo would erase its work.
+// After another tab has saved, Undo would erase its work. That news can come late, so each change
+// here begins by reading the slot again.
 live saved = storage.slot("farm", sample_farm(), area: :unsent, on.outside_change: @history.clear())
 
 pub live farm = @saved.value
@@ -47,7 +48,7 @@ pub fn open_next_season() {
   @chosen_day = 0
   summary = "Opened {@calendar.title()} with the closing herd."
   remember(before, summary)
-  toasts.show(summary, kind: :success)
+  announce(summary)
 }
 
 pub fn replace_farm(other: Farm, summary: Str) {
@@ -57,7 +58,7 @@ pub fn replace_farm(other: Farm, summary: Str) {
   @chosen_season = none
   @chosen_day = if @ledger.moves.is_empty() { 0 } else { closing_day }
   remember(before, summary)
-  toasts.show(summary, kind: :success)
+  announce(summary)
 }
 
 // Why the edit would be refused, so that a form can say so before it's sent.
@@ -70,7 +71,7 @@ pub fn objection_to(change: Edit) -> Text? {
 // Makes the edit and says so, or else says why not and returns false.
 pub fn apply(change: Edit, summary: Str) -> ignorable Bool {
   is_saved = save(change, summary)
-  if is_saved { toasts.show(summary, kind: :success) }
+  if is_saved { announce(summary) }
   is_saved
 }
 
@@ -94,6 +95,11 @@ fn save(change: Edit, summary: Str) -> Bool {
   true
 }
 
+// If the browser wouldn't save the change, the slot shows a notice of its own.
+fn announce(summary: Str) {
+  if not @saved.has_failed { toasts.show(summary, kind: :success) }
+}
+
 fn remember(before: Farm, summary: Str) {
   if before == @farm { return }
   @history.record(Version { farm: before, summary: @latest_summary })
@@ -101,6 +107,7 @@ fn remember(before: Farm, summary: Str) {
 }
 
 pub fn undo_change() {
+  @saved.read_again()
   var version = Version { farm: @farm, summary: @latest_summary }
   if not @history.undo(edit version) { return }
   toasts.show("Undone. {@latest_summary}")
@@ -108,6 +115,7 @@ pub fn undo_change() {
 }
 
 pub fn redo_change() {
+  @saved.read_again()
   var version = Version { farm: @farm, summary: @latest_summary }
   if not @history.redo(edit version) { return }
   toasts.show("Redone. {version.summary}")

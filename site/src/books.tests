@@ -1,4 +1,4 @@
-import test_tabs { open_tab }
+import test_tabs { css, open_tab }
 import ./helpers { class_totals, fill_move, record_move }
 
 with test_tabs
@@ -26,4 +26,21 @@ test "two tabs can't both move the same animals up, or undo each other's work" {
   first.click("Cancel")
   expect first.is_disabled("Undo")
   expect class_totals(first) == ["76", "92", "68", "299", "4"]
+}
+
+test "Undo doesn't erase a save that this tab hasn't heard of yet" {
+  tab = open_tab("/")
+  record_move(tab, "Milkers", "Sold", 10, "2026-05-31")
+  newer = (tab.stored(:unsent, "farm") else "").replace(`"head":10,`, `"head":11,`)
+  tab.store(:unsent, "farm", newer, is_heard: false)
+  tab.click("Undo")
+  expect class_totals(tab)[3] == "298"
+}
+
+test "an entry that couldn't be saved isn't announced as if it had been" {
+  tab = open_tab("/")
+  tab.set_storage_full(true)
+  record_move(tab, "Milkers", "Sold", 10, "2026-05-31")
+  expect not tab.is_visible("Milkers: 10 sold on 31 May 2026.")
+  expect tab.has_text(css("body"), "Your changes couldn't be saved on this device.")
 }
