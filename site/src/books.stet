@@ -64,7 +64,17 @@ pub fn replace_farm(other: Farm, summary: Str) {
 // Why the edit would be refused, so that a form can say so before it's sent.
 pub fn objection_to(change: Edit) -> Text? {
   var trial = copy @season
-  trial.apply(change) catch refusal { return explain(refusal, @calendar) }
+  trial.apply(change) catch refusal {
+    is_in_journal = refusal is :short(move, _) and @ledger.moves.has(move)
+    advice = if is_in_journal {
+      " If that entry is wrong, change it in the journal first."
+    } else {
+      ""
+    }
+
+    return explain(refusal, @calendar) + advice
+  }
+
   none
 }
 

@@ -73,6 +73,11 @@ pub view ArrivalForm(draft: ArrivalDraft, original: Move?, on.close) {
         </label>
       }
     </fieldset>
+    if @arrival == :found {
+      <p class="muted">
+        "If they were recorded as missing this season, change that entry in the journal instead."
+      </p>
+    }
     <div class="pair">
       <label>
         "Group's name"

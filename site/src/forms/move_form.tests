@@ -30,7 +30,8 @@ test "a backdated death is refused if a later move needs the animal" {
   tab = open_tab("/")
   fill_move(tab, "Empties", "Died", 10, "2026-03-01")
   expect tab.is_visible(
-    "That would leave Empties 1 head short on 18 Mar 2026, with 29 sold that day."
+    "That would leave Empties 1 head short on 18 Mar 2026, with 29 sold that day. "
+      + "If that entry is wrong, change it in the journal first."
   )
   expect tab.is_disabled("Record")
   tab.press_in("How many", "enter")

@@ -59,8 +59,8 @@ fn may_be_left_out(card: Card, cards: [Card], count: PaddockCount) -> Bool {
 
 fn best_whole_fit(suspects: [Suspect], gaps: Gaps, count: PaddockCount) -> Suggestion? {
   if size_of(gaps) == 0 { return none }
-  possible =
-    combinations(suspects).filter(it => fits(it, gaps) and corrected_count(it, copy count) is not none)
+  possible = combinations(suspects)
+    .filter(it => fits(it, gaps) and corrected_count(it, copy count) is not none)
   possible.min_by(suggestion => {
     after = gaps_after(suggestion, copy gaps)
     (-settled(gaps, after), suggestion.size, suggestion.sum(it => it.doubt()), size_of(after))
