@@ -86,3 +86,12 @@ fn add_to(edit cards: Map<Group, Card>, group: Group, gain: Int) {
 pub proof fn shifts_and_splits_change_no_class(move: Move, class: Class) {
   claim if move.change is :shift(_) | :split(_) { gain_of_class(move, class) == 0 }
 }
+
+// No move between classes makes an animal or loses one.
+pub proof fn only_arrivals_and_departures_change_the_herd(move: Move) {
+  claim Class.all.sum(class => gain_of_class(move, class)) == match move.change {
+    :arrive(_) => Int(move.head)
+    :leave(_) => -Int(move.head)
+    else => 0
+  }
+}
