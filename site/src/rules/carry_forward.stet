@@ -14,16 +14,11 @@ pub fn opening_after(ledger: Ledger) -> List<Move> {
   var moves = List<Move>()
   cards = ledger.cards(closing_day)
   for at, card in cards {
-    invariant every class: Class {
-      line_total(moves, :opening, class) == head_of_class(cards[..at], class)
-    }
-
     group = Group { ..card.group, standing: :carried_in }
 
     // Several entries can add up to a card that's too large for one.
     var carried = 0
     while carried < card.head {
-      invariant 0 <= carried <= card.head
       invariant every class: Class {
         line_total(moves, :opening, class)
           == head_of_class(cards[..at], class) + if class == group.class { carried } else { 0 }

@@ -1,8 +1,6 @@
 // A season's moves. Every change to them comes through here, and is refused if it breaks a rule.
 import json { Json }
-import ./counts {
-  Card, all_cards, class_count, count_group, gain_of_group, group_count, head_of_class,
-}
+import ./counts { Card, all_cards, class_count, count_group, group_count, head_of_class }
 import ./herd { Class, Group }
 import ./moves { Move, is_allowed }
 
@@ -48,7 +46,8 @@ pub fn Ledger.of(take moves: List<Move>) -> Ledger {
   Ledger { moves }
 }
 
-// A count can only fall on a day when animals leave its group.
+// A count can only fall on a day when animals leave its group. On any other day, it's at least what
+// it was the day before.
 proof fn only_departures_need_checking(moves: [Move], group: Group, day: Int) {
   require every move in moves {
     if move.source() is some(source) { group_count(moves, source, move.day) >= 0 }
@@ -58,11 +57,6 @@ proof fn only_departures_need_checking(moves: [Move], group: Group, day: Int) {
 
   if day >= 0 and not moves.any(move => move.day == day and move.source() == group) {
     only_departures_need_checking(moves, group, day - 1)
-    sum_le(
-      moves,
-      move => if move.day <= day - 1 { gain_of_group(move, group) } else { 0 },
-      move => if move.day <= day { gain_of_group(move, group) } else { 0 },
-    )
   }
 }
 

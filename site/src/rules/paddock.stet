@@ -42,7 +42,6 @@ pub fn verdict(ledger: Ledger, count: PaddockCount) -> Verdict {
 
   var differing = 0, uncounted = 0
   for at, class in Class.all {
-    invariant differing >= 0 and uncounted >= 0
     invariant (differing + uncounted == 0) == every done in Class.all[..at] {
       count.total(done) == class_count(ledger.moves, done, closing_day)
     }
