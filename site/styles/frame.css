@@ -15,9 +15,9 @@ html, body { background: var(--paper) }
 }
 
 .masthead .animal .patch { fill: #6f8f72 }
-.masthead hgroup { display: block; flex: 1 1 12rem; min-width: 0 }
+.masthead > hgroup { display: block; flex: 1 1 12rem; min-width: 0 }
 .masthead h1 { color: #fffaf0; font-size: 1.4rem; overflow-wrap: anywhere }
-.masthead hgroup p { color: #b9d2b6; font-size: 0.8rem }
+.masthead > hgroup p { color: #b9d2b6; font-size: 0.8rem }
 
 .tools > button { border-color: #fff3; background: #ffffff14; color: #fffaf0 }
 .tools > button:hover:enabled { background: #fff3 }

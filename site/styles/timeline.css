@@ -31,6 +31,7 @@
   margin: 0;
   appearance: none;
   background: none;
+  border-radius: 0;
   cursor: ew-resize;
 }
 
