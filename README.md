@@ -30,7 +30,7 @@ These are proved, for every set of books.
 | The books are said to agree only when all five classes have been counted, and each one matches. | paddock.stet |
 | The opening stock that's carried forward equals last season's closing count, in every class. | carry_forward.stet |
 
-The rest is only tested. That includes all that's drawn, such as which lines the table shows as arrivals and departures, its Herd column, its differences and the CSV. It also includes the suggestions, finding the groups that are due to move up, turning dates into days, dragging, the forms, Undo, saving, two tabs at once, and reading backups. The largest farm tested has three seasons of 1,500 entries.
+The rest is only tested. That includes all that's drawn, such as which lines the table shows as arrivals and departures, its Herd column, its differences and the CSV. It also includes the suggestions, finding the groups that are due to move up, putting the carried stock into the next season, turning dates into days, dragging, the forms, Undo, saving, two tabs at once, and reading backups. The largest farm tested has three seasons of 1,500 entries.
 
 ## Decisions where the brief is silent
 
