@@ -54,3 +54,12 @@ test "saving an entry as it is changes nothing" {
   tab.click("Save")
   expect tab.count(css("dialog")) == 0 and tab.is_disabled("Undo")
 }
+
+test "each entry is filed under what happened" {
+  (kind, entries) = each(("Moved up", 4), ("Grazing", 2), ("Sold", 6))
+  tab = open_tab("/")
+  tab.click("Journal")
+  tab.click(css("button:not(table button)", showing: "What happened"))
+  tab.click(css("label", showing: kind))
+  expect tab.count(css(".entry-actions")) == entries
+}

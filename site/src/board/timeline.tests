@@ -38,4 +38,7 @@ test "the chart stacks each class's count on those after it" {
   calves = tab.attribute(css(".chart .of-calves"), "d") else ""
   expect calves.starts_with("M0 0H0V-526H30V-526H49V-526H68V-692")
   expect calves.ends_with("H334V-549H365V0Z")
+
+  // 1 December is 183 days into the 365.
+  expect (tab.attribute(css(".months span", text: "Dec"), "style") else "").contains("50.13")
 }

@@ -23,4 +23,8 @@ test "a backdated move up leaves the animals that die later, and a group can be 
   expect tab.is_enabled("Move up 12 head")
   tab.click("Autumn born: 12 from calves to yearlings")
   expect tab.is_disabled("Move up 0 head")
+  tab.click("Autumn born: 12 from calves to yearlings")
+  tab.click("Move up 12 head")
+  expect tab.value("Board date") == "2025-07-01"
+  expect class_totals(tab) == ["2", "90", "132", "298", "4"]
 }

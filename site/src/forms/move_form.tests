@@ -54,6 +54,8 @@ test "the number follows the choice and the date until one is typed" {
   expect tab.value("How many") == "9"
   tab.type("Date", "2026-03-01")
   expect tab.value("How many") == "38"
+  tab.click("Split")
+  expect tab.value("How many") == "19"
   tab.click("Died")
   expect tab.value("How many") == "1"
   tab.type("How many", "2")

@@ -78,3 +78,17 @@ test "extra animals can be recorded as found, at the season's end" {
   tab.click("Record")
   expect tab.is_visible("Strays: 2 found on 31 May 2026.") and differences(tab)[4] == "0"
 }
+
+test "a fix is dated 31 May, and takes no more than its group has" {
+  tab = open_tab("/")
+  tab.type("Board date", "2025-09-01")
+  open_tally(tab)
+  tab.click("Record the move up")
+  tab.click("Rule out")
+  tab.click("Record as missing")
+  tab.click("From Empties (9)")
+  expect tab.value("How many") == "9"
+  tab.click("Record")
+  tab.click("Journal")
+  expect tab.texts(css("tbody td:first-child"))[..3] == ["31 May 2026", "31 May 2026", "1 May 2026"]
+}
