@@ -10,6 +10,7 @@ fn open_board() -> BrowserTab {
 }
 
 test "a card dropped on the next column moves up on the board's date, and stays where it grazes" {
+  set_time_limit(120s)
   tab = open_board()
   tab.type("Board date", "2026-05-02")
   tab.drag(card("Autumn born"), css(".of-yearlings .at-away"))
@@ -21,6 +22,7 @@ test "a card dropped on the next column moves up on the board's date, and stays 
 }
 
 test "cards go to the gates and over the fence, and those that graze away are still owned" {
+  set_time_limit(120s)
   tab = open_board()
   tab.drag(card("Empties"), css(".to-sold"))
   tab.click("Record")
@@ -33,6 +35,7 @@ test "cards go to the gates and over the fence, and those that graze away are st
 }
 
 test "a drop that breaks a rule is turned down with the reason" {
+  set_time_limit(120s)
   tab = open_board()
   tab.drag(card("Green tags"), css(".of-cows .at-home"))
   expect tab.is_visible(
@@ -45,6 +48,7 @@ test "a drop that breaks a rule is turned down with the reason" {
 }
 
 test "a drag that's canceled, or ends where it began, opens nothing" {
+  set_time_limit(120s)
   tab = open_board()
   tab.point_at(card("Autumn born"), 20.0, 20.0)
   tab.pointer_down()

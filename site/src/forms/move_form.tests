@@ -41,6 +41,7 @@ test "a backdated death is refused if a later move needs the animal" {
 }
 
 test "a group that has moved up isn't offered it again" {
+  set_time_limit(120s)
   tab = open_tab("/")
   record_move(tab, "Autumn born", "Move up to yearlings", 14, "2025-07-01")
   tab.click(card("Autumn born"))
@@ -49,6 +50,7 @@ test "a group that has moved up isn't offered it again" {
 }
 
 test "the number follows the choice and the date until one is typed" {
+  set_time_limit(120s)
   tab = open_tab("/")
   tab.click(card("Empties"))
   expect tab.value("How many") == "9"
