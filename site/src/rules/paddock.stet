@@ -17,18 +17,37 @@ pub fn PaddockCount.get(self, class: Class, place: Place) -> Counted? {
 }
 
 pub fn PaddockCount.set(edit self, class: Class, place: Place, head: Counted?) {
+  claim every any_class: Class {
+    every any_place: Place {
+      @get(any_class, any_place)
+        == if any_class == class and any_place == place {
+          head
+        } else {
+          (old self).get(any_class, any_place)
+        }
+    }
+  }
+
   edit figures = if place == :home { @home } else { @away }
   if head is some(counted) { figures[class] = counted } else { _ = figures.swap_remove(class) }
 }
 
 // A blank counts as zero once the class's other figure has been entered.
 pub fn PaddockCount.total(self, class: Class) -> Int? {
+  claim (result is none) == every place: Place { @get(class, place) is none }
+  claim (result else 0) == Place.all.sum(place => Int(@get(class, place) else 0))
+
   if not @home.has(class) and not @away.has(class) { return none }
   (@home.get(class) else 0) + (@away.get(class) else 0)
 }
 
 // How many more the farmer counted than the books close with, or none if the class isn't counted.
 pub fn difference(ledger: Ledger, count: PaddockCount, class: Class) -> Int? {
+  claim (result is none) == (count.total(class) is none)
+  claim if result is some(gap) {
+    count.total(class) == class_count(ledger.moves, class, closing_day) + gap
+  }
+
   (try count.total(class)) - closing(ledger, class)
 }
 

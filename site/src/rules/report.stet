@@ -1,15 +1,19 @@
 // The rows of the year-end table, which the page and the spreadsheet share.
 import csv
+import ./counts { class_count }
 import ./farm { Season }
 import ./herd { Class }
-import ./moves { closing_day }
+import ./moves { Move, closing_day }
 import ./paddock { difference }
-import ./statement { Line, closing, figure }
+import ./statement { Line, Side, closing, every_class_reconciles, figure, line_total }
 
 // There's a figure for each of `Class.all`, which is none where the farmer hasn't counted.
 pub data Row { title: Text, figures: List<Int?> }
 
 pub fn Row.total(self) -> Int? {
+  claim (result is none) == @figures.has(none)
+  claim if result is some(total) { total == @figures.sum(head => head else 0) }
+
   if @figures.has(none) { none } else { @figures.sum(head => head else 0) }
 }
 
@@ -18,18 +22,60 @@ fn row_of(title: Str, head_of: fn(Class) -> Int?) -> Row {
 }
 
 pub fn line_row(season: Season, line: Line) -> Row {
+  claim result.title == line.title and result.figures.size == Class.all.size
+  claim every at, class in Class.all {
+    result.figures[at] == line_total(season.ledger.moves, line, class)
+  }
+
   row_of(line.title, class => figure(season.ledger, line, class))
+}
+
+spec fn side_total(moves: [Move], lines: [Line], side: Side, class: Class) -> Int {
+  lines.sum(line => if line.side == side { line_total(moves, line, class) } else { 0 })
 }
 
 // The rarer lines are left out while they have nothing on them.
 pub fn lines_in_use(season: Season) -> List<Line> {
-  Line.all.filter(
-    line => line is not :found | :missing | :corrected_in | :corrected_out
-      or line_row(season, line).total() != 0
-  )
+  spec moves = season.ledger.moves
+
+  // The lines that are shown add up, under the headings that they're shown under.
+  claim every class: Class {
+    side_total(moves, result, :opening, class)
+        + side_total(moves, result, :arrivals, class)
+        - side_total(moves, result, :departures, class)
+      == class_count(moves, class, closing_day)
+  } by {
+    every_class_reconciles(moves, class)
+  }
+
+  var lines = List<Line>()
+  for at, line in Line.all {
+    invariant every side: Side {
+      every class: Class {
+        side_total(moves, lines, side, class) == side_total(moves, Line.all[..at], side, class)
+      }
+    }
+
+    if not is_rare(line) or not is_blank(season, line) { lines.push(line) }
+  }
+
+  lines
+}
+
+fn is_rare(line: Line) -> Bool { line is :found | :missing | :corrected_in | :corrected_out }
+
+fn is_blank(season: Season, line: Line) -> Bool {
+  claim result == every class: Class { line_total(season.ledger.moves, line, class) == 0 }
+
+  Class.all.all(class => figure(season.ledger, line, class) == 0)
 }
 
 pub fn closing_row(season: Season) -> Row {
+  claim result.figures.size == Class.all.size
+  claim every at, class in Class.all {
+    result.figures[at] == class_count(season.ledger.moves, class, closing_day)
+  }
+
   row_of("Closing count", class => closing(season.ledger, class))
 }
 
@@ -42,10 +88,23 @@ pub fn away_row(season: Season) -> Row {
 }
 
 pub fn counted_row(season: Season) -> Row {
+  claim result.figures == Class.all.map(class => season.count.total(class))
+
   row_of("Farmer's total", class => season.count.total(class))
 }
 
 pub fn difference_row(season: Season) -> Row {
+  claim result.figures.size == Class.all.size
+  claim every at, class in Class.all {
+    (result.figures[at] is none) == (season.count.total(class) is none)
+  }
+
+  claim every at, class in Class.all {
+    if result.figures[at] is some(gap) {
+      season.count.total(class) == class_count(season.ledger.moves, class, closing_day) + gap
+    }
+  }
+
   row_of("Counted less books", class => difference(season.ledger, season.count, class))
 }
 

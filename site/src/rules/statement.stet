@@ -22,6 +22,23 @@ pub table Line  | title: Str               | side: Side {
 
 // Whether the move's animals are part of the class's figure on this line.
 pub fn is_on_line(move: Move, line: Line, class: Class) -> Bool {
+  // The table would still add up with a death on the Sold line, so this says what each line means.
+  spec enters = move.destination()?.class == class
+  spec leaves = move.source()?.class == class
+  claim result == match line {
+    :opening => enters and move.change == :arrive(:opening)
+    :born => enters and move.change == :arrive(:born)
+    :bought => enters and move.change == :arrive(:bought)
+    :found => enters and move.change == :arrive(:found)
+    :aged_in => enters and move.change is :move_up(_)
+    :corrected_in => enters and move.change is :move_back(_)
+    :sold => leaves and move.change == :leave(:sold)
+    :died => leaves and move.change == :leave(:died)
+    :missing => leaves and move.change == :leave(:missing)
+    :aged_out => leaves and move.change is :move_up(_)
+    :corrected_out => leaves and move.change is :move_back(_)
+  }
+
   is_own = move.group.class == class
   match move.change {
     :arrive(:opening) => is_own and line == :opening
@@ -54,6 +71,9 @@ pub fn figure(ledger: Ledger, line: Line, class: Class) -> Int {
 
 // The moves that a figure adds up, by date.
 pub fn moves_behind(ledger: Ledger, line: Line, class: Class) -> List<Move> {
+  claim is_permutation(result, ledger.moves.filter(move => is_on_line(move, line, class)))
+  claim every at in 1..result.size { result[at - 1].day <= result[at].day }
+
   ledger.moves.filter(move => is_on_line(move, line, class)).sorted_by(move => move.day)
 }
 

@@ -37,6 +37,13 @@ test "the rarer lines appear once they're used" {
   expect rows(tab, ".closing")[0] == "Closing count 89 78 73 304 4 548"
 }
 
+test "a bull that dies is shown as dead, and not as sold" {
+  tab = open_tab("/")
+  record_move(tab, "Jersey bulls", "Died", 1, "2026-05-31")
+  open_tally(tab)
+  expect rows(tab, ".departures")[..2] == ["Sold 257 – – 50 5 312", "Died 2 – – 3 1 6"]
+}
+
 test "a figure lists the entries behind it" {
   tab = open_tab("/")
   open_tally(tab)
