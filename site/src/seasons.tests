@@ -1,5 +1,5 @@
 import test_tabs { BrowserTab, css, open_tab }
-import ./helpers { class_totals, record_move }
+import ./helpers { class_totals, open_tally, record_move }
 
 with test_tabs
 
@@ -10,12 +10,26 @@ fn open_second_season() -> BrowserTab {
   tab
 }
 
+fn show_season(tab: BrowserTab, from: Str, to: Str) {
+  tab.click("Season {from}")
+  tab.click(to)
+}
+
 fn lose_a_bull_last_season(tab: BrowserTab) {
-  tab.click("Season 2026/27")
-  tab.click("2025/26")
+  show_season(tab, "2026/27", "2025/26")
   record_move(tab, "Jersey bulls", "Died", 1, "2026-05-01")
-  tab.click("Season 2025/26")
-  tab.click("2026/27")
+  show_season(tab, "2025/26", "2026/27")
+}
+
+fn add_calves(tab: BrowserTab, arrival: Str, head: Int, date: Str) {
+  tab.click("Add animals")
+  tab.click("Bought")
+  tab.type("Class", "Calves")
+  tab.click(css(".choices label", text: arrival))
+  tab.type("Group's name", "Pink tags")
+  tab.type("How many", "{head}")
+  tab.type("Date", date)
+  tab.click("Record")
 }
 
 test "a new season opens with the closing herd, which may all move up again" {
@@ -43,4 +57,25 @@ test "carrying forward again is refused if this season has sold those animals" {
   record_move(tab, "Jersey bulls", "Sold", 4, "2026-07-01")
   tab.click("Carry forward again")
   expect tab.has_text(css(".toasts"), "That would leave Jersey bulls 1 head short on 1 Jul 2026")
+}
+
+test "carrying forward again keeps what has been entered this season" {
+  arrival = each("Born", "Bought", "Found")
+  tab = open_second_season()
+  add_calves(tab, arrival, 7, "2026-08-01")
+  record_move(tab, "Milkers", "Sold", 10, "2026-09-01")
+  lose_a_bull_last_season(tab)
+  tab.click("Carry forward again")
+  expect class_totals(tab) == ["97", "78", "68", "299", "3"]
+}
+
+test "the farmer's count goes in the season that's showing" {
+  tab = open_second_season()
+  show_season(tab, "2026/27", "2025/26")
+  open_tally(tab)
+  tab.type("Bulls counted on the farm", "9")
+  tab.press("enter")
+  expect tab.texts(css(".counted .balance td")) == ["76", "92", "68", "296", "9", "541"]
+  show_season(tab, "2025/26", "2026/27")
+  expect tab.is_visible("5 to count")
 }

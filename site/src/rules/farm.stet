@@ -2,7 +2,7 @@
 import json { Json }
 import ./calendar { Calendar }
 import ./carry_forward { opening_after }
-import ./ledger { Ledger, Refusal }
+import ./ledger { Ledger, Refusal, keeps_the_rules }
 import ./moves { Move }
 import ./paddock { PaddockCount }
 
@@ -29,8 +29,36 @@ pub type Edit =
   // These take the place of all the opening stock.
   | reopen(List<Move>)
 
+// The entries that an edit asks for, or none if it's about an entry that isn't there.
+spec fn moves_after(moves: [Move], change: Edit) -> List<Move>? {
+  match change {
+    :record(added) => moves + added
+    :amend(move, amended) => moves.with_item_at(try moves.find(move), amended)
+    :delete(move) => moves.without(try moves.find(move))
+    :recount(_) => moves
+    :reopen(opening) => opening + moves.filter(move => move.change != :arrive(:opening))
+  }
+}
+
+spec fn is_acceptable(season: Season, change: Edit) -> Bool {
+  moves_after(season.ledger.moves, change) is some(wanted) and keeps_the_rules(wanted)
+}
+
+// Whether the edit is the one difference between the two.
+spec fn is_edited(before: Season, change: Edit, after: Season) -> Bool {
+  after.calendar == before.calendar
+    and moves_after(before.ledger.moves, change) == after.ledger.moves
+    and identical(after.count, if change is :recount(count) { count } else { before.count })
+}
+
 pub fn Season.apply(edit self, change: Edit) {
-  claim if fails { identical(self, old self) }
+  claim succeeds == is_acceptable(old self, change)
+  claim if fails { identical(self, old self) } else { is_edited(old self, change, self) }
+
+  // Carrying forward again loses none of the season's own births, purchases, sales or deaths.
+  claim if change is :reopen(_) {
+    every move in old @ledger.moves { move.change == :arrive(:opening) or @ledger.moves.has(move) }
+  }
 
   match change {
     :record(moves) => @ledger.record(moves)
@@ -45,6 +73,22 @@ pub fn Season.apply(edit self, change: Edit) {
 }
 
 pub fn Farm.apply(edit self, calendar: Calendar, change: Edit) {
+  claim succeeds == any season in old @seasons {
+    season.calendar == calendar and is_acceptable(season, change)
+  }
+
+  claim if fails { identical(self, old self) }
+  claim @name == old @name, @is_sample == old @is_sample, @seasons.size == old @seasons.size
+
+  // The edit goes in the season that's named, and no other is touched.
+  claim every at, season in old @seasons {
+    if succeeds and season.calendar == calendar {
+      is_edited(season, change, @seasons[at])
+    } else {
+      identical(season, @seasons[at])
+    }
+  }
+
   at = @seasons.find_where(season => season.calendar == calendar) else fail Refusal.gone
   @seasons[at].apply(change)
 }

@@ -70,7 +70,7 @@ pub fn Ledger.record(edit self, moves: [Move]) {
 
 // A move is found by what it says, since two that say the same are interchangeable.
 pub fn Ledger.amend(edit self, move: Move, amended: Move) {
-  claim if fails { identical(self, old self) }
+  claim if fails { identical(self, old self) } else { old @moves.has(move) }
   claim if (old @moves).find(move) is some(at) {
     wanted = (old @moves).with_item_at(at, amended)
     if keeps_the_rules(wanted) { succeeds and @moves == wanted } else { fails }
@@ -82,7 +82,7 @@ pub fn Ledger.amend(edit self, move: Move, amended: Move) {
 }
 
 pub fn Ledger.delete(edit self, move: Move) {
-  claim if fails { identical(self, old self) }
+  claim if fails { identical(self, old self) } else { old @moves.has(move) }
   claim if (old @moves).find(move) is some(at) {
     wanted = (old @moves).without(at)
     if keeps_the_rules(wanted) { succeeds and @moves == wanted } else { fails }
