@@ -41,9 +41,12 @@ pub fn show_season(wanted: Calendar) {
 }
 
 pub fn open_next_season() {
+  closing = copy @farm.latest().calendar
   @saved.read_again()
   before = copy @farm
-  @saved.change(it => it.add_season())
+
+  // Another tab may just have opened it.
+  @saved.change(it => if it.latest().calendar == closing { it.add_season() })
   @chosen_season = none
   @chosen_day = 0
   summary = "Opened {@calendar.title()} with the closing herd."
@@ -80,22 +83,30 @@ pub fn objection_to(change: Edit) -> Text? {
 
 // Makes the edit and says so, or else says why not and returns false.
 pub fn apply(change: Edit, summary: Str) -> ignorable Bool {
-  is_saved = save(change, summary)
+  is_saved = save(catch_up(), change, summary)
   if is_saved { announce(summary) }
   is_saved
 }
 
 // This says nothing, since the field already shows the figure.
 pub fn enter_count(class: Class, place: Place, head: Counted?) {
-  @saved.read_again()
+  shown = catch_up()
   var count = @season.count
   count.set(class, place, head)
-  _ = save(:recount(count), "Changed the count of {class.noun}.")
+  _ = save(shown, :recount(count), "Changed the count of {class.noun}.")
 }
 
-fn save(change: Edit, summary: Str) -> Bool {
+// Reads the slot again, and returns the season that was on the screen before that. An edit is meant
+// for that one, even if another tab has opened a later season.
+fn catch_up() -> Calendar {
+  shown = copy @calendar
+  @chosen_season = shown
   @saved.read_again()
-  (before, shown) = (copy @farm, @calendar)
+  shown
+}
+
+fn save(shown: Calendar, change: Edit, summary: Str) -> Bool {
+  before = copy @farm
   @saved.change(it => it.apply(shown, change)) catch refusal {
     toasts.show(explain(refusal, shown), kind: :error, duration: 10s)
     return false

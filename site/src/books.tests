@@ -1,5 +1,6 @@
-import test_tabs { css, open_tab }
-import ./helpers { class_totals, fill_move, record_move }
+import json
+import test_tabs { BrowserTab, css, open_tab }
+import ./helpers { class_totals, fill_move, open_tally, record_move }
 
 with test_tabs
 
@@ -43,4 +44,53 @@ test "an entry that couldn't be saved isn't announced as if it had been" {
   record_move(tab, "Milkers", "Sold", 10, "2026-05-31")
   expect not tab.is_visible("Milkers: 10 sold on 31 May 2026.")
   expect tab.has_text(css("body"), "Your changes couldn't be saved on this device.")
+}
+
+// Another tab carries the herd forward, and this one hasn't been told.
+fn open_next_season_unheard(tab: BrowserTab) {
+  var newer = sample_farm()
+  newer.add_season()
+  tab.store(:unsent, "farm", json.encode(newer), is_heard: false)
+}
+
+fn saved_farm(tab: BrowserTab) -> Farm {
+  json.try_decode<Farm>(tab.stored(:unsent, "farm") else "") else panic("no farm is saved")
+}
+
+test "an entry stays in its season if another tab has just opened the next" {
+  tab = open_tab("/")
+  fill_move(tab, "Milkers", "Sold", 10, "2026-05-10")
+  open_next_season_unheard(tab)
+  tab.click("Record")
+  expect saved_farm(tab).seasons.map(it => it.ledger.moves.count(move => move.head == 10)) == [1, 0]
+  expect tab.is_visible("Season 2025/26") and class_totals(tab)[3] == "299"
+}
+
+test "a count stays in its season if another tab has just opened the next" {
+  tab = open_tab("/")
+  open_tally(tab)
+  tab.type("Bulls counted on the farm", "9")
+  open_next_season_unheard(tab)
+  tab.press("enter")
+  expect saved_farm(tab).seasons.map(it => it.count.total(:bulls)) == [some(9), none]
+  expect saved_farm(tab).seasons[0].count.total(:cows) == 296
+}
+
+test "two tabs that both carry the herd forward open one season between them" {
+  tab = open_tab("/")
+  tab.click("Season 2025/26")
+  open_next_season_unheard(tab)
+  tab.click("Carry the herd into 2026/27")
+  expect saved_farm(tab).seasons.size == 2 and tab.is_visible("Season 2026/27")
+}
+
+test "an entry is refused if another tab has just started books for another year" {
+  tab = open_tab("/")
+  fill_move(tab, "Milkers", "Sold", 10, "2026-05-10")
+  var other = sample_farm()
+  other.seasons[0].calendar = Calendar { year: 2030 }
+  tab.store(:unsent, "farm", json.encode(other), is_heard: false)
+  tab.click("Record")
+  expect saved_farm(tab) == other
+  expect tab.has_text(css(".toasts"), "That entry is no longer in the books.")
 }
