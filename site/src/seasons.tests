@@ -79,3 +79,27 @@ test "the farmer's count goes in the season that's showing" {
   show_season(tab, "2025/26", "2026/27")
   expect tab.is_visible("5 to count")
 }
+
+test "a late purchase in last season is noticed too" {
+  tab = open_second_season()
+  show_season(tab, "2026/27", "2025/26")
+  add_calves(tab, "Bought", 7, "2026-05-01")
+  show_season(tab, "2025/26", "2026/27")
+  expect tab.is_visible("This season's opening count of calves isn't what 2025/26 closed with.")
+  tab.click("Carry forward again")
+  expect class_totals(tab) == ["97", "78", "68", "309", "4"]
+}
+
+test "a third season opens with the second's closing herd, and is checked against it" {
+  tab = open_second_season()
+  record_move(tab, "Milkers", "Sold", 10, "2026-09-01")
+  tab.click("Season 2026/27")
+  tab.click("Carry the herd into 2027/28")
+  expect class_totals(tab) == ["90", "78", "68", "299", "4"]
+  expect not tab.is_visible("Carry forward again")
+  show_season(tab, "2027/28", "2026/27")
+  record_move(tab, "Jersey bulls", "Died", 1, "2027-05-01")
+  show_season(tab, "2026/27", "2027/28")
+  tab.click("Carry forward again")
+  expect class_totals(tab) == ["90", "78", "68", "299", "3"]
+}

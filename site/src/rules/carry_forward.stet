@@ -1,27 +1,64 @@
 // One season's closing herd is the next one's opening herd.
-import ./counts { class_count, head_of_class }
-import ./herd { Class, Group }
+import ./counts { Card, class_count, group_count, head_of_class, head_of_group }
+import ./herd { Class, Group, Standing }
 import ./ledger { Ledger }
 import ./moves { Move, closing_day, max_head }
 import ./statement { closing, figure, line_total }
 
-// In the new season, every animal may move up once more.
+// How many of the cards' animals open the next season in this group. They keep their name, class,
+// sex and place, and may all move up once more.
+spec fn carried_into(cards: [Card], group: Group) -> Int {
+  if group.standing != :carried_in { return 0 }
+  Standing.all.sum(standing => head_of_group(cards, Group { ..group, standing }))
+}
+
+// Whether `opening` is the herd that `earlier` closed with, and nothing else.
+pub spec fn is_carried_from(earlier: [Move], opening: [Move]) -> Bool {
+  (every move in opening { move.day == 0 and move.change == :arrive(:opening) })
+    and (every class: Class {
+      line_total(opening, :opening, class) == class_count(earlier, class, closing_day)
+    })
+    and every group: Group {
+      group_count(opening, group, 0)
+        == if group.standing == :carried_in {
+          Standing.all.sum(
+            standing => group_count(earlier, Group { ..group, standing }, closing_day)
+          )
+        } else {
+          0
+        }
+    }
+}
+
 pub fn opening_after(ledger: Ledger) -> List<Move> {
-  claim every class: Class {
-    line_total(result, :opening, class) == class_count(ledger.moves, class, closing_day)
-  }
+  claim is_carried_from(ledger.moves, result)
 
   var moves = List<Move>()
   cards = ledger.cards(closing_day)
   for at, card in cards {
+    invariant every move in moves { move.day == 0 and move.change == :arrive(:opening) }
+    invariant every class: Class {
+      line_total(moves, :opening, class) == head_of_class(cards[..at], class)
+    }
+
+    invariant every other: Group {
+      group_count(moves, other, 0) == carried_into(cards[..at], other)
+    }
+
     group = Group { ..card.group, standing: :carried_in }
 
     // Several entries can add up to a card that's too large for one.
     var carried = 0
     while carried < card.head {
+      invariant every move in moves { move.day == 0 and move.change == :arrive(:opening) }
       invariant every class: Class {
         line_total(moves, :opening, class)
           == head_of_class(cards[..at], class) + if class == group.class { carried } else { 0 }
+      }
+
+      invariant every other: Group {
+        group_count(moves, other, 0)
+          == carried_into(cards[..at], other) + if other == group { carried } else { 0 }
       }
 
       head = min(card.head - carried, max_head)
@@ -35,5 +72,11 @@ pub fn opening_after(ledger: Ledger) -> List<Move> {
 
 // The classes that don't open as the season before closed, as after a late change to that one.
 pub fn classes_out_of_step(earlier: Ledger, later: Ledger) -> List<Class> {
+  claim every class: Class {
+    result.has(class)
+      == (line_total(later.moves, :opening, class)
+        != class_count(earlier.moves, class, closing_day))
+  }
+
   Class.all.filter(class => closing(earlier, class) != figure(later, :opening, class))
 }

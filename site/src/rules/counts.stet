@@ -52,9 +52,17 @@ pub spec fn head_of_class(cards: [Card], class: Class) -> Int {
   cards.sum(card => if card.group.class == class { card.head } else { 0 })
 }
 
+pub spec fn head_of_group(cards: [Card], group: Group) -> Int {
+  cards.sum(card => if card.group == group { card.head } else { 0 })
+}
+
 // Every group that has been used by the end of the day, including those that are now empty.
 pub fn all_cards(moves: [Move], day: Int) -> List<Card> {
   claim every card in result { card.head == group_count(moves, card.group, day) }
+  claim every group: Group {
+    head_of_group(result, group) == group_count(moves, group, day)
+  }
+
   claim every class: Class {
     head_of_class(result, class) == class_count(moves, class, day)
   }
@@ -64,6 +72,10 @@ pub fn all_cards(moves: [Move], day: Int) -> List<Card> {
     invariant every group, card in cards { card.group == group }
     invariant every group: Group {
       (cards.get(group)?.head else 0) == group_count(moves[..at], group, day)
+    }
+
+    invariant every group: Group {
+      head_of_group(cards.values(), group) == group_count(moves[..at], group, day)
     }
 
     invariant every class: Class {

@@ -1,7 +1,8 @@
 // All that's saved about a farm.
 import json { Json }
 import ./calendar { Calendar }
-import ./carry_forward { opening_after }
+import ./carry_forward { is_carried_from, opening_after }
+import ./herd { Class }
 import ./ledger { Ledger, Refusal, keeps_the_rules }
 import ./moves { Move }
 import ./paddock { PaddockCount }
@@ -96,6 +97,16 @@ pub fn Farm.apply(edit self, calendar: Calendar, change: Edit) {
 pub fn Farm.latest(self) -> read Season { @seasons[@seasons.size - 1] }
 
 pub fn Farm.add_season(edit self) {
+  spec earlier = old @seasons
+  spec last = earlier[earlier.size - 1]
+  claim @name == old @name, @is_sample == old @is_sample
+  claim @seasons.size == earlier.size + if last.calendar.year < 9998 { 1 } else { 0 }
+  claim identical(@seasons[..earlier.size], earlier)
+  claim every added in @seasons[earlier.size..] {
+    is_carried_from(last.ledger.moves, added.ledger.moves)
+      and every class: Class { added.count.total(class) is none }
+  }
+
   calendar = @latest().calendar.next() else return
   ledger = Ledger.of(opening_after(@latest().ledger)) catch _ {
     panic("opening stock alone breaks no rule")

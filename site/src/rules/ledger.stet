@@ -1,6 +1,8 @@
 // A season's moves. Every change to them comes through here, and is refused if it breaks a rule.
 import json { Json }
-import ./counts { Card, all_cards, class_count, count_group, group_count, head_of_class }
+import ./counts {
+  Card, all_cards, class_count, count_group, group_count, head_of_class, head_of_group,
+}
 import ./herd { Class, Group }
 import ./moves { Move, is_allowed }
 
@@ -99,6 +101,10 @@ pub fn Ledger.cards(self, day: Int) -> List<Card> {
     0 < card.head and card.head == group_count(@moves, card.group, day)
   }
 
+  claim every group: Group {
+    head_of_group(result, group) == group_count(@moves, group, day)
+  }
+
   claim every class: Class {
     head_of_class(result, class) == class_count(@moves, class, day)
   }
@@ -108,6 +114,10 @@ pub fn Ledger.cards(self, day: Int) -> List<Card> {
   var cards = List<Card>()
   every_card = all_cards(@moves, day)
   for at, card in every_card {
+    invariant every group: Group {
+      head_of_group(cards, group) == head_of_group(every_card[..at], group)
+    }
+
     invariant every class: Class {
       head_of_class(cards, class) == head_of_class(every_card[..at], class) >= 0
     }
