@@ -1,0 +1,73 @@
+import ./counts { all_cards }
+import ./herd { Class }
+import ./moves { Change, Head, is_allowed }
+
+const at_home = Group { name: "Milkers", class: :cows }
+const away = Group { ..at_home, place: :away }
+const ten_cows = Move { day: 0, head: 10, group: at_home, change: :arrive(:opening) }
+
+fn entry(head: Head, group: Group, change: Change) -> Move {
+  Move { day: 100, head, group, change }
+}
+
+fn trip(head: Head) -> List<Move> {
+  [entry(head, at_home, :shift(:away)), entry(head, away, :shift(:home))]
+}
+
+test "a trip to grazing and back on one day can only take the animals that there are" {
+  expect find_holdup([ten_cows] + trip(10)) is none
+  expect find_holdup([ten_cows] + trip(10).reversed()) is none
+  holdup = find_holdup([ten_cows] + trip(11)) else panic("eleven went")
+  expect holdup.waiting == trip(11) and trip(11).map(move => holdup.shortage(move)) == [1, 11]
+}
+
+test "animals that have been on one trip can go on another, but can't be counted twice" {
+  expect find_holdup([ten_cows] + trip(10) + trip(10)) is none
+  out = entry(10, at_home, :shift(:away))
+  expect find_holdup([ten_cows, out, out, entry(20, away, :shift(:home))]) is not none
+}
+
+test "a trip can't use animals that arrive the next day" {
+  bought = Move {
+    day: 101,
+    head: 5,
+    group: Group { ..away, standing: :new },
+    change: :arrive(:bought),
+  }
+
+  new_trip = trip(5).map(move => Move { ..move, group: Group { ..move.group, standing: :new } })
+  expect find_holdup([bought] + new_trip) is not none
+  expect find_holdup(new_trip + [Move { ..bought, day: 100 }]) is none
+}
+
+test "a trip comes before that day's sale, whichever was entered first" {
+  expect find_holdup([ten_cows, entry(4, at_home, :leave(:sold))] + trip(10)) is none
+}
+
+type Few = Int where 1 <= it <= 4
+
+const changes: List<Change> = [
+  :shift(:away), :shift(:home), :split("A"), :split("B"), :leave(:sold),
+  :move_up(:yearlings), :move_up(:heifers), :move_back(:calves), :move_back(:yearlings),
+]
+
+test "a day's entries are never held up if they were entered as they happened" (
+  steps: List<(u8, u8, Few)>,
+) {
+  var moves = [Class.calves, :yearlings].map(class => Move {
+    day: 0,
+    head: 4,
+    group: Group { name: "A", class },
+    change: :arrive(:opening),
+  })
+
+  for (which_card, which_change, head) in steps {
+    cards = all_cards(moves, 100).filter(card => card.head > 0)
+    if cards.is_empty() { break }
+    card = cards[which_card % cards.size]
+    allowed = changes.filter(change => is_allowed(card.group, change))
+    moves.push(entry(min(head, card.head), card.group, allowed[which_change % allowed.size]))
+  }
+
+  expect find_holdup(moves) is none
+}
