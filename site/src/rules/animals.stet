@@ -2,11 +2,12 @@
 // that a rule about one animal is a rule about the books. None of it runs.
 import ./counts { group_count }
 import ./herd { Group }
+import ./ledger { Ledger }
 import ./moves { Move, an_animal_moves_up_once, closing_day, is_allowed, is_one_animals_path }
-import ./turns { is_in_turn }
+import ./turns { is_in_turn, order_of, turns_leave_no_group_short }
 
 // `path` has the moves that the animal takes part in, and `turns` has their places in the order.
-pub spec data Animal { path: List<Move>, turns: List<Int> }
+spec data Animal { path: List<Move>, turns: List<Int> }
 
 // Where it ends up, which is none if it has left the farm.
 spec fn Animal.group(self) -> Group? { (try @path.last()).destination() }
@@ -29,7 +30,7 @@ spec fn standing_in(herd: [Animal], group: Group) -> Int { herd.count(it => it.g
 
 // Each move is made by just as many different animals as it says, and each group's closing count
 // is the number of animals that end up in it.
-pub spec fn accounts_for(herd: [Animal], order: [Move]) -> Bool {
+spec fn accounts_for(herd: [Animal], order: [Move]) -> Bool {
   (every animal in herd { animal.follows(order) })
     and (every turn, move in order { taking_turn(herd, turn) == move.head })
     and every group: Group {
@@ -37,7 +38,22 @@ pub spec fn accounts_for(herd: [Animal], order: [Move]) -> Bool {
     }
 }
 
-pub spec fn herd_of(order: [Move]) -> List<Animal> {
+// For any books, there's a herd that makes exactly their entries, and none of it moves up twice.
+pub proof fn no_animal_in_the_books_moves_up_twice(ledger: Ledger) {
+  spec order = order_of(ledger.moves)
+  spec herd = herd_of(order)
+  claim is_permutation(order, ledger.moves) and is_in_turn(order) and accounts_for(herd, order)
+  claim every animal in herd { animal.path.count(move => move.change is :move_up(_)) <= 1 }
+
+  turns_leave_no_group_short(ledger.moves)
+  moves_in_turn_have_animals(order)
+  prove every animal in herd { animal.path.count(move => move.change is :move_up(_)) <= 1 } by {
+    an_animal_moves_up_once(animal.path)
+  }
+}
+
+// This is one of the herds that would do.
+spec fn herd_of(order: [Move]) -> List<Animal> {
   decreases order.size
 
   move = order.last() else return []
@@ -58,16 +74,11 @@ spec fn with_one_more(herd: [Animal], move: Move, turn: Int) -> List<Animal> {
   herd.with_item_at(at, Animal { path: herd[at].path + [move], turns: herd[at].turns + [turn] })
 }
 
-pub proof fn moves_in_turn_have_animals(order: [Move]) {
+proof fn moves_in_turn_have_animals(order: [Move]) {
   require is_in_turn(order) and every move in order { is_allowed(move.group, move.change) }
   decreases order.size
 
   claim accounts_for(herd_of(order), order)
-  claim every animal in herd_of(order) {
-    animal.path.count(move => move.change is :move_up(_)) <= 1
-  } by {
-    an_animal_moves_up_once(animal.path)
-  }
 
   if order.size == 0 { return }
   spec turn = order.size - 1

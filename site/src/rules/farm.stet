@@ -4,6 +4,7 @@ import ./calendar { Calendar }
 import ./carry_forward { is_carried_from, opening_after }
 import ./herd { Class }
 import ./ledger { Ledger, Refusal, keeps_the_rules }
+import ./mending { LedgerV1 }
 import ./moves { Move }
 import ./paddock { PaddockCount }
 
@@ -18,8 +19,24 @@ pub data Farm { name: Text, seasons: List<Season>, is_sample: Bool = false }
     seasons[at].calendar.year == seasons[at - 1].calendar.year + 1
   }
 
-pub Season is Json
-pub Farm is Json
+pub Season is Json {
+  version = 2
+
+  fn upgrade(take old: SeasonV1) -> Season {
+    Season { calendar: old.calendar, ledger: old.ledger.mended, count: old.count }
+  }
+}
+
+pub Farm is Json { is_saved = true }
+
+// A season as the first version of the page saved it.
+data SeasonV1 {
+  calendar: Calendar,
+  ledger: LedgerV1 = LedgerV1 {},
+  count: PaddockCount = PaddockCount {},
+} where every move in ledger.mended.moves { move.day <= calendar.last_day() }
+
+pub SeasonV1 is Json
 
 // Something that the bookkeeper does to a season's books.
 pub type Edit =

@@ -4,18 +4,19 @@ import ./counts {
   Card, all_cards, class_count, count_group, group_count, head_of_class, head_of_group,
 }
 import ./herd { Class, Group }
-import ./moves { Move, is_allowed }
+import ./moves { Move }
+import ./turns { all_get_a_turn, find_holdup }
 
 pub type Refusal =
-  // The group can't make this move, as when it has already moved up.
+  // This move can never be made, as when its group has already moved up.
   | not_allowed(Move)
-  // At the end of this move's day, its group would be this many animals below zero.
+  // On this move's day, its group would be this many animals below zero.
   | short(Move, Int)
   // The move to change isn't in the books, as when another tab has deleted it.
   | gone
 
 pub spec fn keeps_the_rules(moves: [Move]) -> Bool {
-  (every move in moves { is_allowed(move.group, move.change) }) and every group: Group {
+  (every move in moves { move.is_possible() }) and all_get_a_turn(moves) and every group: Group {
     every day: Int { group_count(moves, group, day) >= 0 }
   }
 }
@@ -32,11 +33,16 @@ pub fn Ledger.of(take moves: List<Move>) -> Ledger {
 
   // Going by date means that a refusal names the first day on which the books go wrong.
   for move in moves.sorted_by(move => move.day) {
-    if not is_allowed(move.group, move.change) { fail Refusal.not_allowed(move) }
+    if not move.is_possible() { fail Refusal.not_allowed(move) }
     if move.source() is some(group) {
       left = count_group(moves, group, move.day)
       if left < 0 { fail Refusal.short(move, -left) }
     }
+  }
+
+  if find_holdup(moves) is some(holdup) {
+    move = holdup.waiting[0]
+    fail Refusal.short(move, holdup.shortage(move))
   }
 
   prove every group: Group {

@@ -55,3 +55,34 @@ test "saved moves that break a rule aren't read" {
   expect json.try_decode<Ledger>(text) == ten_calves()
   expect json.try_decode<Ledger>(json.encode([of_calves(5, 1, :leave(:sold))])) is none
 }
+
+test "opening stock can't be dated after 1 June" {
+  late = of_calves(each(1, 100), 10, :arrive(:opening))
+  var ledger = ten_calves()
+  expect ledger.record([late]) fails Refusal.not_allowed(late)
+  expect ledger.amend(of_calves(0, 10, :arrive(:opening)), late) fails Refusal.not_allowed(late)
+  expect json.try_decode<Ledger>(json.encode([late])) is none
+}
+
+fn day_trip(head: Head) -> List<Move> {
+  away = Group { ..calves, place: :away }
+  [of_calves(100, head, :shift(:away)), Move { day: 100, head, group: away, change: :shift(:home) }]
+}
+
+test "50 of a group of 10 can't go to grazing, even if 50 come home that day" {
+  var ledger = ten_calves()
+  out = day_trip(50)[0]
+  expect ledger.record(day_trip(50)) fails Refusal.short(out, 40)
+  expect json.try_decode<Ledger>(json.encode(ledger.moves + day_trip(50))) is none
+  expect json.try_decode<Ledger>(json.encode(ledger.moves + day_trip(10))) is not none
+}
+
+test "the animals that a day trip took can't be written out of the books afterward" {
+  var ledger = ten_calves()
+  (opening, out) = (of_calves(0, 10, :arrive(:opening)), day_trip(10)[0])
+  ledger.record(day_trip(10))
+  expect ledger.record([of_calves(20, 1, :leave(:died))]) fails Refusal.short(out, 1)
+  expect ledger.amend(opening, Move { ..opening, head: 7 }) fails Refusal.short(out, 3)
+  expect ledger.delete(opening) fails Refusal.short(out, 10)
+  ledger.record([of_calves(100, 1, :leave(:died))])
+}

@@ -1,10 +1,25 @@
 // The first version of the page let two kinds of impossible entry into its books. They're mended as
 // those books are read, since refusing them would lock the bookkeeper out of all her seasons.
+import json { Json }
+import ./ledger { Ledger }
 import ./moves { Head, Move }
 import ./turns { Holdup, find_holdup }
 
+// `moves` is just what was saved.
+pub data LedgerV1 { moves: List<Move> = [], mended: Ledger = Ledger() }
+
+pub LedgerV1 is StandIn {
+  fn stand_in(self) -> List<Move> { @moves }
+  fn from_stand_in(take moves: List<Move>) -> LedgerV1? {
+    mended = Ledger.of(mend(copy moves)) catch _ { return none }
+    LedgerV1 { moves, mended }
+  }
+}
+
+pub LedgerV1 is Json
+
 // No figure of the year-end table changes, and an entry that's changed says so in its note.
-pub fn mend(take moves: List<Move>) -> List<Move> {
+fn mend(take moves: List<Move>) -> List<Move> {
   for edit move in moves {
     if move.change == :arrive(:opening) and move.day != 0 {
       move.day = 0

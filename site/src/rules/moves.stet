@@ -61,6 +61,11 @@ pub fn is_allowed(group: Group, change: Change) -> Bool {
   }
 }
 
+// Opening stock is what the farm owned as the season began, so it can't have a later date.
+pub fn Move.is_possible(self) -> Bool {
+  is_allowed(@group, @change) and (@change != :arrive(:opening) or @day == 0)
+}
+
 // The books don't name single animals. But whichever moves one animal takes part in, each starts
 // from the group that the one before left it in.
 pub spec fn is_one_animals_path(path: [Move]) -> Bool {

@@ -84,6 +84,13 @@ pub fn closing(ledger: Ledger, class: Class) -> Int {
   count_class(ledger.moves, class, closing_day)
 }
 
+// The table opens with what the board has on 1 June, before that day's other entries.
+pub proof fn the_table_opens_as_the_board_does(ledger: Ledger, class: Class) {
+  spec others = ledger.moves.filter(move => move.change != :arrive(:opening))
+  claim line_total(ledger.moves, :opening, class)
+    == class_count(ledger.moves, class, 0) - class_count(others, class, 0)
+}
+
 pub proof fn every_class_reconciles(moves: [Move], class: Class) {
   spec arrivals = line_total(moves, :born, class)
     + line_total(moves, :bought, class)

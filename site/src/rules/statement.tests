@@ -19,7 +19,8 @@ test "the table agrees with a herd that's followed animal by animal" (
   for at, (pick, head, change) in steps {
     if animals.is_empty() { break }
     group = animals[pick % animals.size].group
-    move = Move { day: min(at, closing_day), head, group, change }
+    day = if change == :arrive(:opening) { 0 } else { min(at, closing_day) }
+    move = Move { day, head, group, change }
     ledger.record([move]) catch _ { continue }
     for _ in 0..head {
       var times_moved_up = if change is :move_up(_) { 1 } else { 0 }
