@@ -1,7 +1,7 @@
 // The books only count groups. This proves that there could be single animals behind the counts, so
 // that a rule about one animal is a rule about the books. None of it runs.
 import ./counts { group_count }
-import ./herd { Group }
+import ./herd { Group, suits }
 import ./ledger { Ledger }
 import ./moves { Move, an_animal_moves_up_once, closing_day, is_allowed, is_one_animals_path }
 import ./turns { is_in_turn, order_of, turns_leave_no_group_short }
@@ -50,6 +50,30 @@ pub proof fn no_animal_in_the_books_moves_up_twice(ledger: Ledger) {
   prove every animal in herd { animal.path.count(move => move.change is :move_up(_)) <= 1 } by {
     an_animal_moves_up_once(animal.path)
   }
+}
+
+// The books never close with a male cow or a female bull.
+pub proof fn no_group_is_of_the_wrong_sex(ledger: Ledger) {
+  claim every group: Group {
+    suits(group.class, group.sex) or group_count(ledger.moves, group, closing_day) == 0
+  }
+
+  turns_leave_no_group_short(ledger.moves)
+  no_turn_gives_the_wrong_sex(order_of(ledger.moves))
+}
+
+proof fn no_turn_gives_the_wrong_sex(order: [Move]) {
+  require is_in_turn(order) and every move in order { is_allowed(move.group, move.change) }
+  decreases order.size
+
+  claim every group: Group {
+    suits(group.class, group.sex) or group_count(order, group, closing_day) == 0
+  }
+
+  if order.size == 0 { return }
+  spec before = order[..order.size - 1]
+  prove every at in 0..before.size { before[..at] == order[..at] }
+  no_turn_gives_the_wrong_sex(before)
 }
 
 // This is one of the herds that would do.

@@ -1,9 +1,11 @@
 // One season's closing herd is the next one's opening herd.
+import ./animals { no_group_is_of_the_wrong_sex }
 import ./counts { Card, class_count, group_count, head_of_class, head_of_group }
 import ./herd { Class, Group, Standing }
-import ./ledger { Ledger }
+import ./ledger { Ledger, keeps_the_rules }
 import ./moves { Move, closing_day, max_head }
 import ./statement { closing, figure, line_total }
+import ./turns { only_a_round_trip_is_held_up }
 
 // How many of the cards' animals open the next season in this group. They keep their name, class,
 // sex and place, and may all move up once more.
@@ -33,10 +35,14 @@ pub spec fn is_carried_from(earlier: [Move], opening: [Move]) -> Bool {
 pub fn opening_after(ledger: Ledger) -> List<Move> {
   claim is_carried_from(ledger.moves, result)
 
+  // So a new season can always be opened.
+  claim keeps_the_rules(result)
+
   var moves = List<Move>()
   cards = ledger.cards(closing_day)
+  proof no_group_is_of_the_wrong_sex(ledger)
   for at, card in cards {
-    invariant every move in moves { move.day == 0 and move.change == :arrive(:opening) }
+    invariant every move in moves { move.change == :arrive(:opening) and move.is_possible() }
     invariant every class: Class {
       line_total(moves, :opening, class) == head_of_class(cards[..at], class)
     }
@@ -50,7 +56,7 @@ pub fn opening_after(ledger: Ledger) -> List<Move> {
     // Several entries can add up to a card that's too large for one.
     var carried = 0
     while carried < card.head {
-      invariant every move in moves { move.day == 0 and move.change == :arrive(:opening) }
+      invariant every move in moves { move.change == :arrive(:opening) and move.is_possible() }
       invariant every class: Class {
         line_total(moves, :opening, class)
           == head_of_class(cards[..at], class) + if class == group.class { carried } else { 0 }
@@ -67,7 +73,16 @@ pub fn opening_after(ledger: Ledger) -> List<Move> {
     }
   }
 
+  proof opening_stock_alone_keeps_the_rules(moves)
   moves
+}
+
+proof fn opening_stock_alone_keeps_the_rules(moves: [Move]) {
+  require every move in moves { move.change == :arrive(:opening) and move.is_possible() }
+
+  claim keeps_the_rules(moves)
+
+  only_a_round_trip_is_held_up(moves)
 }
 
 // The classes that don't open as the season before closed, as after a late change to that one.
