@@ -52,3 +52,15 @@ test "a season has the days from 1 June to 31 May, and no others" {
 }
 
 expect Calendar { year: 2099 }.title() == "2099/00"
+
+test "every day of a season has its own date, which gives that day back" {
+  calendar = Calendar { year: each(1900, 2025, 2027, 2099, 9998) }
+  var date = calendar.opens()
+  for day in 0..=calendar.last_day() {
+    expect calendar.date(day) == date and calendar.day_of(date) == day
+    expect Calendar.around(date) == calendar
+    date = date.plus_days(1) else panic("that's before the year 10000")
+  }
+
+  expect date == Date { year: calendar.year + 1, month: 6, day: 1 }
+}

@@ -1,0 +1,156 @@
+// Generated farms, whose entries are made out of order and then changed, over several seasons.
+import json
+import ./aging { due_moves }
+import ./counts { count_group }
+import ./herd { Group, Place, sex_in }
+import ./history { steps_of }
+import ./moves { Change, Day, closing_day, max_head }
+import ./report { Row, away_row, closing_row }
+
+type Few = Int where 1 <= it <= 4
+type Month = Int where 0 <= it <= 3
+
+type Action =
+  | enter(Month, u8, u8, Few)
+  | change(Month, u8, Few)
+  | remove(u8)
+  | count(Class, Place, Few?)
+  | next_season
+
+type Actions = List<Action> where it.size <= 30
+
+const changes: List<Change> = [
+  :shift(:away), :shift(:home), :split("A"), :split("B"), :leave(:sold), :leave(:died),
+  :move_up(:yearlings), :move_up(:heifers), :move_up(:cows), :move_up(:bulls),
+  :move_back(:calves), :move_back(:yearlings), :arrive(:bought),
+]
+
+fn farm_with(opening: List<Move>) -> Farm {
+  Farm {
+    name: "Rimu Downs",
+    seasons: [Season { calendar: Calendar { year: 2025 }, ledger: Ledger.of(opening) }],
+  }
+}
+
+fn edit_for(season: Season, action: Action) -> Edit? {
+  moves = season.ledger.moves
+  match action {
+    :enter(month, which_card, which_change, head) => {
+      cards = season.ledger.cards(month * 30)
+      card = try cards.get(which_card % max(1, cards.size))
+      change = changes[which_change % changes.size]
+      group = if change is :arrive(_) { Group { ..card.group, standing: :new } } else { card.group }
+      :record([Move { day: month * 30, head, group, change }])
+    }
+    :change(month, which, head) => {
+      move = try moves.get(which % max(1, moves.size))
+      :amend(move, Move { ..move, day: month * 30, head })
+    }
+    :remove(which) => :delete(try moves.get(which % max(1, moves.size)))
+    :count(class, place, head) => {
+      var count = season.count
+      count.set(class, place, head.map(it => Int(it)))
+      :recount(count)
+    }
+    :next_season => none
+  }
+}
+
+// Which edits are refused is proved, so this only needs those that go in.
+fn farm_after(actions: Actions) -> Farm {
+  var farm = farm_with(Class.all.map(class => Move {
+    day: 0,
+    head: 6,
+    group: Group { name: "A", class, sex: sex_in(class, :male) },
+    change: :arrive(:opening),
+  }))
+
+  for action in actions {
+    if action is :next_season { farm.add_season() }
+    change = edit_for(farm.latest(), action) else continue
+    farm.apply(copy farm.latest().calendar, change) catch _ { continue }
+  }
+
+  farm
+}
+
+test "a farm reads back as it was saved, by this version or the first" (actions: Actions) {
+  farm = farm_after(actions)
+  saved = json.encode(farm)
+  expect json.try_decode<Farm>(saved) == farm
+  expect json.try_decode<Farm>(saved.replace(`"stet_version":2,`, "")) == farm
+}
+
+fn expect_a_full_move_up(take ledger: Ledger, day: Day) {
+  due = due_moves(ledger, day)
+  expect due.all(move => move.day == day and move.group.standing == :carried_in)
+  ledger.record(due)
+  expect due_moves(ledger, day).is_empty()
+  for card in ledger.cards(day).filter(card => card.group.standing == :carried_in) {
+    class = card.group.next_class() else continue
+    var trial = copy ledger
+    expect trial.record([
+      Move { day, head: 1, group: card.group, change: :move_up(class) },
+    ]) fails Refusal.short(_, _)
+  }
+}
+
+test "the yearly move up is accepted, and takes every due animal that can go" (
+  actions: Actions,
+  month: Month,
+) {
+  expect_a_full_move_up(farm_after(actions).latest().ledger, month * 30)
+}
+
+test "the yearly move up leaves no more behind than a tangle of day trips needs" {
+  others_removed: List<Action> = [:remove(0), :remove(0), :remove(1), :remove(1)]
+  trips: List<Action> = [
+    :enter(2, 0, 0, 2), :enter(2, 1, 1, 1), :enter(0, 0, 0, 1), :enter(2, 1, 1, 2),
+    :enter(2, 0, 0, 1),
+  ]
+  expect_a_full_move_up(farm_after(others_removed + trips).latest().ledger, 0)
+}
+
+test "the chart and the row of those away agree with the board" (actions: Actions) {
+  season = farm_after(actions).latest()
+  steps = steps_of(season.ledger)
+  for day in [0, 29, 30, 60, 90, closing_day] {
+    cards = season.ledger.cards(day)
+    expect (steps.last_where(step => step.day <= day)?.counts else [0, 0, 0, 0, 0])
+      == Class.all.map(class => cards.filter(it => it.group.class == class).sum(it => it.head))
+  }
+
+  groups = Set.of(season.ledger.moves.filter_map(move => move.destination())).keys()
+  expect away_row(season).figures == Class.all.map(
+    class => some(
+      groups
+        .filter(group => group.class == class and group.place == :away)
+        .sum(group => count_group(season.ledger.moves, group, closing_day))
+    )
+  )
+}
+
+test "the yearly move up leaves behind the animals that a later day trip takes" {
+  calves = Group { name: "A", class: :calves }
+  var ledger = Ledger.of([
+    Move { day: 0, head: 10, group: calves, change: :arrive(:opening) },
+    Move { day: 100, head: 4, group: calves, change: :shift(:away) },
+    Move { day: 100, head: 4, group: Group { ..calves, place: :away }, change: :shift(:home) },
+  ])
+  expect due_moves(ledger, 100).map(move => Int(move.head)) == [10]
+  expect due_moves(ledger, 30).map(move => Int(move.head)) == [6]
+  ledger.record(due_moves(ledger, 30))
+}
+
+test "a card that's too large for one entry is still carried forward whole" {
+  most = Move {
+    day: 0,
+    head: max_head,
+    group: Group { name: "A", class: :cows },
+    change: :arrive(:opening),
+  }
+
+  var farm = farm_with([most, most, Move { ..most, head: 2 }])
+  farm.add_season()
+  expect closing_row(farm.latest()).total() == 200_000
+}
