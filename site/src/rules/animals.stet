@@ -72,7 +72,6 @@ proof fn no_turn_gives_the_wrong_sex(order: [Move]) {
 
   if order.size == 0 { return }
   spec before = order[..order.size - 1]
-  prove every at in 0..before.size { before[..at] == order[..at] }
   no_turn_gives_the_wrong_sex(before)
 }
 
@@ -140,7 +139,6 @@ proof fn a_move_has_animals(herd: [Animal], order: [Move], head: Int) {
 
   if head == 0 { return }
   a_move_has_animals(herd, order, head - 1)
-  prove move.source() is none or move.destination() != move.group
   one_more_makes_the_move(with_move(herd, move, turn, head - 1), order)
 }
 

@@ -156,9 +156,7 @@ proof fn whatever_waits_is_a_round_trip(made: [Move], waiting: [Move], moves: [M
   prove every move in legs {
     any feeder in legs { feeder.destination() == move.group }
   } by {
-    prove every earlier in made { earlier.day <= day }
     prove group_count(made, move.group, day) == group_count(made, move.group, closing_day)
-    prove group_count(made + waiting, move.group, day) >= 0
     a_group_that_is_not_fed_only_falls(waiting, move)
   }
 
