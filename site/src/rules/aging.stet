@@ -17,19 +17,24 @@ pub fn due_moves(ledger: Ledger, day: Day) -> List<Move> {
 
   // A round trip within a later day needs its animals too, though no day's count shows it.
   if find_holdup(ledger.moves + due) is none { return due }
-  var possible = List<Move>()
+  var moves = copy ledger.moves
   for move in due {
-    if largest_part(move, ledger.moves + possible) is some(part) { possible.push(part) }
+    if largest_part(move, moves) is some(part) { moves.push(part) }
   }
 
-  possible
+  moves[ledger.moves.size..]
 }
 
 // As much of the move as holds none of the others up, found by halving.
 fn largest_part(move: Move, others: [Move]) -> Move? {
   var fits = 0, too_many: Int = move.head + 1, head: Int = move.head
   while head > fits {
-    if find_holdup(others + [Move { ..move, head }]) is none { fits = head } else { too_many = head }
+    if find_holdup(copy others + [Move { ..move, head }]) is none {
+      fits = head
+    } else {
+      too_many = head
+    }
+
     head = (fits + too_many) / 2
   }
 
