@@ -44,6 +44,22 @@ test "a trip comes before that day's sale, whichever was entered first" {
   expect find_holdup([ten_cows, entry(4, at_home, :leave(:sold))] + trip(10)) is none
 }
 
+test "a trip can take the animals that were bought that day" {
+  moves = [
+    Move { ..entry(5, at_home, :arrive(:bought)), day: 50 },
+    entry(5, at_home, :arrive(:bought)),
+  ]
+    + trip(10)
+    + [entry(5, at_home, :split("Dries"))]
+  expect find_holdup(moves) is none
+}
+
+test "on the day of a round trip, shifts and splits are taken as they were entered" {
+  split = entry(6, at_home, :split("Dries"))
+  expect find_holdup([ten_cows] + trip(10) + [split]) is none
+  expect find_holdup([ten_cows, split] + trip(10)) is not none
+}
+
 type Few = Int where 1 <= it <= 4
 
 const changes: List<Change> = [

@@ -37,6 +37,17 @@ test "the rarer lines appear once they're used" {
   expect rows(tab, ".closing")[0] == "Closing count 89 78 73 304 4 548"
 }
 
+test "animals that are found have a line of their own" {
+  tab = open_tab("/")
+  tab.click("Add animals")
+  tab.click("Found")
+  tab.type("Group's name", "Strays")
+  tab.type("How many", "2")
+  tab.click("Record")
+  open_tally(tab)
+  expect rows(tab, ".arrivals")[1..3] == ["Bought – – – – 5 5", "Found – – – 2 – 2"]
+}
+
 test "a bull that dies is shown as dead, and not as sold" {
   tab = open_tab("/")
   record_move(tab, "Jersey bulls", "Died", 1, "2026-05-31")
