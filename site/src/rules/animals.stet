@@ -24,6 +24,12 @@ spec fn Animal.follows(self, order: [Move]) -> Bool {
     }
 }
 
+spec fn Animal.ages_once_at_most(self) -> Bool {
+  first = @path.first() else return false
+  @path.count(move => move.change is :move_up(_)) <= 1
+    and (@group()?.class.stage else 0) <= first.group.class.stage + 1
+}
+
 spec fn taking_turn(herd: [Animal], turn: Int) -> Int { herd.count(it => it.turns.has(turn)) }
 
 spec fn standing_in(herd: [Animal], group: Group) -> Int { herd.count(it => it.group() == group) }
@@ -43,11 +49,11 @@ pub proof fn no_animal_in_the_books_moves_up_twice(ledger: Ledger) {
   spec order = order_of(ledger.moves)
   spec herd = herd_of(order)
   claim is_permutation(order, ledger.moves) and is_in_turn(order) and accounts_for(herd, order)
-  claim every animal in herd { animal.path.count(move => move.change is :move_up(_)) <= 1 }
+  claim every animal in herd { animal.ages_once_at_most() }
 
   turns_leave_no_group_short(ledger.moves)
   moves_in_turn_have_animals(order)
-  prove every animal in herd { animal.path.count(move => move.change is :move_up(_)) <= 1 } by {
+  prove every animal in herd { animal.ages_once_at_most() } by {
     an_animal_moves_up_once(animal.path)
   }
 }
