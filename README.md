@@ -18,30 +18,36 @@ It's written in Stet, whose pages are experimental. It has only been tried in Ch
 
 ## The rules
 
-These are proved, for every set of books.
+These are proved, for every set of books, including those that are read from the browser or a backup.
 
-| Rule | In site/src/rules/ |
-|-|-|
-| In every class, the opening count plus arrivals minus departures equals the closing count. | statement.stet |
-| No group or class is below zero at the end of any day. Adding, changing or deleting an entry is refused if it would make one so, and the books are left as they were. If it breaks no rule, it's accepted. | ledger.stet |
-| Whichever of a season's moves an animal takes part in, it moves up at most once, and ends at most one class older. Splitting, grazing and reclassing don't get round that. | moves.stet, ledger.stet |
-| Animals that graze elsewhere are still owned: neither a shift nor a split changes any class's count. Moves between classes don't change the herd's size. | counts.stet |
-| A class's cards add up to its count on every day. | ledger.stet |
-| The books are said to agree only when all five classes have been counted, and each one matches. | paddock.stet |
-| The opening stock that's carried forward equals last season's closing count, in every class. | carry_forward.stet |
+| Rule | Where the proof stops | In site/src/rules/ |
+|-|-|-|
+| In every class, the opening count plus arrivals minus departures equals the closing count. That holds for the lines that the table shows, and each line has just its own kind of entry. | At the rows' figures. Their titles, and drawing them, are only tested. | statement.stet, report.stet |
+| Opening stock is dated 1 June, so the table opens with what the board has before that day's other entries. | | ledger.stet, statement.stet |
+| No group or class is below zero at the end of any day, and a day's entries have an order in which each has its animals. Adding, changing or deleting an entry is refused if it would break that, and the books are left as they were. If it breaks no rule, it's accepted. | Only one order is tried (see below). Books with no round trip are proved to be accepted whenever their counts are. That a round trip is accepted if it was entered as it happened is only tested, and so are a refusal's words. | ledger.stet, turns.stet |
+| No animal moves up twice in a season, or ends more than one class older. For any books there's a herd of single animals that makes exactly their entries, and this holds for each of them. Splitting, grazing and reclassing don't get round it. | It's about one season, and the books don't say which real animal is which. | animals.stet, moves.stet |
+| Animals that graze elsewhere are still owned: neither a shift nor a split changes any class's count. Moves between classes don't change the herd's size. | | counts.stet |
+| Every group that has animals has a card with its count, and a class's cards add up to its count on every day. | At the list of cards. | ledger.stet |
+| The books are said to agree just when all five classes have been counted, and each one matches. Each difference is the farmer's two figures less the closing count. | The number of classes on the badge is only tested. | paddock.stet, report.stet |
+| An edit changes only what it names, in only the season that it names. Carrying forward again keeps every entry but the opening stock. | That the page names the season on the screen, and passes last season's herd, is only tested. | farm.stet |
+| A new season opens with the latest one's closing herd, by name, class, sex and place, and with nothing counted. That herd is always accepted, and earlier seasons are untouched. | | farm.stet, carry_forward.stet |
+| A class is called out of step just when its opening count isn't last season's closing count. | Choosing which season to compare with is only tested. | carry_forward.stet |
 
-The rest is only tested. That includes all that's drawn, such as which lines the table shows as arrivals and departures, its Herd column, its differences and the CSV. It also includes the suggestions, finding the groups that are due to move up, putting the carried stock into the next season, turning dates into days, dragging, the forms, Undo, saving, two tabs at once, and reading backups. The largest farm tested has three seasons of 1,500 entries.
+Two rules are checked as the page runs, on every change and every read: no entry is dated after its season's 31 May, and the seasons are in consecutive years.
+
+The rest is only tested. That includes all that's drawn, the table's row of those away, the chart and the CSV. It also includes the suggestions, finding the groups that are due to move up, turning dates into days, dragging, the forms, Undo, saving, two tabs at once, reading backups, and mending the first version's books. The largest farm tested has three seasons of 1,500 entries.
 
 ## Decisions where the brief is silent
 
 - Calves become yearlings. Female yearlings become older heifers and then cows, and males become bulls. Animals that arrived this season are left out of "Yearly move up", but can be moved up once by hand.
 - Reclassing only goes to a younger class, since it would otherwise be a second way to move up.
 - The books know groups and not ear tags. An animal that's sold and bought back counts as a new one.
-- Counts are taken at the end of a day, so the order of one day's entries doesn't matter.
+- Counts are taken at the end of a day, so the order of one day's entries doesn't matter, unless that day has a round trip, such as to grazing and back. A round trip can only take animals that are there. That day's shifts and splits are taken as they were entered, and one whose animals haven't come yet waits for them. So if they're refused, enter them in the order that they happened.
 - A group can't go below zero even if its class wouldn't. To backdate a death in a group that was later moved whole, first make that later entry one smaller.
 - The farmer's count is compared by class, with the farm and the grazier's added together.
 - Suggestions come from the numbers alone. The search takes the best fit first, so it can be wrong, and can miss a combination.
-- An earlier season can still be changed. The next one then says if its opening count no longer matches, and offers to carry the herd forward again.
+- An earlier season can still be changed. The next one then says if its opening count no longer matches, and offers to carry the herd forward again. That compares classes, so a late split or shift isn't pointed out.
+- The first version of the page accepted opening stock with a later date, and round trips of more animals than there were. Its books are mended as they're read, and not refused: the stock goes back to 1 June, and the trip is cut down, or dropped if there were no animals. An entry that's changed says so in its note, and no figure in the table changes. The first version can't read what this one saves.
 
 ## The code
 
