@@ -1,5 +1,5 @@
 import test_tabs { BrowserTab, css, open_tab }
-import ./helpers { class_totals, open_tally, record_move }
+import ./helpers { class_totals, fill_move, open_tally, record_move }
 
 with test_tabs
 
@@ -102,4 +102,16 @@ test "a third season opens with the second's closing herd, and is checked agains
   show_season(tab, "2026/27", "2027/28")
   tab.click("Carry forward again")
   expect class_totals(tab) == ["90", "78", "68", "299", "3"]
+}
+
+test "a backdated death is refused if the next season has sold that animal" {
+  tab = open_second_season()
+  record_move(tab, "Jersey bulls", "Sold", 4, "2026-07-01")
+  show_season(tab, "2026/27", "2025/26")
+  fill_move(tab, "Jersey bulls", "Died", 1, "2026-05-01")
+  expect tab.is_disabled("Record")
+  expect tab.is_visible(
+    "That would leave Jersey bulls 1 head short on 1 Jul 2026, with 4 sold that day. "
+      + "If that entry is wrong, change it in the journal for 2026/27 first."
+  )
 }
