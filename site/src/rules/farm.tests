@@ -154,3 +154,44 @@ test "a card that's too large for one entry is still carried forward whole" {
   farm.add_season()
   expect closing_row(farm.latest()).total() == 200_000
 }
+
+// The seasons as they'd be after "Carry forward again" in each, up to the first that refuses it.
+fn carried_through(farm: Farm) -> List<Season> {
+  var carried: List<Season> = [farm.seasons[0]]
+  for later in farm.seasons[1..] {
+    var season = later
+    season.apply(:reopen(opening_after(carried[carried.size - 1].ledger))) catch _ { break }
+    carried.push(season)
+  }
+
+  carried
+}
+
+type OneOfThree = Int where 0 <= it <= 2
+type LateActions = List<(OneOfThree, Action)> where it.size <= 30
+
+test "an edit in any season is refused just when that season or a later one would be short" (
+  actions: LateActions,
+) {
+  var farm = farm_after([:next_season, :next_season])
+
+  // Half of each group is sold at the very end, so that many edits leave too few for that.
+  sales = farm.latest().ledger
+    .cards(0)
+    .map(card => Move { day: 90, head: 3, group: card.group, change: :leave(:sold) })
+  farm.seasons[2].apply(:record(sales))
+
+  for (at, action) in actions {
+    change = edit_for(farm.seasons[at], action) else continue
+    before = Farm { ..farm, seasons: farm.seasons[at..] }
+    var wanted = copy before
+    wanted.seasons[0].apply(change) catch _ { continue }
+    if carried_through(wanted).size < carried_through(before).size {
+      expect farm.apply(before.seasons[0].calendar, change) fails _
+      expect farm.seasons[at..] == before.seasons
+    } else {
+      farm.apply(before.seasons[0].calendar, change)
+      expect farm.seasons[at..] == wanted.seasons
+    }
+  }
+}
