@@ -25,6 +25,7 @@ These are proved, for every set of books, including those that are read from the
 | In every class, the opening count plus arrivals minus departures equals the closing count. That holds for the lines that the table shows, and each line has just its own kind of entry. | At the rows' figures. Their titles, and drawing them, are only tested. | statement.stet, report.stet |
 | Opening stock is dated 1 June, so the table opens with what the board has before that day's other entries. | | ledger.stet, statement.stet |
 | No group or class is below zero at the end of any day, and a day's entries have an order in which each has its animals. Adding, changing or deleting an entry is refused if it would break that, and the books are left as they were. If it breaks no rule, it's accepted. | Only one order is tried (see below). Books with no round trip are proved to be accepted whenever their counts are. That a round trip is accepted if it was entered as it happened is only tested, and so are a refusal's words. | ledger.stet, turns.stet |
+| A change to an earlier season is refused if the next one's entries would then be short of animals. | The seasons after that one are checked too, which is only tested. A season that's already short doesn't object, and then nor do those after it. | farm.stet |
 | No animal moves up twice in a season, or ends more than one class older. For any books there's a herd of single animals that makes exactly their entries, and this holds for each of them. Splitting, grazing and reclassing don't get round it. | It's about one season, and the books don't say which real animal is which. | animals.stet, moves.stet |
 | Animals that graze elsewhere are still owned: neither a shift nor a split changes any class's count. Moves between classes don't change the herd's size. | | counts.stet |
 | Every group that has animals has a card with its count, and a class's cards add up to its count on every day. | At the list of cards. | ledger.stet |
@@ -46,7 +47,7 @@ The rest is only tested. That includes all that's drawn, the table's row of thos
 - A group can't go below zero even if its class wouldn't. To backdate a death in a group that was later moved whole, first make that later entry one smaller.
 - The farmer's count is compared by class, with the farm and the grazier's added together.
 - Suggestions come from the numbers alone. The search takes the best fit first, so it can be wrong, and can miss a combination.
-- An earlier season can still be changed. The next one then says if its opening count no longer matches, and offers to carry the herd forward again. That compares classes, so a late split or shift isn't pointed out.
+- An earlier season can still be changed, so long as the later ones keep the animals that their entries need. The next one then says if its opening count no longer matches, and offers to carry the herd forward again. That compares classes, so a late split or shift isn't pointed out.
 - The first version of the page accepted opening stock with a later date, and round trips of more animals than there were. Its books are mended as they're read, and not refused: the stock goes back to 1 June, and the trip is cut down, or dropped if there were no animals. An entry that's changed says so in its note, and no figure in the table changes. The first version can't read what this one saves.
 
 ## The code

@@ -4,7 +4,7 @@ import storage
 import extra/undo
 import widgets/toasts
 import ./rules/calendar { Calendar }
-import ./rules/farm { Edit, Farm }
+import ./rules/farm { Edit, Farm, Objection }
 import ./rules/herd { Class, Place }
 import ./rules/moves { Day, closing_day }
 import ./rules/paddock { Counted }
@@ -66,19 +66,21 @@ pub fn replace_farm(other: Farm, summary: Str) {
 
 // Why the edit would be refused, so that a form can say so before it's sent.
 pub fn objection_to(change: Edit) -> Text? {
-  var trial = copy @season
-  trial.apply(change) catch refusal {
-    is_in_journal = refusal is :short(move, _) and @ledger.moves.has(move)
-    advice = if is_in_journal {
-      " If that entry is wrong, change it in the journal first."
-    } else {
-      ""
-    }
+  var trial = copy @farm
+  trial.apply(@calendar, change) catch objection { return explain_and_advise(objection) }
+  none
+}
 
-    return explain(refusal, @calendar) + advice
+fn explain_and_advise(objection: Objection) -> Text {
+  advice = if objection.calendar != @calendar {
+    " If that entry is wrong, change it in the journal for {objection.calendar.title()} first."
+  } else if objection.refusal is :short(move, _) and @ledger.moves.has(move) {
+    " If that entry is wrong, change it in the journal first."
+  } else {
+    ""
   }
 
-  none
+  explain(objection.refusal, objection.calendar) + advice
 }
 
 // Makes the edit and says so, or else says why not and returns false.
@@ -107,8 +109,8 @@ fn catch_up() -> Calendar {
 
 fn save(shown: Calendar, change: Edit, summary: Str) -> Bool {
   before = copy @farm
-  @saved.change(it => it.apply(shown, change)) catch refusal {
-    toasts.show(explain(refusal, shown), kind: :error, duration: 10s)
+  @saved.change(it => it.apply(shown, change)) catch objection {
+    toasts.show(explain(objection.refusal, objection.calendar), kind: :error, duration: 10s)
     return false
   }
 

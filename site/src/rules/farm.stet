@@ -90,9 +90,41 @@ pub fn Season.apply(edit self, change: Edit) {
   }
 }
 
+// `calendar` is the season that refuses an edit, which may be later than the one that's edited.
+pub data Objection { calendar: Calendar, refusal: Refusal }
+
+// Whether the season's own entries would have their animals, if it opened with that closing herd.
+spec fn can_follow(earlier: Ledger, season: Season) -> Bool {
+  any reopened: Ledger {
+    moves_after(season.ledger.moves, :reopen(opening_after(earlier))) == reopened.moves
+  }
+}
+
+// Why the later seasons can't let a ledger change from `before` to `after`. A season that's already
+// short of animals doesn't object, since it may take several edits to put that right.
+fn objection_from(later: [Season], before: Ledger, after: Ledger) -> Objection? {
+  claim if later.is_empty() or before == after { result is none }
+  claim if result is none and later.first() is some(next) and can_follow(before, next) {
+    can_follow(after, next)
+  }
+
+  if before == after { return none }
+  next = later.first() else return none
+  var as_it_is = next, as_it_would_be = next
+  as_it_is.apply(:reopen(opening_after(before))) catch _ { return none }
+  as_it_would_be.apply(:reopen(opening_after(after))) catch refusal {
+    return Objection { calendar: next.calendar, refusal }
+  }
+
+  objection_from(later[1..], as_it_is.ledger, as_it_would_be.ledger)
+}
+
 pub fn Farm.apply(edit self, calendar: Calendar, change: Edit) {
-  claim succeeds == any season in old @seasons {
-    season.calendar == calendar and is_acceptable(season, change)
+  claim succeeds == any at, season in old @seasons {
+    season.calendar == calendar and any edited: Ledger {
+      moves_after(season.ledger.moves, change) == edited.moves
+        and objection_from((old @seasons)[at + 1..], season.ledger, edited) is none
+    }
   }
 
   claim if fails { identical(self, old self) }
@@ -107,8 +139,15 @@ pub fn Farm.apply(edit self, calendar: Calendar, change: Edit) {
     }
   }
 
-  at = @seasons.find_where(season => season.calendar == calendar) else fail Refusal.gone
-  @seasons[at].apply(change)
+  at = @seasons.find_where(season => season.calendar == calendar)
+    else fail Objection { calendar, refusal: :gone }
+  var edited = copy @seasons[at]
+  edited.apply(change) catch refusal { fail Objection { calendar, refusal } }
+  if objection_from(@seasons[at + 1..], @seasons[at].ledger, edited.ledger) is some(objection) {
+    fail objection
+  }
+
+  @seasons[at] = edited
 }
 
 pub fn Farm.latest(self) -> read Season { @seasons[@seasons.size - 1] }
