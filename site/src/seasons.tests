@@ -115,3 +115,31 @@ test "a backdated death is refused if the next season has sold that animal" {
       + "If that entry is wrong, change it in the journal for 2026/27 first."
   )
 }
+
+test "a late trip to grazing in last season is noticed, though no class's count changes" {
+  tab = open_second_season()
+  show_season(tab, "2026/27", "2025/26")
+  record_move(tab, "Milkers", "Send to grazing", 200, "2026-05-25")
+  show_season(tab, "2025/26", "2026/27")
+  expect tab.is_visible("This season's opening stock of Milkers isn't what 2025/26 closed with.")
+  tab.click("Carry forward again")
+  expect tab.is_visible("549 head owned, 360 of them away")
+  expect not tab.is_visible("Carry forward again")
+}
+
+test "a late change is pointed out in every season, until it has been carried through them all" {
+  tab = open_second_season()
+  tab.click("Season 2026/27")
+  tab.click("Carry the herd into 2027/28")
+  show_season(tab, "2027/28", "2025/26")
+  record_move(tab, "Jersey bulls", "Died", 1, "2026-05-01")
+  tab.reload()
+  expect tab.is_visible("Season 2027/28")
+  expect tab.is_visible("2026/27's opening count of bulls isn't what 2025/26 closed with.")
+  tab.click("Show 2026/27")
+  tab.click("Carry forward again")
+  expect tab.is_visible("2027/28's opening count of bulls isn't what 2026/27 closed with.")
+  tab.click("Show 2027/28")
+  tab.click("Carry forward again")
+  expect class_totals(tab)[4] == "3" and tab.count(css(".notice.warns")) == 0
+}
