@@ -85,6 +85,20 @@ proof fn opening_stock_alone_keeps_the_rules(moves: [Move]) {
   only_a_round_trip_is_held_up(moves)
 }
 
+// How a season's opening stock differs from the herd that the one before closed with.
+pub type Mismatch = counts(List<Class>) | groups(List<Group>)
+
+pub spec fn is_in_step(earlier: Ledger, later: Ledger) -> Bool {
+  is_carried_from(earlier.moves, later.moves.filter(move => move.change == :arrive(:opening)))
+}
+
+pub fn mismatch_between(earlier: Ledger, later: Ledger) -> Mismatch? {
+  claim (result is none) == is_in_step(earlier, later)
+
+  classes = classes_out_of_step(earlier, later)
+  if classes.is_empty() { none } else { :counts(classes) }
+}
+
 // The classes that don't open as the season before closed, as after a late change to that one.
 pub fn classes_out_of_step(earlier: Ledger, later: Ledger) -> List<Class> {
   claim every class: Class {

@@ -1,7 +1,7 @@
 // All that's saved about a farm.
 import json { Json }
 import ./calendar { Calendar }
-import ./carry_forward { is_carried_from, opening_after }
+import ./carry_forward { Mismatch, is_carried_from, is_in_step, mismatch_between, opening_after }
 import ./herd { Class }
 import ./ledger { Ledger, Refusal, keeps_the_rules }
 import ./mending { LedgerV1 }
@@ -169,4 +169,30 @@ pub fn Farm.add_season(edit self) {
   }
 
   @seasons.push(Season { calendar, ledger })
+}
+
+// A season that doesn't open with the herd that `earlier` closed with.
+pub data OutOfStep { earlier: Season, calendar: Calendar, mismatch: Mismatch }
+
+pub fn Farm.out_of_step(self) -> List<OutOfStep> {
+  claim every at in 1..@seasons.size {
+    is_in_step(@seasons[at - 1].ledger, @seasons[at].ledger)
+      != any it in result { it.calendar == @seasons[at].calendar }
+  }
+
+  var found = List<OutOfStep>()
+  for at in 1..@seasons.size {
+    invariant every it in found { it.calendar.year <= @seasons[at - 1].calendar.year }
+    invariant every done in 1..at {
+      @seasons[done].calendar.year <= @seasons[at - 1].calendar.year
+        and is_in_step(@seasons[done - 1].ledger, @seasons[done].ledger)
+          != any it in found { it.calendar == @seasons[done].calendar }
+    }
+
+    (earlier, later) = (@seasons[at - 1], @seasons[at])
+    mismatch = mismatch_between(earlier.ledger, later.ledger) else continue
+    found.push(OutOfStep { earlier, calendar: later.calendar, mismatch })
+  }
+
+  found
 }
