@@ -32,7 +32,7 @@ These are proved, for every set of books, including those that are read from the
 | The books are said to agree just when all five classes have been counted, and each one matches. Each difference is the farmer's two figures less the closing count. | The number of classes on the badge is only tested. | paddock.stet, report.stet |
 | An edit changes only what it names, in only the season that it names. Carrying forward again keeps every entry but the opening stock. | That the page names the season on the screen, and passes last season's herd, is only tested. | farm.stet |
 | A new season opens with the latest one's closing herd, by name, class, sex and place, and with nothing counted. That herd is always accepted, and earlier seasons are untouched. | | farm.stet, carry_forward.stet |
-| A class is called out of step just when its opening count isn't last season's closing count. | Choosing which season to compare with is only tested. | carry_forward.stet |
+| A season is called out of step just when its opening stock isn't the herd that the one before closed with, group by group. | At the list of such seasons. The notice, and the groups that it names, are only tested. | carry_forward.stet, farm.stet |
 
 Two rules are checked as the page runs, on every change and every read: no entry is dated after its season's 31 May, and the seasons are in consecutive years.
 
@@ -47,7 +47,7 @@ The rest is only tested. That includes all that's drawn, the table's row of thos
 - A group can't go below zero even if its class wouldn't. To backdate a death in a group that was later moved whole, first make that later entry one smaller.
 - The farmer's count is compared by class, with the farm and the grazier's added together.
 - Suggestions come from the numbers alone. The search takes the best fit first, so it can be wrong, and can miss a combination.
-- An earlier season can still be changed, so long as the later ones keep the animals that their entries need. The next one then says if its opening count no longer matches, and offers to carry the herd forward again. That compares classes, so a late split or shift isn't pointed out.
+- An earlier season can still be changed, so long as the later ones keep the animals that their entries need. A notice then says if the next one's opening stock no longer matches, and that season offers to carry the herd forward again. To regroup without the notice, split on 1 June, and leave the opening stock as it is.
 - The first version of the page accepted opening stock with a later date, and round trips of more animals than there were. Its books are mended as they're read, and not refused: the stock goes back to 1 June, and the trip is cut down, or dropped if there were no animals. An entry that's changed says so in its note, and no figure in the table changes. The first version can't read what this one saves.
 
 ## The code

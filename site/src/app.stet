@@ -10,7 +10,7 @@ import ./files { SampleNotice }
 import ./forms/forms { OpenForm }
 import ./journal { Journal }
 import ./masthead { Masthead }
-import ./seasons { OutOfStepNotice }
+import ./seasons { OutOfStepNotices }
 import ./tally/tally { Tally, VerdictBadge }
 
 type Shortcut = undo | redo
@@ -54,7 +54,7 @@ view Page() {
     </tabs.Tabs>
     <main>
       <SampleNotice/>
-      <OutOfStepNotice/>
+      <OutOfStepNotices/>
       <tabs.Panel id="screens">
         match @screen {
           :board => {

@@ -3,7 +3,8 @@ import icons { Icon }
 import locale
 import widgets/menus
 import ./books
-import ./rules/carry_forward { classes_out_of_step, opening_after }
+import ./rules/carry_forward { Mismatch, opening_after }
+import ./rules/farm { OutOfStep }
 
 pub view SeasonMenu() {
   <menus.Menu>
@@ -26,20 +27,41 @@ pub view SeasonMenu() {
   </menus.Menu>
 }
 
-pub view OutOfStepNotice() {
-  earlier = books.farm.seasons.first_where(it => it.calendar.next() == books.calendar) else return
-  classes = classes_out_of_step(earlier.ledger, books.ledger).map(class => "{class.noun}")
+// These show in every season, since each one's figures rest on all those before it.
+pub view OutOfStepNotices() {
+  for season in books.farm.out_of_step() key season.calendar.year {
+    <OutOfStepNotice season={season}/>
+  }
+}
 
-  if classes.is_empty() { return }
+view OutOfStepNotice(season: OutOfStep) {
+  is_shown = season.calendar == books.calendar
+  title = if is_shown { "This season" } else { season.calendar.title() }
+
   <div class="notice warns" role="status">
     <p>
-      "This season's opening count of {locale.list(classes)} isn't what {earlier.calendar.title()} closed with."
+      "{title}'s {what_differs(season.mismatch)} isn't what {season.earlier.calendar.title()} closed with."
     </p>
-    <button
-      class="small"
-      on.click={books.apply(:reopen(opening_after(earlier.ledger)), "Replaced the opening stock.")}
-    >
-      "Carry forward again"
-    </button>
+    if is_shown {
+      <button
+        class="small"
+        on.click={books.apply(
+          :reopen(opening_after(season.earlier.ledger)),
+          "Replaced the opening stock.",
+        )}
+      >
+        "Carry forward again"
+      </button>
+    } else {
+      <button class="small" on.click={books.show_season(season.calendar)}>"Show {title}"</button>
+    }
   </div>
+}
+
+fn what_differs(mismatch: Mismatch) -> Text {
+  match mismatch {
+    :counts(classes) => "opening count of {locale.list(classes.map(class => "{class.noun}"))}"
+    :groups(groups) =>
+      "opening stock of {locale.list(Set.of(groups.map(group => "{group.name}")).keys())}"
+  }
 }

@@ -1,6 +1,6 @@
 // One season's closing herd is the next one's opening herd.
 import ./animals { no_group_is_of_the_wrong_sex }
-import ./counts { Card, class_count, group_count, head_of_class, head_of_group }
+import ./counts { Card, class_count, count_group, group_count, head_of_class, head_of_group }
 import ./herd { Class, Group, Standing }
 import ./ledger { Ledger, keeps_the_rules }
 import ./moves { Move, closing_day, max_head }
@@ -96,11 +96,30 @@ pub fn mismatch_between(earlier: Ledger, later: Ledger) -> Mismatch? {
   claim (result is none) == is_in_step(earlier, later)
 
   classes = classes_out_of_step(earlier, later)
-  if classes.is_empty() { none } else { :counts(classes) }
+  if not classes.is_empty() { return :counts(classes) }
+
+  // A late split or shift changes no class's count.
+  carried = opening_after(earlier)
+  entered = later.moves.filter(move => move.change == :arrive(:opening))
+  groups = groups_that_differ(carried, entered)
+  if groups.is_empty() { none } else { :groups(groups) }
+}
+
+fn groups_that_differ(carried: [Move], entered: [Move]) -> List<Group> {
+  require every move in carried { move.change == :arrive(:opening) }
+  require every move in entered { move.change == :arrive(:opening) }
+
+  claim every group: Group {
+    result.has(group) == (group_count(carried, group, 0) != group_count(entered, group, 0))
+  }
+
+  (carried.map(move => move.group) + entered.map(move => move.group)).filter(
+    group => count_group(carried, group, 0) != count_group(entered, group, 0)
+  )
 }
 
 // The classes that don't open as the season before closed, as after a late change to that one.
-pub fn classes_out_of_step(earlier: Ledger, later: Ledger) -> List<Class> {
+fn classes_out_of_step(earlier: Ledger, later: Ledger) -> List<Class> {
   claim every class: Class {
     result.has(class)
       == (line_total(later.moves, :opening, class)
