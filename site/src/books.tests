@@ -1,6 +1,7 @@
 import json
 import test_tabs { BrowserTab, css, open_tab }
 import ./helpers { class_totals, fill_move, open_tally, record_move }
+import ./rules/statement { figure }
 
 with test_tabs
 
@@ -93,4 +94,31 @@ test "an entry is refused if another tab has just started books for another year
   tab.click("Record")
   expect saved_farm(tab) == other
   expect tab.has_text(css(".toasts"), "That entry is no longer in the books.")
+}
+
+test "an open form stays in its season when another tab opens the next" {
+  (tab, other) = (open_tab("/"), open_tab("/"))
+  tab.click("Journal")
+  tab.click("Change Jersey bulls: 4 on hand at opening")
+  tab.type("How many", "5")
+  other.click("Season 2025/26")
+  other.click("Carry the herd into 2026/27")
+  tab.click("Save")
+  expect saved_farm(tab).seasons.map(it => figure(it.ledger, :opening, :bulls)) == [5, 4]
+}
+
+test "an open form doesn't put its animals on a farm that another tab has started" {
+  (tab, other) = (open_tab("/"), open_tab("/"))
+  tab.click("Add animals")
+  tab.type("Group's name", "Pink tags")
+  tab.type("How many", "12")
+  other.click("Start your own farm")
+  other.type("Farm's name", "Rimu Downs")
+  other.type("Opening on 1 June of", "2025")
+  other.click("Start")
+  expect not tab.is_visible("Record") and saved_farm(tab).latest().ledger.moves.is_empty()
+  expect tab.has_text(
+    css(".toasts"),
+    "Another tab has replaced the books that you were working on.",
+  )
 }
