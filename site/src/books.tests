@@ -122,3 +122,85 @@ test "an open form doesn't put its animals on a farm that another tab has starte
     "Another tab has replaced the books that you were working on.",
   )
 }
+
+type Work = opening_stock | sale | change | yearly_move_up | deletion | count | next_season
+
+// Does all but the last step, and returns the button that finishes it, or none for Enter.
+fn begin(tab: BrowserTab, work: Work) -> Text? {
+  match work {
+    :opening_stock => {
+      tab.click("Add animals")
+      tab.click("Opening stock")
+      tab.type("Group's name", "House cows")
+      tab.type("How many", "2")
+      "Record"
+    }
+    :sale => {
+      fill_move(tab, "Milkers", "Sold", 10, "2026-05-10")
+      "Record"
+    }
+    :change => {
+      tab.click("Journal")
+      tab.click("Change Jersey bulls: 4 on hand at opening")
+      tab.type("How many", "5")
+      "Save"
+    }
+    :yearly_move_up => {
+      tab.click("Yearly move up")
+      "Move up 14 head"
+    }
+    :deletion => {
+      tab.click("Journal")
+      "Delete Milkers: 21 sold"
+    }
+    :count => {
+      open_tally(tab)
+      tab.type("Bulls counted on the farm", "9")
+      none
+    }
+    :next_season => {
+      tab.click("Season 2025/26")
+      "Carry the herd into 2026/27"
+    }
+  }
+}
+
+fn finish(tab: BrowserTab, button: Text?) {
+  if button is some(label) { tab.click(label) } else { tab.press("enter") }
+}
+
+test "any work goes in the season that it began in, though another tab opens the next" {
+  work = each(Work.opening_stock, :sale, :change, :yearly_move_up, :deletion, :count)
+  (tab, alone) = (open_tab("/"), open_tab("/", browser: "alone"))
+  finish(alone, begin(alone, work))
+  button = begin(tab, work)
+  var newer = sample_farm()
+  newer.add_season()
+  tab.store(:unsent, "farm", json.encode(newer), is_heard: each(true, false))
+  finish(tab, button)
+  expect saved_farm(tab).seasons == [saved_farm(alone).seasons[0], newer.seasons[1]]
+}
+
+fn other_books(is_renamed: Bool) -> Farm {
+  var other = sample_farm()
+  if is_renamed {
+    other.name = "Rimu Downs"
+  } else {
+    other.seasons[0].calendar = Calendar { year: 2030 }
+  }
+
+  other
+}
+
+test "no work goes in another farm's or year's books that have taken the place of its own" {
+  tab = open_tab("/")
+  button = begin(tab, each(Work.all))
+  other = other_books(each(true, false))
+  tab.store(:unsent, "farm", json.encode(other), is_heard: false)
+  finish(tab, button)
+  expect saved_farm(tab) == other and tab.count(css("dialog")) == 0
+  expect tab.has_text(
+    css(".toasts"),
+    "Another tab has replaced the books that you were working on.",
+  )
+}
