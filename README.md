@@ -48,6 +48,7 @@ The rest is only tested. That includes all that's drawn, the table's row of thos
 - The farmer's count is compared by class, with the farm and the grazier's added together.
 - Suggestions come from the numbers alone. The search takes the best fit first, so it can be wrong, and can miss a combination.
 - An earlier season can still be changed, so long as the later ones keep the animals that their entries need. A notice then says if the next one's opening stock no longer matches, and that season offers to carry the herd forward again. To regroup without the notice, split on 1 June, and leave the opening stock as it is.
+- Each tab stays on its own season. If another tab takes that season away, or puts another farm in its place, an open form is closed and nothing is recorded. Farms are told apart by name.
 - The first version of the page accepted opening stock with a later date, and round trips of more animals than there were. Its books are mended as they're read, and not refused: the stock goes back to 1 June, and the trip is cut down, or dropped if there were no animals. An entry that's changed says so in its note, and no figure in the table changes. The first version can't read what this one saves.
 
 ## The code

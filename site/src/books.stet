@@ -18,20 +18,44 @@ var history = undo.History<Version>.new(max_steps: 100)
 var latest_summary = ""
 var chosen_season: Calendar? = none
 var chosen_day: Day = closing_day
+var drawn_heading: (Text, Calendar)? = none
 
 // After another tab has saved, Undo would erase its work. That news can come late, so each change
 // here begins by reading the slot again.
-live saved = storage.slot("farm", sample_farm(), area: :unsent, on.outside_change: @history.clear())
+live saved = storage.slot("farm", sample_farm(), area: :unsent, on.outside_change: hear_other_tab())
 
 pub live farm = @saved.value
 pub live season = @farm.seasons.first_where(it => it.calendar == @chosen_season) else @farm.latest()
 pub live calendar = @season.calendar
+
+// Which books are on the screen. Work that's begun under one heading is never saved under another.
+pub live heading = (@farm.name, @calendar)
+
 pub live ledger = @season.ledger
 pub live day: Day = min(@chosen_day, @calendar.last_day())
 pub live cards = @ledger.cards(@day)
 pub live is_unreadable = @saved.is_unreadable
 pub live can_undo = @history.can_undo()
 pub live can_redo = @history.can_redo()
+
+// The page opens on the latest season, and then stays there even if another tab opens a later one.
+task keep_place {
+  restart on @heading
+
+  @chosen_season = @calendar
+  @drawn_heading = @heading
+}
+
+fn hear_other_tab() {
+  @history.clear()
+  if @drawn_heading is some(drawn) and drawn != @heading {
+    toasts.show(
+      "Another tab has replaced the books that you were working on.",
+      kind: :warning,
+      duration: 10s,
+    )
+  }
+}
 
 pub fn show_day(wanted: Day) { @chosen_day = wanted }
 
@@ -42,12 +66,12 @@ pub fn show_season(wanted: Calendar) {
 
 pub fn open_next_season() {
   closing = copy @farm.latest().calendar
-  @saved.read_again()
+  if not catch_up() { return }
   before = copy @farm
 
   // Another tab may just have opened it.
   @saved.change(it => if it.latest().calendar == closing { it.add_season() })
-  @chosen_season = none
+  @chosen_season = @farm.latest().calendar
   @chosen_day = 0
   summary = "Opened {@calendar.title()} with the closing herd."
   remember(before, summary)
@@ -58,7 +82,7 @@ pub fn replace_farm(other: Farm, summary: Str) {
   @saved.read_again()
   before = copy @farm
   @saved.set(other)
-  @chosen_season = none
+  @chosen_season = @farm.latest().calendar
   @chosen_day = if @ledger.moves.is_empty() { 0 } else { closing_day }
   remember(before, summary)
   announce(summary)
@@ -85,29 +109,28 @@ fn explain_and_advise(objection: Objection) -> Text {
 
 // Makes the edit and says so, or else says why not and returns false.
 pub fn apply(change: Edit, summary: Str) -> ignorable Bool {
-  is_saved = save(catch_up(), change, summary)
+  is_saved = catch_up() and save(change, summary)
   if is_saved { announce(summary) }
   is_saved
 }
 
 // This says nothing, since the field already shows the figure.
 pub fn enter_count(class: Class, place: Place, head: Counted?) {
-  shown = catch_up()
+  if not catch_up() { return }
   var count = @season.count
   count.set(class, place, head)
-  _ = save(shown, :recount(count), "Changed the count of {class.noun}.")
+  _ = save(:recount(count), "Changed the count of {class.noun}.")
 }
 
-// Reads the slot again, and returns the season that was on the screen before that. An edit is meant
-// for that one, even if another tab has opened a later season.
-fn catch_up() -> Calendar {
-  shown = copy @calendar
-  @chosen_season = shown
+// Reads the slot again, and returns whether the books that were on the screen are still there.
+fn catch_up() -> Bool {
+  shown = copy @heading
   @saved.read_again()
-  shown
+  @heading == shown
 }
 
-fn save(shown: Calendar, change: Edit, summary: Str) -> Bool {
+fn save(change: Edit, summary: Str) -> Bool {
+  shown = copy @calendar
   before = copy @farm
   @saved.change(it => it.apply(shown, change)) catch objection {
     toasts.show(explain(objection.refusal, objection.calendar), kind: :error, duration: 10s)

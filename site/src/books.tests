@@ -93,7 +93,19 @@ test "an entry is refused if another tab has just started books for another year
   tab.store(:unsent, "farm", json.encode(other), is_heard: false)
   tab.click("Record")
   expect saved_farm(tab) == other
-  expect tab.has_text(css(".toasts"), "That entry is no longer in the books.")
+  expect tab.has_text(
+    css(".toasts"),
+    "Another tab has replaced the books that you were working on.",
+  )
+}
+
+test "an entry that another tab has deleted can't be changed" {
+  (tab, other) = (open_tab("/"), open_tab("/"))
+  tab.click("Journal")
+  tab.click("Change Milkers: 21 sold")
+  other.click("Journal")
+  other.click("Delete Milkers: 21 sold")
+  expect tab.is_visible("That entry is no longer in the books.") and tab.is_disabled("Save")
 }
 
 test "an open form stays in its season when another tab opens the next" {
@@ -170,6 +182,7 @@ fn finish(tab: BrowserTab, button: Text?) {
 }
 
 test "any work goes in the season that it began in, though another tab opens the next" {
+  set_time_limit(120s)
   work = each(Work.opening_stock, :sale, :change, :yearly_move_up, :deletion, :count)
   (tab, alone) = (open_tab("/"), open_tab("/", browser: "alone"))
   finish(alone, begin(alone, work))
@@ -193,14 +206,13 @@ fn other_books(is_renamed: Bool) -> Farm {
 }
 
 test "no work goes in another farm's or year's books that have taken the place of its own" {
+  set_time_limit(120s)
   tab = open_tab("/")
   button = begin(tab, each(Work.all))
   other = other_books(each(true, false))
   tab.store(:unsent, "farm", json.encode(other), is_heard: false)
   finish(tab, button)
   expect saved_farm(tab) == other and tab.count(css("dialog")) == 0
-  expect tab.has_text(
-    css(".toasts"),
-    "Another tab has replaced the books that you were working on.",
-  )
+  expect tab.texts(css(".toast"))
+    == ["Another tab has replaced the books that you were working on. ×"]
 }

@@ -32,6 +32,13 @@ pub fn start_move(card: Card, change: Change) {
 
 fn close() { @current = none }
 
+// Only another tab can change the heading while a form is open.
+task close_with_its_books {
+  restart on books.heading
+
+  close()
+}
+
 pub view OpenForm() {
   form = @current else return
 
