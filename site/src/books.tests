@@ -216,3 +216,18 @@ test "no work goes in another farm's or year's books that have taken the place o
   expect tab.texts(css(".toast"))
     == ["Another tab has replaced the books that you were working on. ×"]
 }
+
+test "correcting the count doesn't erase a figure that another tab has just saved" {
+  tab = open_tab("/")
+  open_tally(tab)
+  var newer = sample_farm()
+  newer.seasons[0].count.set(:bulls, :home, 9)
+  tab.store(:unsent, "farm", json.encode(newer), is_heard: false)
+  tab.click("Correct the count")
+  expect saved_farm(tab) == newer
+
+  // The suggestion has now been worked out from the new figures.
+  tab.click("Correct the count")
+  expect Class.all.map(class => saved_farm(tab).latest().count.total(class) else 0)
+    == [90, 78, 68, 296, 9]
+}
