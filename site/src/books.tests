@@ -1,6 +1,8 @@
 import json
 import test_tabs { BrowserTab, css, open_tab }
 import ./helpers { class_totals, fill_move, open_tally, record_move }
+import ./rules/herd { Group }
+import ./rules/moves { Move }
 import ./rules/statement { figure }
 
 with test_tabs
@@ -230,4 +232,45 @@ test "correcting the count doesn't erase a figure that another tab has just save
   tab.click("Correct the count")
   expect Class.all.map(class => saved_farm(tab).latest().count.total(class) else 0)
     == [90, 78, 68, 296, 9]
+}
+
+// Last season has lost a bull since it was carried forward. This one's count has 3 calves as
+// yearlings, and leaves out the Carryovers.
+fn farm_with_every_offer() -> Farm {
+  var newer = sample_farm()
+  newer.add_season()
+  bulls = Group { name: "Jersey bulls", class: :bulls, sex: :male }
+  newer.seasons[0].apply(:record([Move { day: 300, head: 1, group: bulls, change: :leave(:died) }]))
+  for class in Class.all {
+    newer.seasons[1].count.set(class, :home, [87, 81, 68, 297, 4][Int(class)])
+  }
+
+  newer
+}
+
+test "no button makes an edit that was worked out from books that have since changed" {
+  set_time_limit(120s)
+  button =
+    each("Record the move up", "Correct the count", "Add them to the count", "Carry forward again")
+  tab = open_tab("/")
+  var newer = farm_with_every_offer()
+  tab.store(:unsent, "farm", json.encode(newer))
+  tab.reload()
+  open_tally(tab)
+
+  // Another tab changes the entries or the count, of this season or the last.
+  edit changed = newer.seasons[each(0, 1)]
+  if each(true, false) {
+    changed.count.set(:bulls, :home, 9)
+  } else {
+    milkers = Group { name: "Milkers", class: :cows }
+    changed.apply(:record([Move { day: 300, head: 1, group: milkers, change: :leave(:died) }]))
+  }
+
+  tab.store(:unsent, "farm", json.encode(newer), is_heard: false)
+  tab.click(button)
+  expect saved_farm(tab) == newer
+  expect tab.is_visible(
+    "Another tab has just changed the books, so this wasn't done. Have another look."
+  )
 }
