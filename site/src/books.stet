@@ -114,6 +114,22 @@ pub fn apply(change: Edit, summary: Str) -> ignorable Bool {
   is_saved
 }
 
+// Makes an edit that the page has worked out for her, which is only right for the books as they
+// were on the screen.
+pub fn apply_offered(change: Edit, summary: Str) {
+  seen = copy @farm
+  if not catch_up() { return }
+  if @farm == seen {
+    apply(change, summary)
+  } else {
+    toasts.show(
+      "Another tab has just changed the books, so this wasn't done. Have another look.",
+      kind: :error,
+      duration: 10s,
+    )
+  }
+}
+
 // This says nothing, since the field already shows the figure.
 pub fn enter_count(class: Class, place: Place, head: Counted?) {
   if not catch_up() { return }

@@ -45,7 +45,7 @@ view OutOfStepNotice(season: OutOfStep) {
     if is_shown {
       <button
         class="small"
-        on.click={books.apply(
+        on.click={books.apply_offered(
           :reopen(opening_after(season.earlier.ledger)),
           "Replaced the opening stock.",
         )}

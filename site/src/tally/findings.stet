@@ -54,7 +54,7 @@ view Suggested(suggestion: Suggestion, on.rule_out) {
       if book_entries(suggestion, books.calendar.last_day()) is some(entries) {
         <button
           class="small"
-          on.click={books.apply(:record(entries), "{entries.map(describe).join(". ")}.")}
+          on.click={books.apply_offered(:record(entries), "{entries.map(describe).join(". ")}.")}
         >
           if entries[0].change is :move_up(_) { "Record the move up" } else { "Reclass them" }
         </button>
@@ -62,7 +62,7 @@ view Suggested(suggestion: Suggestion, on.rule_out) {
       if corrected_count(suggestion, books.season.count) is some(count) {
         <button
           class="small"
-          on.click={books.apply(:recount(count), "Corrected the farmer's count.")}
+          on.click={books.apply_offered(:recount(count), "Corrected the farmer's count.")}
         >
           if suggestion[0].counted_as is none {
             "Add them to the count"
