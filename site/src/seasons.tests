@@ -143,3 +143,17 @@ test "a late change is pointed out in every season, until it has been carried th
   tab.click("Carry forward again")
   expect class_totals(tab)[4] == "3" and tab.count(css(".notice.warns")) == 0
 }
+
+test "carrying forward again keeps a note on the opening stock" {
+  tab = open_second_season()
+  tab.click("Journal")
+  tab.click("Change Jersey bulls: 4 on hand at opening")
+  tab.type("Note", "Valued at $1,900 each")
+  tab.click("Save")
+  tab.click("Board")
+  lose_a_bull_last_season(tab)
+  tab.click("Carry forward again")
+  tab.click("Journal")
+  tab.click("Change Jersey bulls: 3 on hand at opening")
+  expect tab.value("Note") == "Valued at $1,900 each"
+}
