@@ -195,3 +195,27 @@ test "an edit in any season is refused just when that season or a later one woul
     }
   }
 }
+
+test "carrying forward again keeps every note, unless its group no longer opens the season" (
+  actions: Actions,
+  late_actions: Actions,
+) {
+  var farm = farm_after(actions)
+  farm.add_season()
+  for at, move in copy farm.latest().ledger.moves {
+    farm.apply(copy farm.latest().calendar, :amend(move, Move { ..move, note: "({at})" }))
+  }
+
+  noted = copy farm.latest().ledger.moves
+  edit earlier = farm.seasons[farm.seasons.size - 2]
+  for action in late_actions {
+    earlier.apply(edit_for(earlier, action) else continue) catch _ { continue }
+  }
+
+  opening = opening_after(earlier.ledger)
+  farm.apply(copy farm.latest().calendar, :reopen(opening))
+  for move in noted {
+    expect farm.latest().ledger.moves.filter(it => it.note.contains(move.note)).map(it => it.group)
+      == if opening.any(it => it.group == move.group) { [move.group] } else { [] }
+  }
+}
