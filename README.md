@@ -30,7 +30,7 @@ These are proved, for every set of books, including those that are read from the
 | Animals that graze elsewhere are still owned: neither a shift nor a split changes any class's count. Moves between classes don't change the herd's size. | | counts.stet |
 | Every group that has animals has a card with its count, and a class's cards add up to its count on every day. | At the list of cards. | ledger.stet |
 | The books are said to agree just when all five classes have been counted, and each one matches. Each difference is the farmer's two figures less the closing count. | The number of classes on the badge is only tested. | paddock.stet, report.stet |
-| An edit changes only what it names, in only the season that it names. Carrying forward again keeps every entry but the opening stock. | That the page names the season on the screen, and passes last season's herd, is only tested. | farm.stet |
+| An edit changes only what it names, in only the season that it names. Carrying forward again keeps every entry but the opening stock. | That the page names the season on the screen, and passes last season's herd, is only tested. So is keeping the opening stock's notes, which go only if their group does. | farm.stet |
 | A new season opens with the latest one's closing herd, by name, class, sex and place, and with nothing counted. That herd is always accepted, and earlier seasons are untouched. | | farm.stet, carry_forward.stet |
 | A season is called out of step just when its opening stock isn't the herd that the one before closed with, group by group. | At the list of such seasons. The notice, and the groups that it names, are only tested. | carry_forward.stet, farm.stet |
 

@@ -85,6 +85,19 @@ proof fn opening_stock_alone_keeps_the_rules(moves: [Move]) {
   only_a_round_trip_is_held_up(moves)
 }
 
+// Puts what was written about a group's old opening stock on the first of its new entries.
+pub fn with_notes_from(replaced: [Move], opening: [Move]) -> List<Move> {
+  claim result.size == opening.size
+  claim every at, move in result { move == Move { ..opening[at], note: move.note } }
+
+  noted = replaced.filter(move => move.change == :arrive(:opening) and not move.note.is_empty())
+  List.filled_by(opening.size, at => {
+    move = opening[at]
+    if opening[..at].any(it => it.group == move.group) { return move }
+    Move { ..move, note: noted.filter(it => it.group == move.group).map(it => it.note).join(" ") }
+  })
+}
+
 // How a season's opening stock differs from the herd that the one before closed with.
 pub type Mismatch = counts(List<Class>) | groups(List<Group>)
 

@@ -1,7 +1,9 @@
 // All that's saved about a farm.
 import json { Json }
 import ./calendar { Calendar }
-import ./carry_forward { Mismatch, is_carried_from, is_in_step, mismatch_between, opening_after }
+import ./carry_forward {
+  Mismatch, is_carried_from, is_in_step, mismatch_between, opening_after, with_notes_from,
+}
 import ./herd { Class }
 import ./ledger { Ledger, Refusal, keeps_the_rules }
 import ./mending { LedgerV1 }
@@ -44,7 +46,7 @@ pub type Edit =
   | amend(Move, Move)
   | delete(Move)
   | recount(PaddockCount)
-  // These take the place of all the opening stock.
+  // These take the place of all the opening stock, and take over its notes.
   | reopen(List<Move>)
 
 // The entries that an edit asks for, or none if it's about an entry that isn't there.
@@ -54,7 +56,8 @@ spec fn moves_after(moves: [Move], change: Edit) -> List<Move>? {
     :amend(move, amended) => moves.with_item_at(try moves.find(move), amended)
     :delete(move) => moves.without(try moves.find(move))
     :recount(_) => moves
-    :reopen(opening) => opening + moves.filter(move => move.change != :arrive(:opening))
+    :reopen(opening) =>
+      with_notes_from(moves, opening) + moves.filter(move => move.change != :arrive(:opening))
   }
 }
 
@@ -85,7 +88,7 @@ pub fn Season.apply(edit self, change: Edit) {
     :recount(count) => @count = count
     :reopen(opening) => {
       later = @ledger.moves.filter(move => move.change != :arrive(:opening))
-      @ledger = Ledger.of(opening + later)
+      @ledger = Ledger.of(with_notes_from(@ledger.moves, opening) + later)
     }
   }
 }
