@@ -9,24 +9,31 @@ It's written in Stet, whose pages are experimental. It has only been tried in Ch
     stet test           # runs the tests, some of them in Chromium
     stet release        # writes the site to site/dist
 
+## Questions for the owner
+
+- **Should found animals be allowed to move up?** They are now. So an animal that moves up, is recorded as missing and is then entered as found can move up a second time. The form says to change the missing entry instead, but doesn't insist. Refusing would also stop a true stray from moving up in its first season.
+- **Should every order of a day's entries be tried?** Only one is, so on a day with a round trip, an entry can be refused as short though another order would work. Entering them again as they happened gets round it. In the first version's books, such a trip is cut down when it needn't be. Trying every order could be slow.
+- **Should "Rule out" be saved with the books?** It's now forgotten on leaving the year-end tally.
+- **Should the sample be protected like real books?** Starting new books replaces it with no warning, even if entries have been added. It also stands in for saved books that can't be read, and the warning about those goes at the first edit. Their text stays in the browser, but the page can't offer it back.
+
 ## Using it
 
 - **Board.** Choose a date on the timeline. Drag a card to the next class, over the fence to grazing, or to Sold, Died or Missing, and say how many went. A click or Enter on a card opens the same form, which can also split a group. Splitting off all of a group renames it from that date.
 - **Year-end tally.** The table takes each class from opening to closing, and an underlined figure opens the entries behind it. Enter the farmer's count under it. Where the two differ, the page suggests groups that could explain why, and offers to put the books or the count right.
 - **Journal.** Search, change or delete any entry.
-- **Season** carries the closing herd into the next year. **Books** starts your own farm, and saves or opens a backup. Undo lasts until the page is reloaded or another tab saves.
+- **Season** carries the closing herd into the next year. **Books** starts your own farm, and saves or opens a backup. Undo goes back 100 changes, until the page is reloaded or another tab saves.
 
 ## The rules
 
-These are proved, for every set of books, including those that are read from the browser or a backup.
+These are proved, for every set of books, including those that are read from the browser or a backup. The proofs take as given which moves a group can make and where each one puts its animals, so those are only tested.
 
 | Rule | Where the proof stops | In site/src/rules/ |
 |-|-|-|
 | In every class, the opening count plus arrivals minus departures equals the closing count. That holds for the lines that the table shows, and each line has just its own kind of entry. | At the rows' figures. Their titles, and drawing them, are only tested. | statement.stet, report.stet |
 | Opening stock is dated 1 June, so the table opens with what the board has before that day's other entries. | | ledger.stet, statement.stet |
 | No group or class is below zero at the end of any day, and a day's entries have an order in which each has its animals. Adding, changing or deleting an entry is refused if it would break that, and the books are left as they were. If it breaks no rule, it's accepted. | Only one order is tried (see below). Books with no round trip are proved to be accepted whenever their counts are. That a round trip is accepted if it was entered as it happened is only tested, and so are a refusal's words. | ledger.stet, turns.stet |
-| A change to an earlier season is refused if the next one's entries would then be short of animals. | The seasons after that one are checked too, which is only tested. A season that's already short doesn't object, and then nor do those after it. | farm.stet |
-| No animal moves up twice in a season, or ends more than one class older. For any books there's a herd of single animals that makes exactly their entries, and this holds for each of them. Splitting, grazing and reclassing don't get round it. | It's about one season, and the books don't say which real animal is which. | animals.stet, moves.stet |
+| A change to an earlier season is refused if the next one's entries would then be short of animals. | The rule is off from the first season that would already refuse the herd carried into it. That the seasons after the next are checked too, and that a change is otherwise accepted, are only tested. | farm.stet |
+| No animal moves up twice in a season, or ends more than one class older. For any books there's a herd of single animals that makes exactly their entries, and this holds for each of them. Splitting, grazing and reclassing don't get round it. | It's about one season, so 31 May and 1 June can each have a move up. An animal that's bought back or found counts as a new one. | animals.stet, moves.stet |
 | Animals that graze elsewhere are still owned: neither a shift nor a split changes any class's count. Moves between classes don't change the herd's size. | | counts.stet |
 | Every group that has animals has a card with its count, and a class's cards add up to its count on every day. | At the list of cards. | ledger.stet |
 | The books are said to agree just when all five classes have been counted, and each one matches. Each difference is the farmer's two figures less the closing count. | The number of classes on the badge is only tested. | paddock.stet, report.stet |
@@ -42,9 +49,9 @@ The rest is only tested. That includes all that's drawn, the table's row of thos
 
 - Calves become yearlings. Female yearlings become older heifers and then cows, and males become bulls. Animals that arrived this season are left out of "Yearly move up", but can be moved up once by hand.
 - Reclassing only goes to a younger class, since it would otherwise be a second way to move up.
-- The books know groups and not ear tags. An animal that's sold and bought back counts as a new one.
+- The books know groups and not ear tags.
 - Counts are taken at the end of a day, so the order of one day's entries doesn't matter, unless that day has a round trip, such as to grazing and back. A round trip can only take animals that are there. That day's shifts and splits are taken as they were entered, and one whose animals haven't come yet waits for them. So if they're refused, enter them in the order that they happened.
-- A group can't go below zero even if its class wouldn't. To backdate a death in a group that was later moved whole, first make that later entry one smaller.
+- A group can't go below zero even if its class wouldn't. To backdate a death in a group that was later moved whole, first make that later entry one smaller, even if it's in a later season.
 - The farmer's count is compared by class, with the farm and the grazier's added together.
 - Suggestions come from the numbers alone. The search takes the best fit first, so it can be wrong, and can miss a combination.
 - An earlier season can still be changed, so long as the later ones keep the animals that their entries need. A notice then says if the next one's opening stock no longer matches, and that season offers to carry the herd forward again. To regroup without the notice, split on 1 June, and leave the opening stock as it is.
