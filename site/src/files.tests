@@ -1,15 +1,8 @@
 import test_tabs { BrowserTab, css, open_tab }
-import ./helpers { class_totals, differences, open_tally, record_move }
+import ./helpers { class_totals, differences, open_backup, open_tally, record_move }
 import ./rules/sample { sample_farm }
 
 with test_tabs
-
-fn open_backup(tab: BrowserTab, contents: [u8]) {
-  tab.add_file("backup.json", "application/json", contents)
-  tab.click("Books")
-  tab.click("Open a backup")
-  tab.drop_files(css(".drop-zone"), ["backup.json"])
-}
 
 test "a new farm starts empty on every screen, and asks for its opening stock" {
   tab = open_tab("/")

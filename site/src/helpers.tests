@@ -20,3 +20,23 @@ pub fn record_move(tab: BrowserTab, group: Str, choice: Str, head: Int, date: St
 pub fn open_tally(tab: BrowserTab) { tab.click(css("[role=tab]", showing: "Year-end tally")) }
 
 pub fn differences(tab: BrowserTab) -> List<Text> { tab.texts(css(".statement tfoot td")) }
+
+pub fn closing_counts(tab: BrowserTab) -> List<Text> {
+  open_tally(tab)
+  tab.texts(css(".closing .balance td"))[..5]
+}
+
+pub fn start_books(tab: BrowserTab, name: Str) {
+  tab.click("Books")
+  tab.click("Start new books")
+  tab.type("Farm's name", name)
+  tab.type("Opening on 1 June of", "2025")
+  tab.click("Start")
+}
+
+pub fn open_backup(tab: BrowserTab, contents: [u8]) {
+  tab.add_file("backup.json", "application/json", contents)
+  tab.click("Books")
+  tab.click("Open a backup")
+  tab.drop_files(css(".drop-zone"), ["backup.json"])
+}
