@@ -7,7 +7,7 @@ import ./carry_forward {
 import ./herd { Class }
 import ./ledger { Ledger, Refusal, keeps_the_rules }
 import ./mending { LedgerV1 }
-import ./moves { Move }
+import ./moves { Move, is_one_animals_path }
 import ./paddock { PaddockCount }
 
 pub data Season {
@@ -91,6 +91,20 @@ pub fn Season.apply(edit self, change: Edit) {
       @ledger = Ledger.of(with_notes_from(@ledger.moves, opening) + later)
     }
   }
+}
+
+// Whatever edit enters an animal as found, nothing that happens to it that season moves it up. The
+// one exception is a change to a found entry from older books, which had them among the new ones.
+pub proof fn a_found_animal_does_not_move_up(season: Season, change: Edit, path: [Move]) {
+  require is_acceptable(season, change) and path.size > 0 and is_one_animals_path(path)
+  require path[0].change == :arrive(:found)
+  require moves_after(season.ledger.moves, change) is some(after)
+    and after.count(move => move == path[0]) > season.ledger.moves.count(move => move == path[0])
+  require not (change is :amend(was, _)
+    and was.change == :arrive(:found)
+    and was.group.standing == :new)
+
+  claim every move in path { move.change is not :move_up(_) }
 }
 
 // `calendar` is the season that refuses an edit, which may be later than the one that's edited.
