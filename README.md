@@ -11,7 +11,6 @@ It's written in Stet, whose pages are experimental. It has only been tried in Ch
 
 ## Questions for the owner
 
-- **Should found animals be allowed to move up?** They are now. So an animal that moves up, is recorded as missing and is then entered as found can move up a second time. The form says to change the missing entry instead, but doesn't insist. Refusing would also stop a true stray from moving up in its first season.
 - **Should every order of a day's entries be tried?** Only one is, so on a day with a round trip, an entry can be refused as short though another order would work. Entering them again as they happened gets round it. In the first version's books, such a trip is cut down when it needn't be. Trying every order could be slow.
 - **Should "Rule out" be saved with the books?** It's now forgotten on leaving the year-end tally.
 - **Should the sample be protected like real books?** Starting new books replaces it with no warning, even if entries have been added. It also stands in for saved books that can't be read, and the warning about those goes at the first edit. Their text stays in the browser, but the page can't offer it back.
@@ -33,7 +32,8 @@ These are proved, for every set of books, including those that are read from the
 | Opening stock is dated 1 June, so the table opens with what the board has before that day's other entries. | | ledger.stet, statement.stet |
 | No group or class is below zero at the end of any day, and a day's entries have an order in which each has its animals. Adding, changing or deleting an entry is refused if it would break that, and the books are left as they were. If it breaks no rule, it's accepted. | Only one order is tried (see below). Books with no round trip are proved to be accepted whenever their counts are. That a round trip is accepted if it was entered as it happened is only tested, and so are a refusal's words. | ledger.stet, turns.stet |
 | A change to an earlier season is refused if the next one's entries would then be short of animals. | The rule is off from the first season that would already refuse the herd carried into it. That the seasons after the next are checked too, and that a change is otherwise accepted, are only tested. | farm.stet |
-| No animal moves up twice in a season, or ends more than one class older. For any books there's a herd of single animals that makes exactly their entries, and this holds for each of them. Splitting, grazing and reclassing don't get round it. | It's about one season, so 31 May and 1 June can each have a move up. An animal that's bought back or found counts as a new one. | animals.stet, moves.stet |
+| No animal moves up twice in a season, or ends more than one class older. For any books there's a herd of single animals that makes exactly their entries, and this holds for each of them. Splitting, grazing and reclassing don't get round it. | It's about one season, so 31 May and 1 June can each have a move up. An animal that's bought back counts as a new one, and so does one that's found, which the next rule covers. | animals.stet, moves.stet |
+| An animal that's entered as found doesn't move up in that season, even after a split, a shift or a reclass. | Found entries that were saved before this rule aren't under it, even once they've been changed, so their animals can still move up. What the forms, cards and suggestions say of found animals is only tested. | farm.stet, moves.stet |
 | Animals that graze elsewhere are still owned: neither a shift nor a split changes any class's count. Moves between classes don't change the herd's size. | | counts.stet |
 | Every group that has animals has a card with its count, and a class's cards add up to its count on every day. | At the list of cards. | ledger.stet |
 | The books are said to agree just when all five classes have been counted, and each one matches. Each difference is the farmer's two figures less the closing count. | The number of classes on the badge is only tested. | paddock.stet, report.stet |
@@ -47,7 +47,8 @@ The rest is only tested. That includes all that's drawn, the table's row of thos
 
 ## Decisions where the brief is silent
 
-- Calves become yearlings. Female yearlings become older heifers and then cows, and males become bulls. Animals that arrived this season are left out of "Yearly move up", but can be moved up once by hand.
+- Calves become yearlings. Female yearlings become older heifers and then cows, and males become bulls. Animals that were born or bought this season are left out of "Yearly move up", but can be moved up once by hand.
+- The books can't tell a stray from one of the farm's own, so found animals are entered in the class that they'll end the season in, and move up like any others in the next. Until then they have a card of their own, even if they share a name with others. So an entry can't be changed to or from Found while later entries need its animals. Earlier versions of the page can't read books that have such a card.
 - Reclassing only goes to a younger class, since it would otherwise be a second way to move up.
 - The books know groups and not ear tags.
 - Counts are taken at the end of a day, so the order of one day's entries doesn't matter, unless that day has a round trip, such as to grazing and back. A round trip can only take animals that are there. That day's shifts and splits are taken as they were entered, and one whose animals haven't come yet waits for them. So if they're refused, enter them in the order that they happened.

@@ -114,3 +114,43 @@ test "books in which a found animal has already moved up still open, with the sa
   tab.click("Journal")
   expect tab.count(css(".entry-actions")) == 5 and tab.stored(:unsent, "farm") == older_books
 }
+
+const advice =
+  "Found animals don't move up this season, so enter them in the class that they'll end it in."
+
+test "the form says which class to enter found animals in" {
+  tab = open_tab("/")
+  tab.click("Add animals")
+  expect not tab.has_text(css("dialog"), advice)
+  tab.click("Found")
+  expect tab.has_text(css("dialog"), advice)
+}
+
+test "an entry that's changed to found comes under the rule, and one changed back doesn't" {
+  tab = open_tab("/")
+  add_yearlings(tab, "Bought", "Strays", 2)
+  for (from, to, can_move_up) in [("bought", "Found", false), ("found", "Bought", true)] {
+    tab.click("Journal")
+    tab.click("Change Strays: 2 {from}")
+    tab.click(css(".choices label", text: to))
+    tab.click("Save")
+    tab.click("Board")
+    expect offers_move_up(tab, card("Strays")) == can_move_up
+  }
+}
+
+test "a find in older books can still be changed, and a new one of that name is kept apart" {
+  tab = open_tab("/")
+  tab.store(:unsent, "farm", older_books)
+  tab.click("Journal")
+  tab.click("Change Stray: 1 found")
+  expect not tab.has_text(css("dialog"), advice)
+  tab.type("Note", "On the road")
+  tab.click("Save")
+  expect tab.is_visible("On the road")
+  tab.click("Board")
+  add_yearlings(tab, "Found", "Stray", 1)
+  expect not offers_move_up(tab, card("Found this season"))
+  tab.reload()
+  expect closing_counts(tab) == ["0", "10", "1", "0", "0"]
+}

@@ -80,6 +80,7 @@ view Tags(group: Group) {
   <span class="tags">
     if group.standing == :moved_up { <span><Icon name={icons.check}/>"Moved up"</span> }
     if group.standing == :new { <span>"New this season"</span> }
+    if group.standing == :found { <span>"Found this season"</span> }
     if group.is_due() {
       <span class="due"><Icon name={icons.arrow_right}/>"Due to move up"</span>
     }

@@ -4,7 +4,7 @@ import time { Date }
 import unicode
 import widgets/combobox { Combobox }
 import ../books
-import ../rules/herd { Class, Group, Name, sex_in }
+import ../rules/herd { Class, Group, Name, Standing, sex_in }
 import ../rules/moves { Arrival, Day, Head, Move }
 import ../rules/words { action_title, kind_of }
 import ./parts { DateField, EntryDialog, HeadField, day_in_season }
@@ -24,12 +24,20 @@ pub view ArrivalForm(draft: ArrivalDraft, original: Move?, on.close) {
   var note: Text = original?.note else ""
 
   live class: Class = if @arrival == :born { :calves } else { @chosen_class }
+  live standing: Standing = match @arrival {
+    :opening => :carried_in
+    :born | :bought => :new
+
+    // Later entries may rest on a find from older books, and may even have moved it up.
+    :found => if original?.is_older_find() == true { :new } else { :found }
+  }
+
   live earlier_groups = Set.of(
     books.ledger.moves
       .filter(
         move => move.change == :arrive(@arrival) and text_search.contains(move.group.name, @name)
       )
-      .map(move => move.group)
+      .map(move => Group { ..move.group, standing: @standing })
   ).keys()
 
   fn join(group: Group) {
@@ -45,7 +53,7 @@ pub view ArrivalForm(draft: ArrivalDraft, original: Move?, on.close) {
       class: @class,
       sex: sex_in(@class, if @is_male { :male } else { :female }),
       place: if @is_away { :away } else { :home },
-      standing: if @arrival == :opening { :carried_in } else { :new },
+      standing: @standing,
     }
 
     day = if @arrival == :opening { 0 } else { try day_in_season(@date) }
@@ -75,6 +83,9 @@ pub view ArrivalForm(draft: ArrivalDraft, original: Move?, on.close) {
     </fieldset>
     if @arrival == :found {
       <p class="muted">
+        if @standing == :found {
+          "Found animals don't move up this season, so enter them in the class that they'll end it in. "
+        }
         "If they were recorded as missing this season, change that entry in the journal instead."
       </p>
     }

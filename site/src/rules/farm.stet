@@ -7,7 +7,7 @@ import ./carry_forward {
 import ./herd { Class }
 import ./ledger { Ledger, Refusal, keeps_the_rules }
 import ./mending { LedgerV1 }
-import ./moves { Move, is_one_animals_path }
+import ./moves { Move, a_found_animal_stays_found, is_one_animals_path }
 import ./paddock { PaddockCount }
 
 pub data Season {
@@ -61,8 +61,19 @@ spec fn moves_after(moves: [Move], change: Edit) -> List<Move>? {
   }
 }
 
+// An entry that the edit would add, which would leave found animals free to move up.
+fn older_find_added_by(change: Edit) -> Move? {
+  match change {
+    :record(moves) | :reopen(moves) => moves.first_where(move => move.is_older_find())
+    :amend(move, amended) if amended.is_older_find() and not move.is_older_find() => amended
+    else => none
+  }
+}
+
 spec fn is_acceptable(season: Season, change: Edit) -> Bool {
-  moves_after(season.ledger.moves, change) is some(wanted) and keeps_the_rules(wanted)
+  older_find_added_by(change) is none
+    and moves_after(season.ledger.moves, change) is some(wanted)
+    and keeps_the_rules(wanted)
 }
 
 // Whether the edit is the one difference between the two.
@@ -81,6 +92,7 @@ pub fn Season.apply(edit self, change: Edit) {
     every move in old @ledger.moves { move.change == :arrive(:opening) or @ledger.moves.has(move) }
   }
 
+  if older_find_added_by(change) is some(move) { fail Refusal.not_allowed(move) }
   match change {
     :record(moves) => @ledger.record(moves)
     :amend(move, amended) => @ledger.amend(move, amended)
@@ -105,6 +117,23 @@ pub proof fn a_found_animal_does_not_move_up(season: Season, change: Edit, path:
     and was.group.standing == :new)
 
   claim every move in path { move.change is not :move_up(_) }
+
+  spec before = season.ledger.moves
+  spec find = path[0]
+  match change {
+    :record(added) => { prove added.has(find) }
+    :amend(_, amended) => { prove amended == find }
+    :reopen(opening) => {
+      prove before.filter(move => move.change != :arrive(:opening)).count(move => move == find)
+        == before.count(move => move == find)
+      prove with_notes_from(before, opening).has(find)
+      prove any move in opening { move.is_older_find() == find.is_older_find() }
+    }
+    else => { prove false }
+  }
+
+  prove not find.is_older_find()
+  a_found_animal_stays_found(path)
 }
 
 // `calendar` is the season that refuses an edit, which may be later than the one that's edited.
@@ -138,7 +167,7 @@ fn objection_from(later: [Season], before: Ledger, after: Ledger) -> Objection? 
 
 pub fn Farm.apply(edit self, calendar: Calendar, change: Edit) {
   claim succeeds == any at, season in old @seasons {
-    season.calendar == calendar and any edited: Ledger {
+    season.calendar == calendar and older_find_added_by(change) is none and any edited: Ledger {
       moves_after(season.ledger.moves, change) == edited.moves
         and objection_from((old @seasons)[at + 1..], season.ledger, edited) is none
     }

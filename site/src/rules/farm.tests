@@ -22,7 +22,7 @@ type Actions = List<Action> where it.size <= 30
 const changes: List<Change> = [
   :shift(:away), :shift(:home), :split("A"), :split("B"), :leave(:sold), :leave(:died),
   :move_up(:yearlings), :move_up(:heifers), :move_up(:cows), :move_up(:bulls),
-  :move_back(:calves), :move_back(:yearlings), :arrive(:bought),
+  :move_back(:calves), :move_back(:yearlings), :arrive(:bought), :arrive(:found),
 ]
 
 fn farm_with(opening: List<Move>) -> Farm {
@@ -39,7 +39,12 @@ fn edit_for(season: Season, action: Action) -> Edit? {
       cards = season.ledger.cards(month * 30)
       card = try cards.get(which_card % max(1, cards.size))
       change = changes[which_change % changes.size]
-      group = if change is :arrive(_) { Group { ..card.group, standing: :new } } else { card.group }
+      group = match change {
+        :arrive(:found) => Group { ..card.group, standing: :found }
+        :arrive(_) => Group { ..card.group, standing: :new }
+        else => card.group
+      }
+
       :record([Move { day: month * 30, head, group, change }])
     }
     :change(month, which, head) => {

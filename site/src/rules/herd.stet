@@ -19,8 +19,9 @@ pub table Place | title: Str {
 }
 
 // Where a group stands with this season's move up in age. Those that are `carried_in` were here
-// when the season opened, and those that are `new` were born, bought or found since.
-pub type Standing = carried_in | new | moved_up
+// when the season opened, and those that are `new` were born or bought since. Those that are
+// `found` don't move up, since they may be the farm's own and have done so already.
+pub type Standing = carried_in | new | found | moved_up
 
 pub type Name = Text where not it.is_empty(), "Give the group a name."
 
@@ -64,7 +65,7 @@ pub table class_above(class: Class, sex: Sex) -> Class? {
 
 // The class that the group may still move up to this season.
 pub fn Group.next_class(self) -> Class? {
-  if @standing == :moved_up { none } else { class_above(@class, @sex) }
+  if @standing is :moved_up | :found { none } else { class_above(@class, @sex) }
 }
 
 // Whether the group would be expected to move up before the season ends. New animals may move up,

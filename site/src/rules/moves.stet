@@ -52,7 +52,8 @@ pub fn is_allowed(group: Group, change: Change) -> Bool {
   match change {
     :arrive(:opening) => suits(group.class, group.sex) and group.standing == :carried_in
     :arrive(:born) => group.class == :calves and group.standing == :new
-    :arrive(_) => suits(group.class, group.sex) and group.standing == :new
+    :arrive(:bought) => suits(group.class, group.sex) and group.standing == :new
+    :arrive(:found) => suits(group.class, group.sex) and group.standing is :found | :new
     :leave(_) => true
     :move_up(class) => group.next_class() == class
     :move_back(class) => group.can_go_back_to(class)
@@ -60,6 +61,10 @@ pub fn is_allowed(group: Group, change: Change) -> Bool {
     :split(name) => name != group.name
   }
 }
+
+// Older books have their found animals among the new ones, where they can move up. Such an entry
+// is still read, and can be changed, but no more are made.
+pub fn Move.is_older_find(self) -> Bool { @change == :arrive(:found) and @group.standing == :new }
 
 // Opening stock is what the farm owned as the season began, so it can't have a later date.
 pub fn Move.is_possible(self) -> Bool {
@@ -86,4 +91,14 @@ pub proof fn an_animal_moves_up_once(path: [Move]) {
   }
 
   if path.size > 1 { an_animal_moves_up_once(path[..path.size - 1]) }
+}
+
+pub proof fn a_found_animal_stays_found(path: [Move]) {
+  require path.size > 0 and is_one_animals_path(path) and path[0].group.standing == :found
+
+  claim every move in path {
+    move.group.standing == :found and move.change is not :move_up(_)
+  }
+
+  if path.size > 1 { a_found_animal_stays_found(path[..path.size - 1]) }
 }

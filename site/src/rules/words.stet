@@ -1,6 +1,6 @@
 // How moves and refusals are put to the bookkeeper.
 import ./calendar { Calendar }
-import ./herd { Group }
+import ./herd { Group, class_above }
 import ./ledger { Refusal }
 import ./moves { Change, Move }
 
@@ -63,6 +63,8 @@ pub fn why_not(group: Group, change: Change) -> Text {
   match change {
     :move_up(_) if group.standing == :moved_up =>
       "{group.name} have already moved up this season, and an animal only moves up once a year."
+    :move_up(_) if group.standing == :found and class_above(group.class, group.sex) is not none =>
+      "{group.name} were found this season, so they don't move up until the next."
     :move_up(_) => match group.next_class() {
       some(class) => "{group.name} can only move up to {class.noun}."
       none => "{group.name} are fully grown, so they don't move up."
