@@ -1,5 +1,7 @@
-import test_tabs { BrowserTab, css, open_tab }
-import ./helpers { record_move, start_books }
+import json
+import test_tabs { BrowserTab, css, open_tab, wait }
+import ./helpers { open_backup, open_tally, record_move, start_books }
+import ./rules/sample { sample_farm }
 
 with test_tabs
 
@@ -14,14 +16,23 @@ fn open_with(saved: Str) -> BrowserTab {
 
 fn warnings(tab: BrowserTab) -> Int { tab.count(css(".notice"), showing: "couldn't be read") }
 
-fn expect_on_offer(tab: BrowserTab, saved: Str) {
-  expect warnings(tab) == 1
+// Presses a button of the warning at this position, and returns what that downloads.
+fn press_in_warning(tab: BrowserTab, at: Int, button: Str) -> List<Text> {
   earlier = tab.downloads().size
-  tab.click("Download them")
-  expect tab.downloads()[earlier..].map(file => file.text()) == [saved]
+  tab.click(css("main > .notice:nth-child({at + 1}) button", text: button))
+  wait(2s)
+  tab.downloads()[earlier..].map(file => file.text())
 }
 
-fn dismiss(tab: BrowserTab) { tab.click("Dismiss this warning") }
+fn on_offer(tab: BrowserTab) -> List<Text> {
+  var texts = List<Text>()
+  for at in 0..warnings(tab) { texts += press_in_warning(tab, at, "Download them") }
+  texts
+}
+
+fn expect_on_offer(tab: BrowserTab, saved: Str) { expect on_offer(tab) == [saved] }
+
+fn dismiss(tab: BrowserTab) { _ = press_in_warning(tab, 0, "Dismiss this warning") }
 
 test "the warning about unreadable books stays, and offers them, until it's dismissed" {
   tab = open_with(damaged)
@@ -38,4 +49,64 @@ test "the warning about unreadable books stays, and offers them, until it's dism
   expect warnings(tab) == 0
   tab.reload()
   expect warnings(tab) == 0 and tab.texts(css("h1")) == ["Kauri Ridge"]
+}
+
+type Step =
+  | count
+  | undo
+  | reload
+  | new_books
+  | backup
+  | other_tab
+  | dismissal
+  | damage
+  | same_damage
+
+fn change_count(tab: BrowserTab, head: Int) {
+  open_tally(tab)
+  tab.type("Bulls counted on the farm", "{head}")
+  tab.press("enter")
+}
+
+// Checks after each step that just the texts that she hasn't dismissed are on offer, and that the
+// sample is only said to stand in while it does.
+fn follow(steps: [Step]) {
+  tab = open_with(damaged)
+  var owed = Set.of(["{damaged}"])
+  for at, step in steps {
+    match step {
+      :count => change_count(tab, 10 + at)
+      :undo => tab.press("ctrl+z")
+      :reload => tab.reload()
+      :new_books => start_books(tab, "Farm {at}")
+      :backup => open_backup(tab, json.encode(sample_farm()))
+      :other_tab => {
+        other = open_tab("/")
+        change_count(other, 10 + at)
+        other.close()
+      }
+      :dismissal => if on_offer(tab).first() is some(text) {
+        dismiss(tab)
+        _ = owed.swap_remove(text)
+      }
+      :damage | :same_damage => {
+        // New work is saved, and then lost in its turn.
+        change_count(tab, 10 + at)
+        text: Text = if step == :damage { " \{\"Tōtara\r\n\t{at}\u{1f404} " } else { damaged }
+        tab.store(:unsent, "farm", text)
+        owed.add(text)
+      }
+    }
+
+    expect on_offer(tab).sorted() == owed.keys().sorted()
+    in_slot = tab.stored(:unsent, "farm") else ""
+    expect tab.has_text(css("main"), "so this is the sample") == owed.has(in_slot)
+  }
+}
+
+type Steps = List<Step> where it.size <= 6
+
+test "whatever is done, all unreadable books are on offer until they're dismissed" (steps: Steps) {
+  set_time_limit(180s)
+  follow(steps)
 }
