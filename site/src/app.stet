@@ -12,6 +12,7 @@ import ./journal { Journal }
 import ./masthead { Masthead }
 import ./seasons { OutOfStepNotices }
 import ./tally/tally { Tally, VerdictBadge }
+import ./unreadable { UnreadableNotices }
 
 type Shortcut = undo | redo
 
@@ -53,6 +54,7 @@ view Page() {
       }
     </tabs.Tabs>
     <main>
+      <UnreadableNotices/>
       <SampleNotice/>
       <OutOfStepNotices/>
       <tabs.Panel id="screens">

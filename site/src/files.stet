@@ -62,14 +62,8 @@ view BackupDialog(on.close) {
 
 pub view SampleNotice() {
   if not books.farm.is_sample { return }
-  <div class="notice" class.warns={books.is_unreadable}>
-    <p>
-      if books.is_unreadable {
-        "The books saved in this browser couldn't be read, so this is the sample. Open a backup from the Books menu."
-      } else {
-        "This is a sample farm. See if you can make its books agree with the farmer's count."
-      }
-    </p>
+  <div class="notice">
+    <p>"This is a sample farm. See if you can make its books agree with the farmer's count."</p>
     <button class="small" on.click={forms.open(:farm)}>"Start your own farm"</button>
   </div>
 }
