@@ -120,3 +120,17 @@ test "the sample as the first version saved it reads back unchanged" {
   expect saved.contains(`"stet_version":2,`)
   expect json.try_decode<Farm>(saved.replace(`"stet_version":2,`, "")) == sample_farm()
 }
+
+test "a backup doesn't replace a farm that another tab has started since the dialog was drawn" {
+  tab = open_tab("/")
+  tab.add_file("backup.json", "application/json", json.encode(sample_farm()))
+  tab.click("Books")
+  tab.click("Open a backup")
+  expect tab.is_visible("It replaces the books of Tōtara Flats.")
+  tab.store(:unsent, "farm", first_version_books, is_heard: false)
+  tab.drop_files(css(".drop-zone"), ["backup.json"])
+  expect tab.stored(:unsent, "farm") == first_version_books
+  expect tab.is_visible("It replaces the books of Rimu Downs.")
+  tab.drop_files(css(".drop-zone"), ["backup.json"])
+  expect tab.texts(css("h1")) == ["Tōtara Flats"]
+}
