@@ -13,7 +13,6 @@ It's written in Stet, whose pages are experimental. It has only been tried in Ch
 
 - **Should every order of a day's entries be tried?** Only one is, so on a day with a round trip, an entry can be refused as short though another order would work. Entering them again as they happened gets round it. In the first version's books, such a trip is cut down when it needn't be. Trying every order could be slow.
 - **Should "Rule out" be saved with the books?** It's now forgotten on leaving the year-end tally.
-- **Should the sample be protected like real books?** Starting new books replaces it with no warning, even if entries have been added.
 
 ## Using it
 
@@ -43,7 +42,7 @@ These are proved, for every set of books, including those that are read from the
 
 Two rules are checked as the page runs, on every change and every read: no entry is dated after its season's 31 May, and the seasons are in consecutive years.
 
-The rest is only tested. That includes all that's drawn, the table's row of those away, the chart and the CSV. It also includes the suggestions, finding the groups that are due to move up, turning dates into days, dragging, the forms, Undo, saving, two tabs at once, reading backups, the warnings about unreadable books, and mending the first version's books. The largest farm tested has three seasons of 1,500 entries.
+The rest is only tested. That includes all that's drawn, the table's row of those away, the chart and the CSV. It also includes the suggestions, finding the groups that are due to move up, turning dates into days, dragging, the forms, Undo, saving, two tabs at once, reading backups, the warnings about books that are unreadable or about to be replaced, and mending the first version's books. The largest farm tested has three seasons of 1,500 entries.
 
 ## Decisions where the brief is silent
 
@@ -57,6 +56,7 @@ The rest is only tested. That includes all that's drawn, the table's row of thos
 - Suggestions come from the numbers alone. The search takes the best fit first, so it can be wrong, and can miss a combination.
 - An earlier season can still be changed, so long as the later ones keep the animals that their entries need. A notice then says if the next one's opening stock no longer matches, and that season offers to carry the herd forward again. To regroup without the notice, split on 1 June, and leave the opening stock as it is.
 - Each tab stays on its own season. If another tab takes that season away, or puts another farm in its place, an open form is closed and nothing is recorded. Farms are told apart by name.
+- Starting new books warns that it replaces the present ones, unless they're the sample just as it came. Opening a backup always says so. If another tab has just saved work that the warning didn't cover, nothing is replaced.
 - If the saved books can't be read, the sample stands in. A warning stays until it's dismissed, whatever else is done, and downloads the text exactly as it was saved. Each unreadable text has its own warning. Dismissing one erases nothing: the text stays in the browser's storage, but the page no longer offers it.
 - The first version of the page accepted opening stock with a later date, and round trips of more animals than there were. Its books are mended as they're read, and not refused: the stock goes back to 1 June, and the trip is cut down, or dropped if there were no animals. An entry that's changed says so in its note, and no figure in the table changes. The first version can't read what this one saves.
 

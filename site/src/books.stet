@@ -34,6 +34,7 @@ pub live heading = (@farm.name, @calendar)
 pub live ledger = @season.ledger
 pub live day: Day = min(@chosen_day, @calendar.last_day())
 pub live cards = @ledger.cards(@day)
+pub live has_her_work = @farm != sample_farm()
 pub live is_unreadable = @saved.is_unreadable
 pub live can_undo = @history.can_undo()
 pub live can_redo = @history.can_redo()
@@ -78,14 +79,22 @@ pub fn open_next_season() {
   announce(summary)
 }
 
-pub fn replace_farm(other: Farm, summary: Str) {
-  @saved.read_again()
+// Returns false, and replaces nothing, if the warning on the screen wasn't about the saved books.
+pub fn replace_farm(other: Farm, summary: Str) -> Bool {
+  was_warned = @has_her_work
+  if not catch_up() { return false }
+  if @has_her_work and not was_warned {
+    say_books_have_changed()
+    return false
+  }
+
   before = copy @farm
   @saved.set(other)
   @chosen_season = @farm.latest().calendar
   @chosen_day = if @ledger.moves.is_empty() { 0 } else { closing_day }
   remember(before, summary)
   announce(summary)
+  true
 }
 
 // Why the edit would be refused, so that a form can say so before it's sent.
@@ -119,15 +128,15 @@ pub fn apply(change: Edit, summary: Str) -> ignorable Bool {
 pub fn apply_offered(change: Edit, summary: Str) {
   seen = copy @farm
   if not catch_up() { return }
-  if @farm == seen {
-    apply(change, summary)
-  } else {
-    toasts.show(
-      "Another tab has just changed the books, so this wasn't done. Have another look.",
-      kind: :error,
-      duration: 10s,
-    )
-  }
+  if @farm == seen { apply(change, summary) } else { say_books_have_changed() }
+}
+
+fn say_books_have_changed() {
+  toasts.show(
+    "Another tab has just changed the books, so this wasn't done. Have another look.",
+    kind: :error,
+    duration: 10s,
+  )
 }
 
 // This says nothing, since the field already shows the figure.

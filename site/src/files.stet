@@ -33,8 +33,7 @@ view BackupDialog(on.close) {
 
     backup = json.try_decode<Farm>((await Files.read_text(file)) else "")
     @was_refused = backup is none
-    books.replace_farm(backup else return, "Opened the backup.")
-    await on.close()
+    if books.replace_farm(backup else return, "Opened the backup.") { await on.close() }
   }
 
   <dialog.Dialog aria-label="Open a backup" class="entry" on.close={on.close()}>

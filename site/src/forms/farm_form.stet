@@ -14,8 +14,8 @@ pub view FarmForm(on.close) {
 
   fn start() {
     season = Season { calendar: Calendar { year: @year else return } }
-    books.replace_farm(Farm { name: unicode.trim(@name), seasons: [season] }, "Started new books.")
-    on.close()
+    empty = Farm { name: unicode.trim(@name), seasons: [season] }
+    if books.replace_farm(empty, "Started new books.") { on.close() }
   }
 
   <FormDialog
@@ -31,7 +31,7 @@ pub view FarmForm(on.close) {
       <label>"Farm's name" <input autofocus value={edit @name}/></label>
       <label>"Opening on 1 June of" <input inputmode="numeric" value={edit @year}/></label>
     </div>
-    if not books.farm.is_sample {
+    if books.has_her_work {
       <p class="alert warning">
         "These replace the books of {books.farm.name}. To keep those, save a backup first."
       </p>
