@@ -1,5 +1,5 @@
 import test_tabs { css, open_tab }
-import ./helpers { class_totals, fill_move }
+import ./helpers { class_totals, closing_counts, fill_move }
 
 with test_tabs
 
@@ -62,4 +62,16 @@ test "each entry is filed under what happened" {
   tab.click(css("button:not(table button)", showing: "What happened"))
   tab.click(css("label", showing: kind))
   expect tab.count(css(".entry-actions")) == entries
+}
+
+test "a second and third Enter on Delete take no other entry" {
+  tab = open_tab("/")
+  tab.click("Journal")
+  tab.press_in("Delete Milkers: 21 sold", "enter")
+  tab.press("enter")
+  tab.press("enter")
+  expect tab.is_visible("Delete Red tags: 76 sent to grazing")
+  expect tab.count(css(".journal:focus-within")) == 1
+  expect closing_counts(tab) == ["90", "78", "68", "330", "4"]
+  expect tab.texts(css(".closing .aside td")).last() == "160"
 }
