@@ -18,7 +18,7 @@ It's written in Stet, whose pages are experimental. It has only been tried in Ch
 
 - **Board.** Choose a date on the timeline. Drag a card to the next class, over the fence to grazing, or to Sold, Died or Missing, and say how many went. A click or Enter on a card opens the same form, which can also split a group. Splitting off all of a group renames it from that date.
 - **Year-end tally.** The table takes each class from opening to closing, and an underlined figure opens the entries behind it. Enter the farmer's count under it. Where the two differ, the page suggests groups that could explain why, and offers to put the books or the count right.
-- **Journal.** Search, change or delete any entry.
+- **Journal.** Search, change or delete any entry. After a delete the keyboard's focus stays in the journal, but not on a button, so a second Enter does nothing.
 - **Season** carries the closing herd into the next year. **Books** starts your own farm, and saves or opens a backup. Undo goes back 100 changes, until the page is reloaded or another tab saves.
 
 ## The rules
@@ -42,7 +42,7 @@ These are proved, for every set of books, including those that are read from the
 
 Two rules are checked as the page runs, on every change and every read: no entry is dated after its season's 31 May, and the seasons are in consecutive years.
 
-The rest is only tested. That includes all that's drawn, the table's row of those away, the chart and the CSV. It also includes the suggestions, finding the groups that are due to move up, turning dates into days, dragging, the forms, Undo, saving, two tabs at once, reading backups, the warnings about books that are unreadable or about to be replaced, and mending the first version's books. The largest farm tested has three seasons of 1,500 entries.
+The rest is only tested. That includes all that's drawn, the table's row of those away, the chart and the CSV. It also includes the suggestions, finding the groups that are due to move up, turning dates into days, dragging, the forms, the keyboard's focus, Undo, saving, two tabs at once, reading backups, the warnings about books that are unreadable or about to be replaced, and mending the first version's books. The largest farm tested has three seasons of 1,500 entries.
 
 ## Decisions where the brief is silent
 

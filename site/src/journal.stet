@@ -49,7 +49,7 @@ pub view Journal() {
   live table =
     data_table.table(@rows.reversed(), row => "{row.position}", @columns, default_sort: "-date")
 
-  <div class="leaf journal">
+  <div class="leaf journal" tabindex="-1">
     <DataTable table={@table} label="Entries" empty="Nothing has been recorded this season.">
       view cell(row, field) {
         move = books.ledger.moves.get(row.position) else return
@@ -57,7 +57,7 @@ pub view Journal() {
           "date" => "{books.calendar.label(move.day)}"
           "class" => <span class="class-dot of-{move.group.class.name}">{row.class}</span>
           "kind" => "{row.outcome}"
-          "actions" => <span class="entry-actions"><Actions move={move}/></span>
+          "actions" => <span class="entry-actions" tabindex="-1"><Actions move={move}/></span>
           else => "{@table.cell_text(row, field)}"
         }
       }
@@ -74,7 +74,11 @@ view Actions(move: Move) {
   >
     <Icon name={icons.pencil}/>
   </button>
+
+  // When an entry goes, its row passes to another, which may say just the same. The key replaces
+  // this button then, so the focus falls back to the row or the journal, where Enter does nothing.
   <button
+    key={(move, books.ledger.moves.size)}
     class="icon ghost small"
     aria-label="Delete {describe(move)}"
     data-tip="Delete"

@@ -75,3 +75,11 @@ test "a second and third Enter on Delete take no other entry" {
   expect closing_counts(tab) == ["90", "78", "68", "330", "4"]
   expect tab.texts(css(".closing .aside td")).last() == "160"
 }
+
+test "after a delete, Tab goes on from the same place in the journal" {
+  tab = open_tab("/")
+  tab.click("Journal")
+  tab.press_in("Delete Milkers: 21 sold", "enter")
+  tab.press("tab")
+  expect tab.is_focused("Change Red tags: 76 sent to grazing")
+}

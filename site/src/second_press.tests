@@ -92,3 +92,11 @@ test "a suggestion is followed once, even if its group is then suspected again" 
   button = each("Record the move up", "Correct the count")
   press_again_and_again(tab, button, each("enter", "space"), ".findings")
 }
+
+test "of two entries that are just the same, only one goes" {
+  tab = open_with([purchase(0, "Blues"), purchase(0, "Blues")], [])
+  tab.click("Journal")
+  button = css("tbody tr:nth-child({each(1, 2)}) [data-tip=Delete]")
+  press_again_and_again(tab, button, "enter", ".journal")
+  expect saved_moves(tab) == [purchase(0, "Blues")]
+}

@@ -35,6 +35,7 @@ html, body { background: var(--paper) }
 .journal { --background: var(--sheet); display: grid; grid-template-columns: minmax(0, 1fr); gap: 0.75rem }
 .entry-actions { display: inline-flex; gap: 0.25rem; margin-block: -0.4rem; vertical-align: middle }
 .journal .entry-actions button { margin: 0 }
+.journal .entry-actions:focus-visible { border-radius: 0.4rem; outline: 2px solid var(--primary); outline-offset: -2px }
 
 .class-dot::before {
   content: "";

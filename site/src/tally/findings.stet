@@ -4,6 +4,7 @@ import widgets/menus
 import ../books
 import ../forms/arrival_form { ArrivalDraft }
 import ../forms/forms
+import ../rules/farm { Edit }
 import ../rules/herd { Class, Group }
 import ../rules/moves { Head, Move, closing_day }
 import ../rules/paddock { verdict }
@@ -15,7 +16,7 @@ pub view Findings() {
   var ruled_out: List<Group> = []
   live found = review(books.season, @ruled_out)
 
-  <section class="findings" aria-label="Explanations" tabindex="-1">
+  <section id="findings" class="findings" aria-label="Explanations" tabindex="-1">
     match verdict(books.ledger, books.season.count) {
       :agrees => <div class="leaf all-clear">
         <Icon name={icons.circle_check}/>
@@ -44,6 +45,12 @@ pub view Findings() {
   </section>
 }
 
+// The same button may now offer something else, so it mustn't keep the focus for a second Enter.
+fn follow(change: Edit, summary: Str) {
+  books.apply_offered(change, summary)
+  Window.focus("findings")
+}
+
 view Suggested(suggestion: Suggestion, on.rule_out) {
   <article class="leaf finding">
     for suspect in suggestion key suspect.card.group {
@@ -54,16 +61,13 @@ view Suggested(suggestion: Suggestion, on.rule_out) {
       if book_entries(suggestion, books.calendar.last_day()) is some(entries) {
         <button
           class="small"
-          on.click={books.apply_offered(:record(entries), "{entries.map(describe).join(". ")}.")}
+          on.click={follow(:record(entries), "{entries.map(describe).join(". ")}.")}
         >
           if entries[0].change is :move_up(_) { "Record the move up" } else { "Reclass them" }
         </button>
       }
       if corrected_count(suggestion, books.season.count) is some(count) {
-        <button
-          class="small"
-          on.click={books.apply_offered(:recount(count), "Corrected the farmer's count.")}
-        >
+        <button class="small" on.click={follow(:recount(count), "Corrected the farmer's count.")}>
           if suggestion[0].counted_as is none {
             "Add them to the count"
           } else {
