@@ -1,4 +1,4 @@
-import test_tabs { BrowserTab, css, open_tab }
+import test_tabs { BrowserTab, css, in_row, open_tab }
 import ../helpers { differences, open_tally }
 
 with test_tabs
@@ -91,4 +91,53 @@ test "a fix is dated 31 May, and takes no more than its group has" {
   tab.click("Record")
   tab.click("Journal")
   expect tab.texts(css("tbody td:first-child"))[..3] == ["31 May 2026", "31 May 2026", "1 May 2026"]
+}
+
+const autumn_born = "The 14 Autumn born may have been counted as yearlings"
+const look_again = "Look again at what was ruled out"
+
+fn rule_out_autumn_born(tab: BrowserTab) { tab.click(in_row(autumn_born, "Rule out")) }
+
+fn is_ruled_out(tab: BrowserTab) -> Bool {
+  open_tally(tab)
+  expect tab.is_visible(look_again) != headlines(tab).has(autumn_born)
+  tab.is_visible(look_again)
+}
+
+fn carry_forward(tab: BrowserTab) {
+  tab.click("Season 2025/26")
+  tab.click("Carry the herd into 2026/27")
+}
+
+fn show_first_season(tab: BrowserTab) {
+  tab.click("Season 2026/27")
+  tab.click("2025/26")
+}
+
+test "what's ruled out stays so on other screens, until she looks again" {
+  tab = open_tab("/")
+  open_tally(tab)
+  rule_out_autumn_born(tab)
+  tab.click("Journal")
+  tab.click("Board")
+  expect is_ruled_out(tab)
+  tab.click(look_again)
+  expect not is_ruled_out(tab)
+}
+
+test "what's ruled out in one season stays there when the herd is carried forward" {
+  tab = open_tab("/")
+  open_tally(tab)
+  rule_out_autumn_born(tab)
+  carry_forward(tab)
+  expect not tab.is_visible(look_again)
+
+  // The same group is suspected here, and looking again at it leaves last season's alone.
+  enter(tab, "Calves", 76)
+  enter(tab, "Yearlings", 92)
+  expect not is_ruled_out(tab)
+  rule_out_autumn_born(tab)
+  tab.click(look_again)
+  show_first_season(tab)
+  expect is_ruled_out(tab)
 }
