@@ -1,5 +1,8 @@
+import json
 import test_tabs { BrowserTab, css, in_row, open_tab }
-import ../helpers { differences, open_tally }
+import ../helpers { differences, open_backup, open_tally, record_move, start_books }
+import ../rules/farm { Farm }
+import ../rules/sample { sample_farm }
 
 with test_tabs
 
@@ -140,4 +143,76 @@ test "what's ruled out in one season stays there when the herd is carried forwar
   tab.click(look_again)
   show_first_season(tab)
   expect is_ruled_out(tab)
+}
+
+table Event           | is_forgotten: Bool {
+  entry               | false
+  undo_and_redo       | false
+  other_season        | false
+  other_tabs_entry    | false
+  other_tabs_season   | false
+  new_books_canceled  | false
+  backup_refused      | false
+  reload              | true
+  backup_of_same_farm | true
+  new_books_undone    | true
+  other_tabs_farm     | true
+}
+
+fn bring_about(tab: BrowserTab, event: Event) {
+  match event {
+    :entry => record_move(tab, "Milkers", "Died", 1, "2026-05-01")
+    :undo_and_redo => {
+      bring_about(tab, :entry)
+      tab.click("Undo")
+      tab.click("Redo")
+    }
+    :other_season => {
+      carry_forward(tab)
+      show_first_season(tab)
+    }
+    :other_tabs_entry => bring_about(open_tab("/"), :entry)
+    :other_tabs_season => carry_forward(open_tab("/"))
+    :new_books_canceled => {
+      tab.click("Start your own farm")
+      tab.click("Cancel")
+    }
+    :backup_refused => {
+      open_backup(tab, "[]")
+      tab.click("Cancel")
+    }
+    :reload => tab.reload()
+    :backup_of_same_farm => open_backup(tab, json.encode(sample_farm()))
+    :new_books_undone => {
+      start_books(tab, "Tōtara Flats")
+      tab.click("Undo")
+    }
+    :other_tabs_farm =>
+      tab.store(:unsent, "farm", json.encode(Farm { ..sample_farm(), name: "Rimu Downs" }))
+  }
+}
+
+test "what's ruled out is never saved, and is forgotten just on a reload or with other books" {
+  set_time_limit(120s)
+  event = each(Event.all)
+  tab = open_tab("/")
+  open_tally(tab)
+  rule_out_autumn_born(tab)
+  expect tab.stored_keys(:unsent).is_empty() and tab.is_disabled("Undo")
+  tab.click("Board")
+  bring_about(tab, event)
+  expect is_ruled_out(tab) != event.is_forgotten
+}
+
+test "what's ruled out in a backup isn't kept for the books that Undo or Redo puts in its place" {
+  set_time_limit(120s)
+  tab = open_tab("/")
+  bring_about(tab, :entry)
+  bring_about(tab, :backup_of_same_farm)
+  open_tally(tab)
+  for button in ["Undo", "Redo"] {
+    rule_out_autumn_born(tab)
+    tab.click(button)
+    expect not is_ruled_out(tab)
+  }
 }
