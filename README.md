@@ -9,11 +9,6 @@ It's written in Stet, whose pages are experimental. It has only been tried in Ch
     stet test           # runs the tests, some of them in Chromium
     stet release        # writes the site to site/dist
 
-## Questions for the owner
-
-- **Should every order of a day's entries be tried?** Only one is, so on a day with a round trip, an entry can be refused as short though another order would work. Entering them again as they happened gets round it. In the first version's books, such a trip is cut down when it needn't be. Trying every order could be slow.
-- **Should "Rule out" be saved with the books?** It's now forgotten on leaving the year-end tally.
-
 ## Using it
 
 - **Board.** Choose a date on the timeline. Drag a card to the next class, over the fence to grazing, or to Sold, Died or Missing, and say how many went. A click or Enter on a card opens the same form, which can also split a group. Splitting off all of a group renames it from that date.
@@ -42,7 +37,7 @@ These are proved, for every set of books, including those that are read from the
 
 Two rules are checked as the page runs, on every change and every read: no entry is dated after its season's 31 May, and the seasons are in consecutive years.
 
-The rest is only tested. That includes all that's drawn, the table's row of those away, the chart and the CSV. It also includes the suggestions, finding the groups that are due to move up, turning dates into days, dragging, the forms, the keyboard's focus, Undo, saving, two tabs at once, reading backups, the warnings about books that are unreadable or about to be replaced, and mending the first version's books. The largest farm tested has three seasons of 1,500 entries.
+The rest is only tested. That includes all that's drawn, the table's row of those away, the chart and the CSV. It also includes the suggestions and what's ruled out, finding the groups that are due to move up, turning dates into days, dragging, the forms, the keyboard's focus, Undo, saving, two tabs at once, reading backups, the warnings about books that are unreadable or about to be replaced, and mending the first version's books. The largest farm tested has three seasons of 1,500 entries.
 
 ## Decisions where the brief is silent
 
@@ -50,15 +45,16 @@ The rest is only tested. That includes all that's drawn, the table's row of thos
 - The books can't tell a stray from one of the farm's own, so found animals are entered in the class that they'll end the season in, and move up like any others in the next. Until then they have a card of their own, even if they share a name with others. So an entry can't be changed to or from Found while later entries need its animals. Earlier versions of the page can't read books that have such a card.
 - Reclassing only goes to a younger class, since it would otherwise be a second way to move up.
 - The books know groups and not ear tags.
-- Counts are taken at the end of a day, so the order of one day's entries doesn't matter, unless that day has a round trip, such as to grazing and back. A round trip can only take animals that are there. That day's shifts and splits are taken as they were entered, and one whose animals haven't come yet waits for them. So if they're refused, enter them in the order that they happened.
+- Counts are taken at the end of a day, so the order of one day's entries doesn't matter, unless that day has a round trip, such as to grazing and back. A round trip can only take animals that are there. That day's shifts and splits are taken as they were entered, and one whose animals haven't come yet waits for them. Only that one order is tried, so an entry can be refused as short though another order would work. If so, enter them in the order that they happened.
 - A group can't go below zero even if its class wouldn't. To backdate a death in a group that was later moved whole, first make that later entry one smaller, even if it's in a later season.
 - The farmer's count is compared by class, with the farm and the grazier's added together.
 - Suggestions come from the numbers alone. The search takes the best fit first, so it can be wrong, and can miss a combination.
+- "Rule out" holds for that season in that tab, until she looks again, reloads the page or replaces the books. Undoing or redoing a replacement counts as one. Books that another tab puts in their place only count if the farm's name differs. It isn't saved with the books or in a backup.
 - An earlier season can still be changed, so long as the later ones keep the animals that their entries need. A notice then says if the next one's opening stock no longer matches, and that season offers to carry the herd forward again. To regroup without the notice, split on 1 June, and leave the opening stock as it is.
 - Each tab stays on its own season. If another tab takes that season away, or puts another farm in its place, an open form is closed and nothing is recorded. Farms are told apart by name.
 - Starting new books warns that it replaces the present ones, unless they're the sample just as it came. Opening a backup always says so. If another tab has just saved work that the warning didn't cover, nothing is replaced.
 - If the saved books can't be read, the sample stands in. A warning stays until it's dismissed, whatever else is done, and downloads the text exactly as it was saved. Each unreadable text has its own warning. Dismissing one erases nothing: the text stays in the browser's storage, but the page no longer offers it.
-- The first version of the page accepted opening stock with a later date, and round trips of more animals than there were. Its books are mended as they're read, and not refused: the stock goes back to 1 June, and the trip is cut down, or dropped if there were no animals. An entry that's changed says so in its note, and no figure in the table changes. The first version can't read what this one saves.
+- The first version of the page accepted opening stock with a later date, and round trips of more animals than there were. Its books are mended as they're read, and not refused: the stock goes back to 1 June, and the trip is cut down, or dropped if there were no animals. Since only one order is tried, a trip can be cut down when it needn't be. An entry that's changed says so in its note, and no figure in the table changes. The first version can't read what this one saves.
 
 ## The code
 

@@ -11,14 +11,17 @@ import ./rules/paddock { Counted }
 import ./rules/sample { sample_farm }
 import ./rules/words { explain }
 
-// The books, with the words for the change that made them so.
-data Version { farm: Farm, summary: Text }
+// The books, with their edition and the words for the change that made them so.
+data Version { farm: Farm, edition: Int, summary: Text }
 
 var history = undo.History<Version>.new(max_steps: 100)
 var latest_summary = ""
 var chosen_season: Calendar? = none
 var chosen_day: Day = closing_day
 var drawn_heading: (Text, Calendar)? = none
+
+// This changes whenever this tab puts other books in place of its own, even under the same name.
+pub var edition = 0
 
 // After another tab has saved, Undo would erase its work. That news can come late, so each change
 // here begins by reading the slot again.
@@ -93,6 +96,7 @@ pub fn replace_farm(other: Farm, summary: Str) -> Bool {
   @chosen_season = @farm.latest().calendar
   @chosen_day = if @ledger.moves.is_empty() { 0 } else { closing_day }
   remember(before, summary)
+  @edition += 1
   announce(summary)
   true
 }
@@ -173,13 +177,13 @@ fn announce(summary: Str) {
 
 fn remember(before: Farm, summary: Str) {
   if before == @farm { return }
-  @history.record(Version { farm: before, summary: @latest_summary })
+  @history.record(Version { farm: before, edition: @edition, summary: @latest_summary })
   @latest_summary = summary
 }
 
 pub fn undo_change() {
   @saved.read_again()
-  var version = Version { farm: @farm, summary: @latest_summary }
+  var version = Version { farm: @farm, edition: @edition, summary: @latest_summary }
   if not @history.undo(edit version) { return }
   toasts.show("Undone. {@latest_summary}")
   restore(version)
@@ -187,7 +191,7 @@ pub fn undo_change() {
 
 pub fn redo_change() {
   @saved.read_again()
-  var version = Version { farm: @farm, summary: @latest_summary }
+  var version = Version { farm: @farm, edition: @edition, summary: @latest_summary }
   if not @history.redo(edit version) { return }
   toasts.show("Redone. {version.summary}")
   restore(version)
@@ -195,5 +199,6 @@ pub fn redo_change() {
 
 fn restore(version: Version) {
   @saved.set(version.farm)
+  @edition = version.edition
   @latest_summary = version.summary
 }

@@ -4,6 +4,7 @@ import widgets/menus
 import ../books
 import ../forms/arrival_form { ArrivalDraft }
 import ../forms/forms
+import ../rules/calendar { Calendar }
 import ../rules/farm { Edit }
 import ../rules/herd { Class, Group }
 import ../rules/moves { Head, Move, closing_day }
@@ -12,8 +13,17 @@ import ../rules/suggestions { Suggestion, review }
 import ../rules/suspects { Suspect, book_entries, corrected_count }
 import ../rules/words { describe }
 
+// This outlasts the tally's screen, but isn't saved.
+var ruled_out_in = Map<Calendar, List<Group>>()
+
+task forget_with_the_books {
+  restart on books.edition, books.farm.name
+
+  @ruled_out_in.clear()
+}
+
 pub view Findings() {
-  var ruled_out: List<Group> = []
+  live ruled_out: List<Group> = @ruled_out_in.get(books.calendar) else []
   live found = review(books.season, @ruled_out)
 
   <section id="findings" class="findings" aria-label="Explanations" tabindex="-1">
@@ -32,7 +42,9 @@ pub view Findings() {
     for suggestion in @found.suggestions key suggestion[0].card.group {
       <Suggested
         suggestion={suggestion}
-        on.rule_out={@ruled_out += suggestion.map(it => it.card.group)}
+        on.rule_out={
+          @ruled_out_in[books.calendar] = @ruled_out + suggestion.map(it => it.card.group)
+        }
       />
     }
     for class in Class.all {
@@ -40,7 +52,9 @@ pub view Findings() {
       if gap != 0 { <Unexplained class={class} gap={gap}/> }
     }
     if not @ruled_out.is_empty() {
-      <button class="link" on.click={@ruled_out.clear()}>"Look again at what was ruled out"</button>
+      <button class="link" on.click={@ruled_out_in[books.calendar] = []}>
+        "Look again at what was ruled out"
+      </button>
     }
   </section>
 }
