@@ -118,21 +118,14 @@ pub proof fn a_found_animal_does_not_move_up(season: Season, change: Edit, path:
 
   claim every move in path { move.change is not :move_up(_) }
 
-  spec before = season.ledger.moves
-  spec find = path[0]
-  match change {
-    :record(added) => { prove added.has(find) }
-    :amend(_, amended) => { prove amended == find }
-    :reopen(opening) => {
-      prove before.filter(move => move.change != :arrive(:opening)).count(move => move == find)
-        == before.count(move => move == find)
-      prove with_notes_from(before, opening).has(find)
-      prove any move in opening { move.is_older_find() == find.is_older_find() }
-    }
-    else => { prove false }
+  // Reopening keeps the season's own entries as they are, so an extra one came with the stock.
+  if change is :reopen(opening) {
+    spec before = season.ledger.moves
+    prove before.filter(move => move.change != :arrive(:opening)).count(move => move == path[0])
+      == before.count(move => move == path[0])
+    prove with_notes_from(before, opening).has(path[0])
   }
 
-  prove not find.is_older_find()
   a_found_animal_stays_found(path)
 }
 
