@@ -27,7 +27,7 @@ These are proved, for every set of books, including those that are read from the
 | No group or class is below zero at the end of any day, and a day's entries have an order in which each has its animals. Adding, changing or deleting an entry is refused if it would break that, and the books are left as they were. If it breaks no rule, it's accepted. | Only one order is tried (see below). Books with no round trip are proved to be accepted whenever their counts are. That a round trip is accepted if it was entered as it happened is only tested, and so are a refusal's words. | ledger.stet, turns.stet |
 | A change to an earlier season is refused if the next one's entries would then be short of animals. | The rule is off from the first season that would already refuse the herd carried into it. That the seasons after the next are checked too, and that a change is otherwise accepted, are only tested. | farm.stet |
 | No animal moves up twice in a season, or ends more than one class older. For any books there's a herd of single animals that makes exactly their entries, and this holds for each of them. Splitting, grazing and reclassing don't get round it. | It's about one season, so 31 May and 1 June can each have a move up. An animal that's bought back counts as a new one, and so does one that's found, which the next rule covers. | animals.stet, moves.stet |
-| An animal that's entered as found doesn't move up in that season, even after a split, a shift or a reclass. | Found entries that were saved before this rule aren't under it, even once they've been changed, so their animals can still move up. What the forms, cards and suggestions say of found animals is only tested. | farm.stet, moves.stet |
+| An animal that's entered as found doesn't move up in that season, even after a split, a shift or a reclass. | Found entries that were saved before this rule aren't under it, even once they've been changed, so their animals can still move up. That the form makes such an entry, and what the forms, cards and suggestions say of it, are only tested. | farm.stet, moves.stet |
 | Animals that graze elsewhere are still owned: neither a shift nor a split changes any class's count. Moves between classes don't change the herd's size. | | counts.stet |
 | Every group that has animals has a card with its count, and a class's cards add up to its count on every day. | At the list of cards. | ledger.stet |
 | The books are said to agree just when all five classes have been counted, and each one matches. Each difference is the farmer's two figures less the closing count. | The number of classes on the badge is only tested. | paddock.stet, report.stet |
@@ -53,12 +53,12 @@ The rest is only tested. That includes all that's drawn, the table's row of thos
 - An earlier season can still be changed, so long as the later ones keep the animals that their entries need. A notice then says if the next one's opening stock no longer matches, and that season offers to carry the herd forward again. To regroup without the notice, split on 1 June, and leave the opening stock as it is.
 - Each tab stays on its own season. If another tab takes that season away, or puts another farm in its place, an open form is closed and nothing is recorded. Farms are told apart by name.
 - Starting new books warns that it replaces the present ones, unless they're the sample just as it came. Opening a backup always says so. If another tab has just saved work that the warning didn't cover, nothing is replaced.
-- If the saved books can't be read, the sample stands in. A warning stays until it's dismissed, whatever else is done, and downloads the text exactly as it was saved. Each unreadable text has its own warning. Dismissing one erases nothing: the text stays in the browser's storage, but the page no longer offers it.
+- If the saved books can't be read, the sample stands in, though a tab that's already open keeps the books that it had. A warning stays until it's dismissed, whatever else is done, and downloads the text exactly as it was saved. Each unreadable text has its own warning. Dismissing one erases nothing: the text stays in the browser's storage, but the page no longer offers it.
 - The first version of the page accepted opening stock with a later date, and round trips of more animals than there were. Its books are mended as they're read, and not refused: the stock goes back to 1 June, and the trip is cut down, or dropped if there were no animals. Since only one order is tried, a trip can be cut down when it needn't be. An entry that's changed says so in its note, and no figure in the table changes. The first version can't read what this one saves.
 
 ## The code
 
-site/src/rules/ has no vars or views. books.stet holds the state, and board/, forms/ and tally/ draw it.
+site/src/rules/ has no vars or views. books.stet holds the state, and board/, forms/ and tally/ draw it. unreadable.stet looks after saved books that can't be read.
 
 The page uses Stet's look, data table, dragging, undo, uploads, icons, dialogs, toasts, tabs, menus, tooltips, shortcuts and combobox. Two parts were left:
 
