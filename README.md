@@ -16,6 +16,20 @@ It's written in Stet, whose pages are experimental. It has only been tried in Ch
 - **Journal.** Search, change or delete any entry. After a delete the keyboard's focus stays in the journal, but not on a button, so a second Enter does nothing.
 - **Season** carries the closing herd into the next year. **Books** starts your own farm, and saves or opens a backup. Undo goes back 100 changes, until the page is reloaded or another tab saves.
 
+### A late docket
+
+Adding or changing a sale, death or missing entry, or reducing or deleting an arrival, is refused if it leaves a later entry short. But where these rules make it fit, the page lists every entry that would change, and offers "Record and adjust later entries". That takes a press of its own, and is one change for Undo.
+
+- Only moves up, reclasses, shifts and splits are adjusted. They're only made smaller, and one that's left with no animals is removed, along with its note. The others keep their notes, and gain the old number and the cause.
+- The days are taken in order, from her entry's own. Where a group would end a day below zero, just the shortfall comes off that day's adjustable entries out of it, starting with the one entered last. The groups that they led to are treated likewise.
+- If that isn't enough there's no offer, and the refusal names the sale, death or missing entry that would still be short. An earlier day's entry is never made smaller to make room.
+- A round trip within a day is never cut down as a whole, so such a day may get no offer. The refusal then names the first entry that's short as the books stand.
+- The herd is carried forward again into each later season, whose entries are adjusted in the same way. That stops at a season that already couldn't take the herd carried into it, and leaves it and those after it alone.
+- Her edit and the listed changes are recorded together, or nothing is. No other sale, death, missing entry, birth, purchase or find is altered, and nor is the farmer's count. If another tab changes the books, the list follows them, or else nothing is recorded and the page says why.
+- Deleting the late entry afterwards doesn't grow the others back. Only Undo does.
+
+If a new entry's card has no animals on the date typed, the form lists the cards of that name and sex that do, or says that there are none. Choosing one keeps the date, number and note. It keeps what happened too, if that card allows it, and otherwise she has to choose again.
+
 ## The rules
 
 These are proved, for every set of books, including those that are read from the browser or a backup. The proofs take as given which moves a group can make and where each one puts its animals, so those are only tested.
@@ -46,7 +60,9 @@ The rest is only tested. That includes all that's drawn, the table's row of thos
 - Reclassing only goes to a younger class, since it would otherwise be a second way to move up.
 - The books know groups and not ear tags.
 - Counts are taken at the end of a day, so the order of one day's entries doesn't matter, unless that day has a round trip, such as to grazing and back. A round trip can only take animals that are there. That day's shifts and splits are taken as they were entered, and one whose animals haven't come yet waits for them. Only that one order is tried, so an entry can be refused as short though another order would work. If so, enter them in the order that they happened.
-- A group can't go below zero even if its class wouldn't. To backdate a death in a group that was later moved whole, first make that later entry one smaller, even if it's in a later season.
+- A group can't go below zero even if its class wouldn't.
+- A changed entry gets the offer to adjust if it's a sale, death or missing entry both before and after, or an arrival that has fewer animals and stays on its card. Its own day is the one that she has now given it.
+- A later season "already couldn't take the herd" if it would refuse both what the season before it closes with now, and what that one would close with once it was carried forward again. A season that was out of step is put in step by the offer, so its opening stock can grow too. Opening stock gains no note.
 - The farmer's count is compared by class, with the farm and the grazier's added together.
 - Suggestions come from the numbers alone. The search takes the best fit first, so it can be wrong, and can miss a combination.
 - "Rule out" holds for that season in that tab, until she looks again, reloads the page or replaces the books. Undoing or redoing a replacement counts as one. Books that another tab puts in their place only count if the farm's name differs. It isn't saved with the books or in a backup.
