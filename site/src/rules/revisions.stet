@@ -1,20 +1,52 @@
-// Makes a season's moves smaller, where a late entry has left too few animals for them.
+// What becomes of each of a season's entries, when a late one leaves too few animals for them.
+import ./carry_forward { with_notes_from }
 import ./herd { Group }
 import ./moves { Day, Head, Move, closing_day, max_head }
 
 pub type HeadOrNone = Int where 0 <= it <= max_head
 
-// An entry, with the number and the note that it's to have. With no animals, it's removed.
-pub data Revision { entry: Move, head: HeadOrNone, note: Text }
+// An entry, with the number and the note that it's to have. With no animals, it's removed. Only
+// opening stock is ever `is_added`.
+pub data Revision { entry: Move, head: HeadOrNone, note: Text, is_added: Bool = false }
 
 pub fn unrevised(entry: Move) -> Revision { Revision { entry, head: entry.head, note: entry.note } }
 
 pub fn Revision.is_change(self) -> Bool { self != unrevised(@entry) }
 
+pub fn Revision.before(self) -> Move? {
+  if @is_added { none } else { @entry }
+}
+
 pub fn Revision.after(self) -> Move? { Move { ..@entry, head: try Head.of(@head), note: @note } }
 
 pub fn moves_after_all(revisions: [Revision]) -> List<Move> {
   revisions.filter_map(revision => revision.after())
+}
+
+// Gives the season this opening stock, and leaves alone each entry that it already has. Those that
+// are the same are paired off first, since a group can have several.
+pub fn reopened(moves: [Move], take opening: List<Move>) -> List<Revision> {
+  var outdated = List<Int>()
+  for at, move in moves {
+    if move.change != :arrive(:opening) { continue }
+    match opening.find_where(it => it.group == move.group and it.head == move.head) {
+      some(same) => _ = opening.remove(same)
+      none => outdated.push(at)
+    }
+  }
+
+  var fresh = with_notes_from(outdated.map(at => moves[at]), opening)
+  var revisions = moves.map(unrevised)
+  for at in outdated {
+    if fresh.find_where(it => it.group == moves[at].group) is some(found) {
+      Move { head, note, .. } = fresh.remove(found)
+      revisions[at] = Revision { entry: moves[at], head, note }
+    } else {
+      revisions[at].head = 0
+    }
+  }
+
+  revisions + fresh.map(move => Revision { ..unrevised(move), is_added: true })
 }
 
 // These only take animals from one of the farm's groups to another.

@@ -58,3 +58,34 @@ test "a shortfall that goes round a trip is noticed, and one that stops on the w
   expect not cuts_a_round_trip(after_deaths(1, [out, entry(20, 3, reds_away, :shift(:home))]))
   expect not cuts_a_round_trip(after_deaths(1, [out, entry(21, 10, reds_away, :shift(:home))]))
 }
+
+fn stock(head: Head, group: Group, note: Str = "") -> Move {
+  Move { day: 0, head, group, change: :arrive(:opening), note }
+}
+
+fn numbers(revisions: [Revision]) -> List<(Int, Int)> {
+  revisions.map(it => (Int(it.before()?.head else 0), Int(it.head)))
+}
+
+test "opening stock is changed in its place, removed or added, and the rest is left alone" {
+  sale = entry(0, 2, reds, :leave(:sold))
+  revisions = reopened(
+    [stock(9, reds, note: "Valued"), sale, stock(5, smalls)],
+    [stock(3, reds_away), stock(8, reds)],
+  )
+  expect numbers(revisions) == [(9, 8), (2, 2), (5, 0), (0, 3)]
+  expect moves_after_all(revisions) == [stock(8, reds, note: "Valued"), sale, stock(3, reds_away)]
+}
+
+test "of a group's two opening entries, the one that's still right isn't touched" {
+  revisions =
+    reopened([stock(2, reds, note: "Strays"), stock(9, reds)], [stock(8, reds), stock(2, reds)])
+  expect revisions.map(it => it.is_change()) == [false, true]
+  expect moves_after_all(revisions) == [stock(2, reds, note: "Strays"), stock(8, reds)]
+}
+
+test "opening entries that become one keep both their notes" {
+  revisions = reopened([stock(2, reds, note: "A."), stock(9, reds, note: "B.")], [stock(10, reds)])
+  expect numbers(revisions) == [(2, 10), (9, 0)]
+  expect moves_after_all(revisions) == [stock(10, reds, note: "A. B.")]
+}
