@@ -7,6 +7,7 @@ import ./rules/calendar { Calendar }
 import ./rules/farm { Edit, Farm, Objection }
 import ./rules/herd { Class, Place }
 import ./rules/moves { Day, closing_day }
+import ./rules/offer { Offer, offer_for }
 import ./rules/paddock { Counted }
 import ./rules/sample { sample_farm }
 import ./rules/words { explain }
@@ -101,11 +102,17 @@ pub fn replace_farm(other: Farm, summary: Str) -> Bool {
   true
 }
 
+// `offer` would make the edit fit, by adjusting later entries.
+pub data Refused { reason: Text, offer: Offer? = none }
+
 // Why the edit would be refused, so that a form can say so before it's sent.
-pub fn objection_to(change: Edit) -> Text? {
-  var trial = copy @farm
-  trial.apply(@calendar, change) catch objection { return explain_and_advise(objection) }
-  none
+pub fn objection_to(change: Edit) -> Refused? {
+  found = offer_for(@farm, @calendar, change) catch objection {
+    return Refused { reason: explain_and_advise(objection) }
+  }
+
+  offer = try found
+  Refused { reason: explain_and_advise(offer.objection), offer }
 }
 
 fn explain_and_advise(objection: Objection) -> Text {
@@ -133,6 +140,22 @@ pub fn apply_offered(change: Edit, summary: Str) {
   seen = copy @farm
   if not catch_up() { return }
   if @farm == seen { apply(change, summary) } else { say_books_have_changed() }
+}
+
+// Records an edit along with the changes that were listed for it, or else says why not.
+pub fn take_offer(offer: Offer, edit_summary: Str) -> Bool {
+  if not catch_up() { return false }
+  before = copy @farm
+  @saved.change(it => offer.record_in(edit it)) catch _ {
+    say_books_have_changed()
+    return false
+  }
+
+  changed = offer.seasons.sum(it => it.changes().size).with_noun("later entry", "later entries")
+  summary = "{edit_summary} Adjusted {changed}."
+  remember(before, summary)
+  announce(summary)
+  true
 }
 
 fn say_books_have_changed() {

@@ -40,3 +40,8 @@ pub fn open_backup(tab: BrowserTab, contents: [u8]) {
   tab.click("Open a backup")
   tab.drop_files(css(".drop-zone"), ["backup.json"])
 }
+
+pub const adjust = "Record and adjust later entries"
+
+// The offer's list: each season's heading, and then its rows.
+pub fn listed(tab: BrowserTab) -> List<Text> { tab.texts(css(".offer h3, .offer tbody tr")) }

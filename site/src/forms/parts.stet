@@ -4,7 +4,9 @@ import widgets/dialog
 import ../books
 import ../rules/farm { Edit }
 import ../rules/moves { Day, Head, Move }
+import ../rules/offer { Offer }
 import ../rules/words { describe }
+import ./offer_list { OfferList }
 
 // A click outside doesn't close this, since that would lose a form that's half filled.
 pub view FormDialog(
@@ -12,8 +14,10 @@ pub view FormDialog(
   detail: Str,
   accept: Str,
   objection: Text?,
+  offer: Offer? = none,
   is_complete: Bool,
   on.accept,
+  on.adjust: Offer,
   on.close,
   children: view(),
 ) {
@@ -22,6 +26,7 @@ pub view FormDialog(
       <hgroup><h2>{title}</h2><p>{detail}</p></hgroup>
       children()
       if objection is some(reason) { <p class="alert danger" role="alert">{reason}</p> }
+      if offer is some(shown) { <OfferList offer={shown} on.take={on.adjust(shown)}/> }
       <footer>
         <button type="button" on.click={on.close()}>"Cancel"</button>
         <button class="primary" disabled={not is_complete or objection is not none}>
@@ -45,10 +50,15 @@ pub view EntryDialog(
   live change = move.map(it => edit_for(it, original))
   live objection = if @change is some(change) { books.objection_to(change) } else { none }
 
-  fn record() {
+  fn record(offer: Offer?) {
     entry = move else return
     summary = "{describe(entry)} on {books.calendar.label(entry.day)}."
-    if not books.apply(edit_for(entry, original), summary) { return }
+    is_saved = match offer {
+      some(taken) => books.take_offer(taken, summary)
+      none => books.apply(edit_for(entry, original), summary)
+    }
+
+    if not is_saved { return }
     books.show_day(entry.day)
     on.close()
   }
@@ -57,9 +67,11 @@ pub view EntryDialog(
     title={title}
     detail={detail}
     accept={if original is none { "Record" } else { "Save" }}
-    objection={@objection}
+    objection={@objection?.reason}
+    offer={@objection?.offer}
     is_complete={move is not none}
-    on.accept={record()}
+    on.accept={record(none)}
+    on.adjust={record(value)}
     on.close={on.close()}
   >
     children()

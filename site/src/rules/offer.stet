@@ -134,9 +134,9 @@ pub fn offer_for(farm: Farm, calendar: Calendar, change: Edit) -> Offer? {
   Offer { objection, seasons, books: farm, first }
 }
 
-// Returns false, and changes nothing, unless these are the books that the offer was made for.
-pub fn Offer.record_in(self, edit farm: Farm) -> Bool {
-  if farm != @books { return false }
+pub data BooksHaveChanged {}
+
+pub fn Offer.record_in(self, edit farm: Farm) {
+  if farm != @books { fail BooksHaveChanged {} }
   for at, season in @seasons { farm.seasons[@first + at].ledger = season.ledger }
-  true
 }

@@ -103,8 +103,8 @@ test "it stops at a season that already couldn't take the herd" {
   var farm = farm_of([[stock(10, reds), trip_out], too_many, [stock(12, reds)]])
   before = copy farm
   offer = offer_for(farm, this_year, :record([death])) else panic("the edit fits")
-  expect offer.seasons.size == 1 and offer.record_in(edit farm)
-  expect farm.seasons[1..] == before.seasons[1..]
+  offer.record_in(edit farm)
+  expect offer.seasons.size == 1 and farm.seasons[1..] == before.seasons[1..]
 }
 
 test "a season isn't left short because the one before it was out of step" {
@@ -128,5 +128,6 @@ test "an offer isn't recorded in books that have changed" {
   offer = offer_for(farm, this_year, :record([death])) else panic("the edit fits")
   farm.seasons[0].count.set(:cows, :home, 1)
   changed = copy farm
-  expect not offer.record_in(edit farm) and farm == changed
+  expect offer.record_in(edit farm) fails BooksHaveChanged {}
+  expect farm == changed
 }

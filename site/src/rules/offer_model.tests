@@ -146,7 +146,7 @@ fn compare(farm: Farm, at: Int, change: Edit, edited: List<Move>, day: Int) -> E
   }
 
   expect after.apply(calendar, change) fails offer.objection
-  expect offer.record_in(edit after)
+  offer.record_in(edit after)
   :adjusted(wanted) = expected else panic("the model makes no offer")
   expect after.seasons[at..].map(it => figures(it.ledger.moves)) == wanted.map(it => figures(it))
   expect after.seasons[..at] == farm.seasons[..at]

@@ -1,0 +1,208 @@
+import json
+import test_tabs { BrowserTab, css, open_tab }
+import ./helpers { adjust, closing_counts, fill_move, listed, open_tally, record_move, start_books }
+import ./rules/farm { Farm }
+import ./rules/herd { Class }
+import ./rules/sample { sample_farm }
+import ./rules/statement { figure }
+
+with test_tabs
+
+fn saved_farm(tab: BrowserTab) -> Farm {
+  json.decode<Farm>(tab.stored(:unsent, "farm") else return sample_farm())
+}
+
+// Fills in the form of the card that's on the board on that date.
+fn fill_late(tab: BrowserTab, group: Str, choice: Str, head: Int, date: Str) {
+  tab.type("Board date", date)
+  fill_move(tab, group, choice, head, date)
+}
+
+fn deaths(tab: BrowserTab) -> List<Int> {
+  Class.all.map(class => figure(saved_farm(tab).seasons[0].ledger, :died, class))
+}
+
+fn notes(tab: BrowserTab, search: Str) -> List<Text> {
+  tab.click("Journal")
+  tab.type("Search", search)
+  tab.texts(css("tbody td:nth-child(6)")).filter(text => not text.is_empty())
+}
+
+fn head_away(tab: BrowserTab) -> Text? {
+  open_tally(tab)
+  tab.texts(css(".closing .aside td")).last()
+}
+
+const green_move_up =
+  "1 Jul 2025 Green tags Yearlings, away grazing moved up to older heifers 68 67"
+
+const green_home = "1 May 2026 Green tags Older heifers, away grazing brought home 68 67"
+
+test "a late death goes in behind two later moves, as one change" {
+  tab = open_tab("/")
+  fill_late(tab, "Green tags", "Died", 1, "2025-06-10")
+  for field in ["How many", "Note"] { tab.press_in(field, "enter") }
+  expect tab.is_disabled("Record") and saved_farm(tab) == sample_farm()
+  expect listed(tab) == ["Season 2025/26", green_move_up, green_home]
+  tab.click(adjust)
+  expect tab.is_visible("Green tags: 1 died on 10 Jun 2025. Adjusted 2 later entries.")
+  expect closing_counts(tab) == ["90", "78", "67", "309", "4"] and deaths(tab) == [2, 1, 0, 3, 0]
+  note = "Was 68, before 1 died on 10 Jun 2025."
+  expect notes(tab, "Green") == [note, note]
+  tab.click("Undo")
+  expect saved_farm(tab) == sample_farm() and tab.is_disabled("Undo")
+}
+
+test "fewer births take a later shift down, which keeps its note" {
+  tab = open_tab("/")
+  tab.click("Journal")
+  tab.click("Change Red tags: 46 born")
+  tab.type("How many", "45")
+  expect tab.is_disabled("Save")
+  expect listed(tab)
+    == ["Season 2025/26", "1 May 2026 Red tags Calves, on the farm sent to grazing 76 75"]
+  if each(true, false) {
+    tab.click("Cancel")
+    expect saved_farm(tab) == sample_farm()
+    return
+  }
+
+  tab.click(adjust)
+  expect closing_counts(tab)[0] == "89" and head_away(tab) == "159"
+  expect notes(tab, "Taupō")
+    == ["To the grazier at Taupō. Was 76, before 46 born on 8 Aug 2025 was changed to 45."]
+}
+
+test "there's no offer if a sale would still be short" {
+  tab = open_tab("/")
+  (group, choice, head, date, short) = each(
+    ("Herefords", "Died", 1, "2025-12-01", "Herefords 1 head short on 15 Jan 2026, with 5 sold"),
+    ("Milkers", "Sold", 230, "2025-09-01", "Milkers 6 head short on 22 Apr 2026, with 21 sold"),
+  )
+  fill_late(tab, group, choice, head, date)
+  expect tab.has_text(css("dialog [role=alert]"), short)
+  expect tab.is_disabled("Record") and not tab.is_visible(adjust)
+}
+
+test "moves that are left with no animals are removed, and that day's sale stays" {
+  tab = open_tab("/")
+  start_books(tab, "Rimu Downs")
+  tab.click("Add animals")
+  tab.click("Opening stock")
+  tab.type("Group's name", "Reds")
+  tab.type("Class", "Yearlings")
+  tab.type("How many", "10")
+  tab.click("Record")
+  record_move(tab, "Reds", "Send to grazing", 6, "2025-09-01")
+  tab.type("Board date", "2025-08-01")
+  fill_move(tab, "Reds", "Split", 3, "2025-09-01")
+  tab.type("Name for those split off", "Smalls")
+  tab.click("Record")
+  record_move(tab, "Smalls", "Move up to older heifers", 3, "2025-10-01")
+  tab.type("Board date", "2025-08-01")
+  record_move(tab, "Reds", "Sold", 1, "2025-09-01")
+  fill_late(tab, "Reds", "Died", 4, "2025-08-01")
+  expect listed(tab) == [
+    "Season 2025/26",
+    "1 Sep 2025 Reds Yearlings, on the farm sent to grazing 6 5",
+    "1 Sep 2025 Reds Yearlings, on the farm split off to Smalls 3 0 Removed",
+    "1 Oct 2025 Smalls Yearlings, on the farm moved up to older heifers 3 0 Removed",
+  ]
+  tab.click(adjust)
+  expect closing_counts(tab) == ["0", "5", "0", "0", "0"] and head_away(tab) == "5"
+  expect saved_farm(tab).latest().ledger.moves.map(move => Int(move.head)) == [10, 5, 1, 4]
+}
+
+fn show_season(tab: BrowserTab, from: Str, to: Str) {
+  tab.click("Season {from}")
+  tab.click(to)
+}
+
+fn open_second_season() -> BrowserTab {
+  tab = open_tab("/")
+  show_season(tab, "2025/26", "Carry the herd into 2026/27")
+  tab
+}
+
+fn move_all_up(tab: BrowserTab) {
+  tab.click("Yearly move up")
+  tab.click("Move up 236 head")
+}
+
+test "the next season is carried forward and adjusted too, and one Undo restores both" {
+  tab = open_second_season()
+  move_all_up(tab)
+  before = saved_farm(tab)
+  show_season(tab, "2026/27", "2025/26")
+  fill_late(tab, "Red tags", "Died", 2, "2025-10-01")
+  expect listed(tab) == [
+    "Season 2025/26",
+    "1 May 2026 Red tags Calves, on the farm sent to grazing 76 74",
+    "Season 2026/27",
+    "1 Jun 2026 Red tags Calves, away grazing Opening stock 76 74",
+    "1 Jun 2026 Red tags Calves, away grazing moved up to yearlings 76 74",
+  ]
+  tab.click(adjust)
+  expect closing_counts(tab) == ["88", "78", "68", "309", "4"]
+  show_season(tab, "2025/26", "2026/27")
+  expect closing_counts(tab) == ["0", "88", "72", "377", "10"]
+  expect tab.count(css(".notice.warns")) == 0
+  tab.click("Undo")
+  expect saved_farm(tab) == before
+}
+
+test "a sale in the next season that would still be short is named, with its season" {
+  tab = open_second_season()
+  move_all_up(tab)
+  record_move(tab, "Red tags", "Sold", 76, "2026-08-01")
+  show_season(tab, "2026/27", "2025/26")
+  fill_late(tab, "Red tags", "Died", 2, "2025-10-01")
+  expect not tab.is_visible(adjust)
+    and tab.is_visible(
+      "That would leave Red tags 2 head short on 1 Aug 2026, with 76 sold that day. "
+        + "If that entry is wrong, change it in the journal for 2026/27 first."
+    )
+}
+
+test "the tally's missing cow comes off next season's shift, and the count stays" {
+  tab = open_second_season()
+  record_move(tab, "Milkers", "Send to grazing", 224, "2026-06-02")
+  show_season(tab, "2026/27", "2025/26")
+  open_tally(tab)
+  tab.click("Record as missing")
+  tab.click("From Milkers (224)")
+  expect listed(tab) == [
+    "Season 2026/27",
+    "1 Jun 2026 Milkers Cows, on the farm Opening stock 224 223",
+    "2 Jun 2026 Milkers Cows, on the farm sent to grazing 224 223",
+  ]
+  tab.click(adjust)
+  expect closing_counts(tab)[3] == "308"
+  show_season(tab, "2025/26", "2026/27")
+  expect closing_counts(tab)[3] == "308"
+  expect saved_farm(tab).seasons[0].count == sample_farm().seasons[0].count
+}
+
+test "the list follows another tab's change, and nothing is recorded if it hadn't yet" {
+  (tab, other) = (open_tab("/"), open_tab("/", browser: "other"))
+  fill_late(tab, "Green tags", "Died", 1, "2025-06-10")
+  other.click("Journal")
+  other.click("Change Green tags: 68 brought home")
+  other.type("How many", "60")
+  other.click("Save")
+  is_heard = each(true, false)
+  tab.store(:unsent, "farm", json.encode(saved_farm(other)), is_heard: is_heard)
+  if not is_heard {
+    tab.click(adjust)
+    expect saved_farm(tab) == saved_farm(other)
+      and tab.is_visible(
+        "Another tab has just changed the books, so this wasn't done. Have another look."
+      )
+  }
+
+  expect listed(tab) == ["Season 2025/26", green_move_up]
+  tab.click(adjust)
+  expect closing_counts(tab)[2] == "67"
+  expect saved_farm(tab).latest().ledger.moves.filter(it => it.change == :shift(:home))
+    == saved_farm(other).latest().ledger.moves.filter(it => it.head == 60)
+}
