@@ -6,11 +6,11 @@ import widgets/toasts
 import ./rules/calendar { Calendar }
 import ./rules/farm { Edit, Farm, Objection }
 import ./rules/herd { Class, Place }
-import ./rules/moves { Day, closing_day }
+import ./rules/moves { Day, Move, closing_day }
 import ./rules/offer { Offer, offer_for }
 import ./rules/paddock { Counted }
 import ./rules/sample { sample_farm }
-import ./rules/words { explain }
+import ./rules/words { deletion_summary, explain }
 
 // The books, with their edition and the words for the change that made them so.
 data Version { farm: Farm, edition: Int, summary: Text }
@@ -134,6 +134,23 @@ pub fn apply(change: Edit, summary: Str) -> ignorable Bool {
   is_saved
 }
 
+// Deletes the entry, or else says why not. It returns true, and does neither, if there's an offer to
+// show her instead.
+pub fn delete_unless_offered(move: Move) -> Bool {
+  if not catch_up() { return false }
+  summary = deletion_summary(move)
+  store(:delete(move), summary) catch objection {
+    // Only an arrival can get the offer.
+    refused = if move.change is :arrive(_) { objection_to(:delete(move)) } else { none }
+    if refused?.offer is not none { return true }
+    say_refused(refused?.reason else explain(objection.refusal, objection.calendar))
+    return false
+  }
+
+  announce(summary)
+  false
+}
+
 // Makes an edit that the page has worked out for her, which is only right for the books as they
 // were on the screen.
 pub fn apply_offered(change: Edit, summary: Str) {
@@ -159,12 +176,10 @@ pub fn take_offer(offer: Offer, edit_summary: Str) -> Bool {
 }
 
 fn say_books_have_changed() {
-  toasts.show(
-    "Another tab has just changed the books, so this wasn't done. Have another look.",
-    kind: :error,
-    duration: 10s,
-  )
+  say_refused("Another tab has just changed the books, so this wasn't done. Have another look.")
 }
+
+fn say_refused(reason: Str) { toasts.show(reason, kind: :error, duration: 10s) }
 
 // This says nothing, since the field already shows the figure.
 pub fn enter_count(class: Class, place: Place, head: Counted?) {
@@ -182,15 +197,19 @@ fn catch_up() -> Bool {
 }
 
 fn save(change: Edit, summary: Str) -> Bool {
-  shown = copy @calendar
-  before = copy @farm
-  @saved.change(it => it.apply(shown, change)) catch objection {
-    toasts.show(explain(objection.refusal, objection.calendar), kind: :error, duration: 10s)
+  store(change, summary) catch objection {
+    say_refused(explain(objection.refusal, objection.calendar))
     return false
   }
 
-  remember(before, summary)
   true
+}
+
+fn store(change: Edit, summary: Str) {
+  shown = copy @calendar
+  before = copy @farm
+  @saved.change(it => it.apply(shown, change))
+  remember(before, summary)
 }
 
 // If the browser wouldn't save the change, the slot shows a notice of its own.

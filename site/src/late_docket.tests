@@ -1,5 +1,5 @@
 import json
-import test_tabs { BrowserTab, css, open_tab }
+import test_tabs { BrowserTab, css, open_tab, wait }
 import ./helpers { adjust, closing_counts, fill_move, listed, open_tally, record_move, start_books }
 import ./rules/farm { Farm }
 import ./rules/herd { Class }
@@ -205,4 +205,92 @@ test "the list follows another tab's change, and nothing is recorded if it hadn'
   expect closing_counts(tab)[2] == "67"
   expect saved_farm(tab).latest().ledger.moves.filter(it => it.change == :shift(:home))
     == saved_farm(other).latest().ledger.moves.filter(it => it.head == 60)
+}
+
+const delete_births = "Delete Red tags: 32 born"
+
+test "deleting births takes a later shift down, unless it's cancelled" {
+  tab = open_tab("/")
+  tab.click("Journal")
+  tab.click(delete_births)
+  expect tab.is_disabled("Delete") and saved_farm(tab) == sample_farm()
+  expect listed(tab)
+    == ["Season 2025/26", "1 May 2026 Red tags Calves, on the farm sent to grazing 76 44"]
+  if each(true, false) {
+    tab.click("Cancel")
+    expect saved_farm(tab) == sample_farm() and tab.is_disabled("Undo")
+    return
+  }
+
+  tab.click(adjust)
+  expect tab.texts(css(".toast")) == ["Deleted “Red tags: 32 born”. Adjusted 1 later entry. ×"]
+  expect closing_counts(tab)[0] == "58" and head_away(tab) == "128"
+  tab.click("Undo")
+  expect saved_farm(tab) == sample_farm()
+}
+
+test "no key that's held or pressed again takes the offer, or deletes another entry after it" {
+  key = each("enter", "space")
+  tab = open_tab("/")
+  tab.click("Journal")
+  tab.focus(delete_births)
+  tab.key_down(key)
+  tab.key_repeat(key)
+  tab.key_up(key)
+  for pause in [0s, 1s] {
+    wait(pause)
+    tab.press(key)
+    expect tab.is_visible(adjust) and saved_farm(tab) == sample_farm()
+  }
+
+  tab.press_in(adjust, key)
+  once = saved_farm(tab)
+  wait(1s)
+  tab.press(key)
+  expect once != sample_farm() and saved_farm(tab) == once
+  expect tab.count(css("dialog")) == 0 and tab.count(css(".journal:focus-within")) == 1
+}
+
+test "deleting a move up gets no offer" {
+  tab = open_tab("/")
+  tab.click("Journal")
+  tab.click("Delete Green tags: 68 moved up to older heifers")
+  expect tab.count(css("dialog")) == 0 and saved_farm(tab) == sample_farm()
+  expect tab.is_visible(
+    "That would leave Green tags 68 head short on 1 May 2026, with 68 brought home that day."
+  )
+}
+
+test "a delete that gets no offer names the sale in the way, and its season" {
+  tab = open_second_season()
+  record_move(tab, "Red tags", "Sold", 50, "2026-08-01")
+  show_season(tab, "2026/27", "2025/26")
+  tab.click("Journal")
+  tab.click(delete_births)
+  expect tab.count(css("dialog")) == 0
+    and tab.is_visible(
+      "That would leave Red tags 6 head short on 1 Aug 2026, with 50 sold that day. "
+        + "If that entry is wrong, change it in the journal for 2026/27 first."
+    )
+}
+
+test "if another tab makes room while a delete's offer shows, only the entry goes" {
+  (tab, other) = (open_tab("/"), open_tab("/"))
+  tab.click("Journal")
+  tab.click(delete_births)
+  other.click("Journal")
+  other.click("Delete Red tags: 76 sent to grazing")
+  expect not tab.is_visible(adjust)
+  tab.click("Delete")
+  expect closing_counts(tab)[0] == "58" and head_away(tab) == "84"
+}
+
+test "deleting the late entry afterwards doesn't grow the others back" {
+  tab = open_tab("/")
+  fill_late(tab, "Green tags", "Died", 1, "2025-06-10")
+  tab.click(adjust)
+  tab.click("Journal")
+  tab.type("Search", "Green")
+  tab.click("Delete Green tags: 1 died")
+  expect closing_counts(tab) == ["90", "79", "67", "309", "4"]
 }

@@ -12,3 +12,5 @@ dialog.entry h2 { font-size: 1.5rem; overflow-wrap: anywhere }
 .offer :is(p, h3) { margin: 0 }
 .offer h3 { font-size: 1rem }
 .offer td small { display: block; font-size: 0.75rem }
+
+.resting-place { outline: none }

@@ -4,6 +4,7 @@ import ../rules/counts { Card }
 import ../rules/moves { Change, Move }
 import ./aging_form { AgingForm }
 import ./arrival_form { ArrivalDraft, ArrivalForm }
+import ./deletion_form { DeletionForm }
 import ./farm_form { FarmForm }
 import ./move_form { MoveForm, usual_head }
 
@@ -12,6 +13,8 @@ pub type Form =
   // A new entry whose number comes from the farmer's count.
   | shortfall(Move)
   | recorded(Move)
+  // An entry that can only be deleted if later ones are adjusted.
+  | deletion(Move)
   | arrival(ArrivalDraft)
   | aging
   | farm
@@ -46,6 +49,7 @@ pub view OpenForm() {
     :farm => <FarmForm on.close={close()}/>
     :aging => <AgingForm on.close={close()}/>
     :arrival(draft) => <ArrivalForm draft={draft} original={none} on.close={close()}/>
+    :deletion(move) => <DeletionForm move={move} on.close={close()}/>
     :new_entry(draft) => <MoveForm draft={draft} on.close={close()}/>
     :shortfall(draft) => <MoveForm draft={draft} keeps_head on.close={close()}/>
     :recorded(move) => if move.change is :arrive(arrival) {

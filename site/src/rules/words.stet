@@ -49,6 +49,8 @@ pub fn kind_of(group: Group) -> Text { "{group.class.title}, {group.place.title.
 
 pub fn describe(move: Move) -> Text { "{move.group.name}: {move.head} {outcome(move.change)}" }
 
+pub fn deletion_summary(move: Move) -> Text { "Deleted “{describe(move)}”." }
+
 pub fn explain(refusal: Refusal, calendar: Calendar) -> Text {
   match refusal {
     :short(move, by) => "That would leave {move.group.name} {by} head short on "
