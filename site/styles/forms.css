@@ -14,3 +14,6 @@ dialog.entry h2 { font-size: 1.5rem; overflow-wrap: anywhere }
 .offer td small { display: block; font-size: 0.75rem }
 
 .resting-place { outline: none }
+
+.other-cards { display: flex; flex-wrap: wrap; gap: 0.4rem }
+.other-cards p { flex-basis: 100%; margin: 0 }

@@ -6,6 +6,7 @@ import ../rules/counts { count_group }
 import ../rules/herd { Class, Group, Name }
 import ../rules/moves { Change, Head, Move, is_allowed }
 import ../rules/words { action_title, kind_of }
+import ./other_cards { OtherCards }
 import ./parts { DateField, EntryDialog, HeadField, day_in_season }
 
 // Deaths usually come one at a time, and other moves usually take the whole group.
@@ -33,6 +34,7 @@ fn choices_for(group: Group) -> List<Change> {
 }
 
 pub view MoveForm(draft: Move, is_recorded: Bool = false, keeps_head: Bool = false, on.close) {
+  var group = draft.group
   var change: Change = if draft.change is :split(_) {
     :split(draft.group.name)
   } else {
@@ -45,7 +47,8 @@ pub view MoveForm(draft: Move, is_recorded: Bool = false, keeps_head: Bool = fal
   var note = draft.note
   var is_head_chosen = keeps_head
 
-  live present = count_group(books.ledger.moves, draft.group, day_in_season(@date) else draft.day)
+  live present = count_group(books.ledger.moves, @group, day_in_season(@date) else draft.day)
+  live choices = choices_for(@group)
 
   // The number follows the choice and the date, until she has entered one of her own.
   task offer_head {
@@ -54,7 +57,14 @@ pub view MoveForm(draft: Move, is_recorded: Bool = false, keeps_head: Bool = fal
     if not @is_head_chosen { @head = usual_head(@change, @present) }
   }
 
+  fn switch_to(other: Group) {
+    @group = other
+    @is_head_chosen = true
+  }
+
   fn entered() -> Move? {
+    // If she has switched to a card that doesn't allow what she chose, the form doesn't guess.
+    if not @choices.has(@change) { return none }
     chosen: Change = if @change is :split(_) {
       :split(try Name.of(unicode.trim(@new_name)))
     } else {
@@ -64,13 +74,13 @@ pub view MoveForm(draft: Move, is_recorded: Bool = false, keeps_head: Bool = fal
     Move {
       day: try day_in_season(@date),
       head: try @head,
-      group: draft.group,
+      group: @group,
       change: chosen,
       note: unicode.trim(@note),
     }
   }
 
-  kind = kind_of(draft.group)
+  kind = kind_of(@group)
 
   <EntryDialog
     title={draft.group.name}
@@ -81,7 +91,7 @@ pub view MoveForm(draft: Move, is_recorded: Bool = false, keeps_head: Bool = fal
   >
     <fieldset class="choices">
       <legend>"What happened?"</legend>
-      for choice in choices_for(draft.group) key choice {
+      for choice in @choices key choice {
         <label>
           <input
             type="radio"
@@ -93,17 +103,27 @@ pub view MoveForm(draft: Move, is_recorded: Bool = false, keeps_head: Bool = fal
         </label>
       }
     </fieldset>
+    if not @choices.has(@change) {
+      <p class="muted">"Choose what happened to these animals."</p>
+    }
     if @change is :split(_) {
       <label>"Name for those split off" <input value={edit @new_name}/></label>
     }
-    if @change is :move_back(_) and draft.group.standing == :moved_up {
+    if @change is :move_back(_) and @choices.has(@change) and @group.standing == :moved_up {
       <p class="muted">
         "They won't be able to move up again this season. To take back the move up itself, change it in the journal."
       </p>
     }
-    <div class="pair">
-      <HeadField head={edit @head} autofocus on.input={@is_head_chosen = true}/>
-      <DateField date={edit @date}/>
+
+    // A card's button goes once it's chosen, and the focus then falls back to this.
+    <div class="stack resting-place" tabindex="-1">
+      <div class="pair">
+        <HeadField head={edit @head} autofocus on.input={@is_head_chosen = true}/>
+        <DateField date={edit @date}/>
+      </div>
+      if not is_recorded and @present == 0 and day_in_season(@date) is some(day) {
+        <OtherCards group={@group} day={day} on.choose={switch_to(value)}/>
+      }
     </div>
     <label>"Note" <input placeholder="Buyer, docket number or cause" value={edit @note}/></label>
   </EntryDialog>

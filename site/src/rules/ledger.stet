@@ -134,6 +134,11 @@ pub fn Ledger.cards(self, day: Int) -> List<Card> {
   cards
 }
 
+// The cards of the group's name and sex that have animals at the end of the day.
+pub fn Ledger.namesakes(self, group: Group, day: Int) -> List<Card> {
+  @cards(day).filter(card => card.group.name == group.name and card.group.sex == group.sex)
+}
+
 // Moves that were saved, or that come from a file, are checked again as they're read.
 pub Ledger is StandIn {
   fn stand_in(self) -> List<Move> { @moves }

@@ -1,6 +1,6 @@
 // How moves and refusals are put to the bookkeeper.
 import ./calendar { Calendar }
-import ./herd { Group, class_above }
+import ./herd { Class, Group, class_above }
 import ./ledger { Refusal }
 import ./moves { Change, Move }
 
@@ -46,6 +46,14 @@ pub fn outcome(change: Change) -> Text {
 }
 
 pub fn kind_of(group: Group) -> Text { "{group.class.title}, {group.place.title.lower_ascii()}" }
+
+pub table singular(class: Class) -> Str {
+  :calves => "calf"
+  :yearlings => "yearling"
+  :heifers => "older heifer"
+  :cows => "cow"
+  :bulls => "bull"
+}
 
 pub fn describe(move: Move) -> Text { "{move.group.name}: {move.head} {outcome(move.change)}" }
 
