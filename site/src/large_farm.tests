@@ -1,11 +1,11 @@
 import json
 import test_tabs { css, open_tab }
-import ./helpers { class_totals, differences, open_tally, record_move }
+import ./helpers { adjust, class_totals, differences, fill_move, listed, open_tally, record_move }
 import ./rules/calendar { Calendar }
 import ./rules/farm { Farm, Season }
 import ./rules/herd { Class, Group, sex_in }
 import ./rules/ledger { Ledger }
-import ./rules/moves { Move }
+import ./rules/moves { Move, max_head }
 
 // A hundred groups of 200, twenty to a class, which each lose 14 animals one at a time.
 fn large_season(year: Int) -> Season {
@@ -40,4 +40,57 @@ test "a farm with three seasons of 1,500 entries can still be worked on" with te
   open_tally(tab)
   tab.click("Record the move up")
   expect differences(tab) == ["0", "0", "0", "+6", "0", "+6"]
+}
+
+// A hundred groups of 200 cows, which each go to grazing and back seven times.
+fn travelling_season(year: Int) -> Season {
+  var moves = List<Move>()
+  for number in 0..100 {
+    group = Group { name: "Mob {number.zero_pad(2)}", class: :cows }
+    moves.push(Move { day: 0, head: 200, group, change: :arrive(:opening) })
+    for trip in 0..7 {
+      day = 1 + number + trip * 30
+      moves.push(Move { day, head: 200, group, change: :shift(:away) })
+      away = Group { ..group, place: :away }
+      moves.push(Move { day: day + 10, head: 200, group: away, change: :shift(:home) })
+    }
+  }
+
+  Season { calendar: Calendar { year }, ledger: Ledger.of(moves) }
+}
+
+test "a late death is carried through three seasons of 1,500 entries" with test_tabs {
+  set_time_limit(180s)
+  tab = open_tab("/")
+  tab.store(:unsent, "farm", json.encode(Farm {
+    name: "Station",
+    seasons: [2023, 2024, 2025].map(travelling_season),
+  }))
+
+  tab.click("Season 2025/26")
+  tab.click("2023/24")
+  fill_move(tab, "Mob 03", "Died", 1, "2023-06-01")
+  expect listed(tab).count(row => row.ends_with("200 199")) == 14 + 15 + 15
+  tab.click(adjust)
+  tab.click("Season 2023/24")
+  tab.click("2025/26")
+  expect class_totals(tab)[3] == "19999" and tab.count(css(".notice.warns")) == 0
+}
+
+test "a shortfall that goes round the largest trip still ends in a refusal" with test_tabs {
+  set_time_limit(180s)
+  group = Group { name: "Mob", class: :cows }
+  out = Move { day: 100, head: max_head, group, change: :shift(:away) }
+  ledger = Ledger.of([
+    Move { ..out, day: 0, change: :arrive(:opening) },
+    out,
+    Move { ..out, group: Group { ..group, place: :away }, change: :shift(:home) },
+    Move { ..out, change: :leave(:sold) },
+  ])
+  season = Season { calendar: Calendar { year: 2025 }, ledger }
+  tab = open_tab("/")
+  tab.store(:unsent, "farm", json.encode(Farm { name: "Station", seasons: [season] }))
+  tab.type("Board date", "2025-07-01")
+  fill_move(tab, "Mob", "Died", 1, "2025-07-01")
+  expect tab.has_text(css("dialog [role=alert]"), "1 head short on 9 Sep 2025, with 99999 sold")
 }
