@@ -134,8 +134,8 @@ pub fn apply(change: Edit, summary: Str) -> ignorable Bool {
   is_saved
 }
 
-// Deletes the entry, or else says why not. It returns true, and does neither, if there's an offer to
-// show her instead.
+// Deletes the entry, or else says why not. It returns true, and does neither, if there's an offer
+// to show her instead.
 pub fn delete_unless_offered(move: Move) -> Bool {
   if not catch_up() { return false }
   summary = deletion_summary(move)

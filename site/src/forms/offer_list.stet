@@ -59,7 +59,9 @@ view SeasonChanges(calendar: Calendar, changes: List<Revision>) {
         <data_table.TableRow table={@table} index={index} row={row}>
           view cell(change, field) {
             match field {
-              "group" => { "{change.group} "<small class="muted">{change.card}</small> }
+              "group" => {
+                "{change.group} "<small class="muted">{change.card}</small>
+              }
               "now" if change.now == 0 => { "0 "<small class="muted">"Removed"</small> }
               else => "{@table.cell_text(change, field)}"
             }

@@ -50,7 +50,7 @@ pub type Edit =
   | reopen(List<Move>)
 
 // The entries that an edit asks for, or none if it's about an entry that isn't there.
-spec fn moves_after(moves: [Move], change: Edit) -> List<Move>? {
+pub spec fn moves_after(moves: [Move], change: Edit) -> List<Move>? {
   match change {
     :record(added) => moves + added
     :amend(move, amended) => moves.with_item_at(try moves.find(move), amended)

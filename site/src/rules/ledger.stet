@@ -136,6 +136,19 @@ pub fn Ledger.cards(self, day: Int) -> List<Card> {
 
 // The cards of the group's name and sex that have animals at the end of the day.
 pub fn Ledger.namesakes(self, group: Group, day: Int) -> List<Card> {
+  claim every card in result {
+    card.group.name == group.name
+      and card.group.sex == group.sex
+      and 0 < card.head
+      and card.head == group_count(@moves, card.group, day)
+  }
+
+  claim every other: Group {
+    if other.name == group.name and other.sex == group.sex {
+      head_of_group(result, other) == group_count(@moves, other, day)
+    }
+  }
+
   @cards(day).filter(card => card.group.name == group.name and card.group.sex == group.sex)
 }
 

@@ -48,11 +48,11 @@ pub fn outcome(change: Change) -> Text {
 pub fn kind_of(group: Group) -> Text { "{group.class.title}, {group.place.title.lower_ascii()}" }
 
 pub table singular(class: Class) -> Str {
-  :calves => "calf"
+  :calves    => "calf"
   :yearlings => "yearling"
-  :heifers => "older heifer"
-  :cows => "cow"
-  :bulls => "bull"
+  :heifers   => "older heifer"
+  :cows      => "cow"
+  :bulls     => "bull"
 }
 
 pub fn describe(move: Move) -> Text { "{move.group.name}: {move.head} {outcome(move.change)}" }
