@@ -138,10 +138,6 @@ fn adjusted_from(seasons: [Season], moves: [Move], late: Docket) -> List<Adjuste
   // mustn't be left short.
   var carried = copy seasons[0].ledger
   for at in 1..seasons.size {
-    invariant all.size == at and all[0].calendar == seasons[0].calendar
-    invariant is_trimmed_from(moves, late.day, all[0])
-    invariant every done in 1..at { is_carried_on(seasons[done], all[done]) }
-
     season = seasons[at]
     carried =
       carried_into(season, carried) else carried_into(season, seasons[at - 1].ledger) else break

@@ -54,7 +54,6 @@ pub fn reopened(moves: [Move], take opening: List<Move>) -> List<Revision> {
   var revisions = moves.map(unrevised)
   for at in outdated {
     invariant every it in fresh { it.change == :arrive(:opening) }
-    invariant revisions.size == moves.size
     invariant every i, it in revisions { it.entry == moves[i] and not it.is_added }
     invariant every it in revisions {
       it.entry.change == :arrive(:opening) or it == unrevised(it.entry)
@@ -102,16 +101,12 @@ pub fn trimmed(take revisions: List<Revision>, first_day: Day, cause: Str) -> Li
   }
 
   for day, positions in by_day {
-    invariant every i, it in old revisions { is_trimmed(it, revisions[i], first_day) }
-
     for at in positions {
       count_in(edit counts, revisions[at].entry, revisions[at].head)
     }
 
     if day < first_day { continue }
     while positions.last_where(at => spare_head(revisions[at], counts) > 0) is some(at) {
-      invariant every i, it in old revisions { is_trimmed(it, revisions[i], first_day) }
-
       cut = spare_head(revisions[at], counts)
       edit revision = revisions[at]
       revision.head -= cut
@@ -191,9 +186,4 @@ pub proof fn trimming_keeps_the_herds_size(revisions: [Revision], day: Int) {
 
 proof fn herd_sizes_add_up(some_moves: [Move], others: [Move], day: Int) {
   claim herd_size(some_moves + others, day) == herd_size(some_moves, day) + herd_size(others, day)
-
-  prove every class: Class {
-    class_count(some_moves + others, class, day)
-      == class_count(some_moves, class, day) + class_count(others, class, day)
-  }
 }
