@@ -294,3 +294,13 @@ test "deleting the late entry afterwards doesn't grow the others back" {
   tab.click("Delete Green tags: 1 died")
   expect closing_counts(tab) == ["90", "79", "67", "309", "4"]
 }
+
+test "the list's numbers aren't cut off, on a wide screen or a phone" {
+  set_time_limit(120s)
+  tab = open_tab("/")
+  tab.resize(each(1280, 390), 800)
+  fill_late(tab, "Green tags", "Died", 68, "2025-06-10")
+  (form, last) = (tab.bounding_box(css("dialog")), css(".offer tr:last-child td:last-child"))
+  expect tab.texts(last) == ["0 Removed"] and not tab.overflows_horizontally(css("dialog"))
+  expect tab.bounding_box(last).x + tab.bounding_box(last).width <= form.x + form.width
+}
