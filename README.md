@@ -13,7 +13,7 @@ It's written in Stet, whose pages are experimental. It has only been tried in Ch
 
 - **Board.** Choose a date on the timeline. Drag a card to the next class, over the fence to grazing, or to Sold, Died or Missing, and say how many went. A click or Enter on a card opens the same form, which can also split a group. Splitting off all of a group renames it from that date.
 - **Year-end tally.** The table takes each class from opening to closing, and an underlined figure opens the entries behind it. Enter the farmer's count under it. Where the two differ, the page suggests groups that could explain why, and offers to put the books or the count right.
-- **Journal.** Search, change or delete any entry. After a delete the keyboard's focus stays in the journal, but not on a button, so a second Enter does nothing.
+- **Journal.** Search, change or delete any entry. Deleting an arrival that later moves rest on may bring up the offer below. After a delete the keyboard's focus stays in the journal, but not on a button, so a second Enter does nothing.
 - **Season** carries the closing herd into the next year. **Books** starts your own farm, and saves or opens a backup. Undo goes back 100 changes, until the page is reloaded or another tab saves.
 
 ### A late docket
@@ -32,7 +32,7 @@ If a new entry's card has no animals on the date typed, the form lists the cards
 
 ## The rules
 
-These are proved, for every set of books, including those that are read from the browser or a backup. The proofs take as given which moves a group can make and where each one puts its animals, so those are only tested.
+These are proved, for every set of books, including those that have been adjusted, or read from the browser or a backup. The proofs take as given which moves a group can make and where each one puts its animals, so those are only tested.
 
 | Rule | Where the proof stops | In site/src/rules/ |
 |-|-|-|
@@ -45,13 +45,16 @@ These are proved, for every set of books, including those that are read from the
 | Animals that graze elsewhere are still owned: neither a shift nor a split changes any class's count. Moves between classes don't change the herd's size. | | counts.stet |
 | Every group that has animals has a card with its count, and a class's cards add up to its count on every day. | At the list of cards. | ledger.stet |
 | The books are said to agree just when all five classes have been counted, and each one matches. Each difference is the farmer's two figures less the closing count. | The number of classes on the badge is only tested. | paddock.stet, report.stet |
-| An edit changes only what it names, in only the season that it names. Carrying forward again keeps every entry but the opening stock. | That the page names the season on the screen, and passes last season's herd, is only tested. So is keeping the opening stock's notes, which go only if their group does. | farm.stet |
+| An edit that goes in as it stands changes only what it names, in only the season that it names. Carrying forward again keeps every entry but the opening stock. | That the page names the season on the screen, and passes last season's herd, is only tested. So is keeping the opening stock's notes, which go only if their group does. | farm.stet |
+| Taking an offer records her edit and exactly the changes that it lists, in every season, or else nothing if the books have changed. The listed changes are in date order. They only make moves up, reclasses, shifts and splits smaller, or change a later season's opening stock. | At the list of changes, and not its drawing. Which edits get an offer, that one is made whenever the rules allow, how much comes off which move, that none is before her entry's day, the notes, the entry that a refusal names, and which later seasons are carried into and with what herd, are only tested. | offer.stet, revisions.stet |
+| An offer alters no other sale, death, missing entry, birth, purchase or find, and no farmer's count. On every day of her entry's season, the herd's size is what her edit alone would make it. | | offer.stet, revisions.stet |
+| The other cards that a form lists are just those of that name and sex that have animals on the day, each with its count. | At the list of cards. When it shows, and switching to one, are only tested. | ledger.stet |
 | A new season opens with the latest one's closing herd, by name, class, sex and place, and with nothing counted. That herd is always accepted, and earlier seasons are untouched. | | farm.stet, carry_forward.stet |
 | A season is called out of step just when its opening stock isn't the herd that the one before closed with, group by group. | At the list of such seasons. The notice, and the groups that it names, are only tested. | carry_forward.stet, farm.stet |
 
 Two rules are checked as the page runs, on every change and every read: no entry is dated after its season's 31 May, and the seasons are in consecutive years.
 
-The rest is only tested. That includes all that's drawn, the table's row of those away, the chart and the CSV. It also includes the suggestions and what's ruled out, finding the groups that are due to move up, turning dates into days, dragging, the forms, the keyboard's focus, Undo, saving, two tabs at once, reading backups, the warnings about books that are unreadable or about to be replaced, and mending the first version's books. The largest farm tested has three seasons of 1,500 entries.
+The rest is only tested. That includes all that's drawn, the table's row of those away, the chart and the CSV. It also includes the suggestions and what's ruled out, finding the groups that are due to move up, turning dates into days, dragging, the forms, the keyboard's focus, Undo, saving, two tabs at once, reading backups, the warnings about books that are unreadable or about to be replaced, and mending the first version's books. The offer is compared with a slow, plain version of its rules on generated farms. The largest farm tested has three seasons of 1,500 entries.
 
 ## Decisions where the brief is silent
 
@@ -62,7 +65,7 @@ The rest is only tested. That includes all that's drawn, the table's row of thos
 - Counts are taken at the end of a day, so the order of one day's entries doesn't matter, unless that day has a round trip, such as to grazing and back. A round trip can only take animals that are there. That day's shifts and splits are taken as they were entered, and one whose animals haven't come yet waits for them. Only that one order is tried, so an entry can be refused as short though another order would work. If so, enter them in the order that they happened.
 - A group can't go below zero even if its class wouldn't.
 - A changed entry gets the offer to adjust if it's a sale, death or missing entry both before and after, or an arrival that has fewer animals and stays on its card. Its own day is the one that she has now given it.
-- A later season "already couldn't take the herd" if it would refuse both what the season before it closes with now, and what that one would close with once it was carried forward again. A season that was out of step is put in step by the offer, so its opening stock can grow too. Opening stock gains no note.
+- A later season "already couldn't take the herd" if it would refuse both what the season before it closes with now, and what that one would close with once it was carried forward again. A season that was out of step is put in step by the offer, so its opening stock can grow too. Opening stock keeps its note and gains none, and an entry of it that's removed takes its note with it unless it's merged into another.
 - The farmer's count is compared by class, with the farm and the grazier's added together.
 - Suggestions come from the numbers alone. The search takes the best fit first, so it can be wrong, and can miss a combination.
 - "Rule out" holds for that season in that tab, until she looks again, reloads the page or replaces the books. Undoing or redoing a replacement counts as one. Books that another tab puts in their place only count if the farm's name differs. It isn't saved with the books or in a backup.
@@ -79,4 +82,4 @@ site/src/rules/ has no vars or views. books.stet holds the state, and board/, fo
 The page uses Stet's look, data table, dragging, undo, uploads, icons, dialogs, toasts, tabs, menus, tooltips, shortcuts and combobox. Two parts were left:
 
 - extra/sortable's board puts cards in order, and these have none. A drop here picks a place and opens a form, so the board uses only that package's `dragging`.
-- extra/data_table draws the journal but not the year-end table. That's a fixed statement with row headings, totals and fields, which mustn't be sorted or filtered.
+- extra/data_table draws the journal and the offer's list, but not the year-end table. That's a fixed statement with row headings, totals and fields, which mustn't be sorted or filtered.
