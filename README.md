@@ -11,16 +11,26 @@ It's written in Stet, whose pages are experimental. It has only been tried in Ch
 
 ## Using it
 
-- **Board.** Choose a date on the timeline. Drag a card to the next class, over the fence to grazing, or to Sold, Died or Missing, and say how many went. A click or Enter on a card opens the same form, which can also split a group. Splitting off all of a group renames it from that date.
+- **Board.** Choose a date on the timeline. Drag a card to the next class, over the fence to grazing, or to Sold, Died or Missing, and say how many went. A click or Enter on a card opens the same form, which can also split a group or join it to another. Splitting off all of a group renames it from that date.
 - **Year-end tally.** The table takes each class from opening to closing, and an underlined figure opens the entries behind it. Enter the farmer's count under it. Where the two differ, the page suggests groups that could explain why, and offers to put the books or the count right.
 - **Journal.** Search, change or delete any entry. Deleting an arrival that later moves rest on may bring up the offer below. After a delete the keyboard's focus stays in the journal, but not on a button, so a second Enter does nothing.
 - **Season** carries the closing herd into the next year. **Books** starts your own farm, and saves or opens a backup. Undo goes back 100 changes, until the page is reloaded or another tab saves.
 
+### Joining mobs
+
+"Join another mob" lists the other cards of the same class, sex and place that have animals on the date typed, or says that there are none. Dropping a card on one of them opens the form with it chosen. The number starts at the whole card. From that date the animals are part of the chosen card, which keeps its name. It's one entry in the journal, and adds no line to the year-end table.
+
+The books can't tell a card's animals apart, and none may move up twice, or in the season it's found. Those two rules outrank a join:
+
+- Animals that have moved up or were found this season can't join a card that can still move up. It's listed, but the form refuses it and says why. They can join once that card has moved up too, or it can join them.
+- They can join any card of cows or bulls, as first calvers do the milkers. From that day on, animals that are reclassed out of that card can't move up again that season, nor join a card that can. That follows them through splits, shifts and joins, and a backdated join is refused if a later entry would break it.
+- Otherwise the animals move up, or don't, with the card that they join. The form says so where that's a change for them.
+
 ### A late docket
 
-Adding or changing a sale, death or missing entry, or reducing or deleting an arrival, is refused if it leaves a later entry short. But where these rules make it fit, the page lists every entry that would change, and offers "Record and adjust later entries". That takes a press of its own, and is one change for Undo.
+Adding or changing a sale, death or missing entry, or reducing or deleting an arrival, is refused if it leaves a later entry short. But where these rules make it fit, the page lists every entry that would change, and offers "Record and adjust later entries". That takes a press of its own, and is one change for Undo. The button, Cancel and the number of entries that would change stay in view while the list scrolls. The refusal only advises changing an entry in the journal when there's no offer.
 
-- Only moves up, reclasses, shifts and splits are adjusted. They're only made smaller, and one that's left with no animals is removed, along with its note. The others keep their notes, and gain the old number and the cause.
+- Only moves up, reclasses, shifts, splits and joins are adjusted. They're only made smaller, and one that's left with no animals is removed, along with its note. The others keep their notes, and gain the old number and the cause.
 - The days are taken in order, from her entry's own. Where a group would end a day below zero, just the shortfall comes off that day's adjustable entries out of it, starting with the one entered last. The groups that they led to are treated likewise.
 - If that isn't enough there's no offer, and the refusal names the sale, death or missing entry that would still be short. An earlier day's entry is never made smaller to make room.
 - A round trip within a day is never cut down as a whole, so such a day may get no offer. The refusal then names the first entry that's short as the books stand.
