@@ -112,7 +112,7 @@ pub fn objection_to(change: Edit) -> Refused? {
   }
 
   offer = try found
-  Refused { reason: explain_and_advise(offer.objection), offer }
+  Refused { reason: explain(offer.objection.refusal, offer.objection.calendar), offer }
 }
 
 fn explain_and_advise(objection: Objection) -> Text {

@@ -151,6 +151,19 @@ test "the next season is carried forward and adjusted too, and one Undo restores
   expect saved_farm(tab) == before
 }
 
+test "a refusal that comes with an offer doesn't send her to the journal, in either season" {
+  tab = open_second_season()
+  move_all_up(tab)
+  show_season(tab, "2026/27", "2025/26")
+  (group, short) = each(
+    ("Red tags", "Red tags 1 head short on 1 May 2026, with 76 sent to grazing"),
+    ("Autumn born", "Autumn born 1 head short on 1 Jun 2026, with 14 moved up to yearlings"),
+  )
+  fill_late(tab, group, "Died", 1, "2025-10-01")
+  expect tab.is_visible(adjust)
+  expect tab.texts(css("dialog [role=alert]")) == ["That would leave {short} that day."]
+}
+
 test "a sale in the next season that would still be short is named, with its season" {
   tab = open_second_season()
   move_all_up(tab)
