@@ -168,7 +168,7 @@ pub fn take_offer(offer: Offer, edit_summary: Str) -> Bool {
     return false
   }
 
-  changed = offer.seasons.sum(it => it.changes().size).with_noun("later entry", "later entries")
+  changed = offer.change_count().with_noun("later entry", "later entries")
   summary = "{edit_summary} Adjusted {changed}."
   remember(before, summary)
   announce(summary)

@@ -1,5 +1,5 @@
 import json
-import test_tabs { BrowserTab, css, open_tab, wait }
+import test_tabs { BoundingBox, BrowserTab, css, open_tab, wait }
 import ./helpers { adjust, closing_counts, fill_move, listed, open_tally, record_move, start_books }
 import ./rules/farm { Farm }
 import ./rules/herd { Class }
@@ -61,6 +61,7 @@ test "fewer births take a later shift down, which keeps its note" {
   expect tab.is_disabled("Save")
   expect listed(tab)
     == ["Season 2025/26", "1 May 2026 Red tags Calves, on the farm sent to grazing 76 75"]
+  expect tab.is_visible("1 entry would change.")
   if each(true, false) {
     tab.click("Cancel")
     expect saved_farm(tab) == sample_farm()
@@ -316,4 +317,42 @@ test "the list's numbers aren't cut off, on a wide screen or a phone" {
   (form, last) = (tab.bounding_box(css("dialog")), css(".offer tr:last-child td:last-child"))
   expect tab.texts(last) == ["0 Removed"] and not tab.overflows_horizontally(css("dialog"))
   expect tab.bounding_box(last).x + tab.bounding_box(last).width <= form.x + form.width
+}
+
+fn is_between(box: BoundingBox, top: F64, bottom: F64) -> Bool {
+  top <= box.y and box.y + box.height <= bottom
+}
+
+test "the offer's buttons and its count stay in view, while every row is scrolled past them" {
+  set_time_limit(120s)
+  tab = open_second_season()
+  is_phone = each(false, true)
+  tab.resize(if is_phone { 390 } else { 1280 }, 800)
+  move_all_up(tab)
+  show_season(tab, "2026/27", "2025/26")
+  fill_late(tab, "Red tags", "Died", 2, "2025-10-01")
+  expect tab.texts(css(".take-offer p")) == ["3 entries would change."]
+  form = tab.bounding_box(css("dialog"))
+  expect is_between(form, 0.0, 800.0)
+  var seen = Set<Int>()
+  for step in 0..4 {
+    for target in [adjust, "Cancel", css(".take-offer p")] {
+      box = tab.bounding_box(target)
+      expect is_between(box, form.y, form.y + form.height)
+
+      // A phone's toasts lie along the whole of its bottom edge, until they fade.
+      expect is_phone or tab.bounding_boxes(css(".toast")).all(toast => not toast.overlaps(box))
+    }
+
+    footer = tab.bounding_box(css("dialog footer"))
+    for at, row in tab.bounding_boxes(css(".offer tbody tr")) {
+      if is_between(row, form.y, footer.y) { seen.add(at) }
+    }
+
+    expect step > 0 or seen.size < 3
+    tab.scroll_by(css("dialog footer"), 0.0, 200.0)
+    wait(200ms)
+  }
+
+  expect seen.size == 3
 }

@@ -13,6 +13,21 @@ dialog.entry h2 { font-size: 1.5rem; overflow-wrap: anywhere }
 .offer h3 { font-size: 1rem }
 .offer td small { display: block; font-size: 0.75rem }
 
+/* The offer's buttons stay in view, and whatever gets the focus is scrolled clear of them. */
+dialog.entry:has(.offer) { padding-bottom: 0; scroll-padding-bottom: 9.5rem }
+dialog.entry footer:has(.take-offer) {
+  position: sticky;
+  z-index: 5;
+  bottom: 0;
+  flex-wrap: wrap;
+  padding-block: 0.75rem;
+  border-top: 1px solid var(--border);
+  background: inherit;
+}
+dialog.entry form:has(.offer) { background: inherit }
+.take-offer { display: flex; flex: 1 1 100%; flex-wrap: wrap; align-items: center; justify-content: space-between; gap: 0.5rem }
+.take-offer p { margin: 0; font-weight: 600 }
+
 .resting-place { outline: none }
 
 .other-cards { display: flex; flex-wrap: wrap; gap: 0.4rem }

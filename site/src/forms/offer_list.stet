@@ -6,8 +6,7 @@ import ../rules/offer { Offer }
 import ../rules/revisions { Revision }
 import ../rules/words { action_title, kind_of, outcome }
 
-// The button doesn't submit the form, so Enter in a field never presses it.
-pub view OfferList(offer: Offer, on.take) {
+pub view OfferList(offer: Offer) {
   <section class="offer" aria-label="Later entries">
     <p>"It fits if these entries are changed too."</p>
     for season in offer.seasons key season.calendar.year {
@@ -16,10 +15,17 @@ pub view OfferList(offer: Offer, on.take) {
         <SeasonChanges calendar={season.calendar} changes={changes}/>
       }
     }
+  </section>
+}
+
+// The button doesn't submit the form, so Enter in a field never presses it.
+pub view OfferButton(offer: Offer, on.take) {
+  <div class="take-offer">
+    <p role="status">"{offer.change_count().with_noun("entry", "entries")} would change."</p>
     <button type="button" class="primary" on.click={on.take()}>
       "Record and adjust later entries"
     </button>
-  </section>
+  </div>
 }
 
 // `position` is the change's place in the list.

@@ -6,7 +6,7 @@ import ../rules/farm { Edit }
 import ../rules/moves { Day, Head, Move }
 import ../rules/offer { Offer }
 import ../rules/words { describe }
-import ./offer_list { OfferList }
+import ./offer_list { OfferButton, OfferList }
 
 // A click outside doesn't close this, since that would lose a form that's half filled.
 pub view FormDialog(
@@ -26,8 +26,9 @@ pub view FormDialog(
       <hgroup><h2>{title}</h2><p>{detail}</p></hgroup>
       children()
       if objection is some(reason) { <p class="alert danger" role="alert">{reason}</p> }
-      if offer is some(shown) { <OfferList offer={shown} on.take={on.adjust(shown)}/> }
+      if offer is some(shown) { <OfferList offer={shown}/> }
       <footer>
+        if offer is some(shown) { <OfferButton offer={shown} on.take={on.adjust(shown)}/> }
         <button type="button" on.click={on.close()}>"Cancel"</button>
         <button class="primary" disabled={not is_complete or objection is not none}>
           {accept}

@@ -158,6 +158,8 @@ pub type Offer {
 }
   claim 0 <= @first and 1 <= @seasons.size <= @books.seasons.size - @first
 
+pub fn Offer.change_count(self) -> Int { @seasons.sum(season => season.changes().size) }
+
 // Whether the offer is just that edit to those books, and then the changes that it lists.
 spec fn is_offer_for(offer: Offer, farm: Farm, calendar: Calendar, change: Edit) -> Bool {
   own = offer.books.seasons[offer.first]
