@@ -22,7 +22,7 @@ It's written in Stet, whose pages are experimental. It has only been tried in Ch
 
 The books can't tell a card's animals apart, and none may move up twice, or in the season it's found. Those two rules outrank a join:
 
-- Animals that have moved up or were found this season can't join a card that can still move up. It's listed, but the form refuses it and says why. They can join once that card has moved up too, or it can join them.
+- Animals that have moved up or were found this season can't join a card that can still move up. It's listed, but the form refuses it and says why.
 - They can join any card of cows or bulls, as first calvers do the milkers. From that day on, animals that are reclassed out of that card can't move up again that season, nor join a card that can. That follows them through splits, shifts and joins, and a backdated join is refused if a later entry would break it.
 - Otherwise the animals move up, or don't, with the card that they join. The form says so where that's a change for them.
 

@@ -23,6 +23,7 @@ const changes: List<Change> = [
   :shift(:away), :shift(:home), :split("A"), :split("B"), :leave(:sold), :leave(:died),
   :move_up(:yearlings), :move_up(:heifers), :move_up(:cows), :move_up(:bulls),
   :move_back(:calves), :move_back(:yearlings), :arrive(:bought), :arrive(:found),
+  :join("A", :carried_in), :join("B", :new), :join("A", :moved_up),
 ]
 
 fn farm_with(opening: List<Move>) -> Farm {

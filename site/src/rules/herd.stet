@@ -26,7 +26,7 @@ pub type Standing = carried_in | new | found | moved_up
 pub type Name = Text where not it.is_empty(), "Give the group a name."
 
 // Animals that are alike in all of these ways make one group, which is one card on the board. So
-// animals that have moved up can never be mixed in with those that haven't.
+// only a join can mix animals that have moved up in with those that haven't (see mixing.stet).
 pub data Group {
   name: Name,
   class: Class,
@@ -63,9 +63,13 @@ pub table class_above(class: Class, sex: Sex) -> Class? {
   :cows or :bulls | _       => none
 }
 
+// Whether its animals have moved up or were found, and so mustn't move up for the rest of the
+// season.
+pub fn Group.is_settled(self) -> Bool { @standing is :moved_up | :found }
+
 // The class that the group may still move up to this season.
 pub fn Group.next_class(self) -> Class? {
-  if @standing is :moved_up | :found { none } else { class_above(@class, @sex) }
+  if @is_settled() { none } else { class_above(@class, @sex) }
 }
 
 // Whether the group would be expected to move up before the season ends. New animals may move up,

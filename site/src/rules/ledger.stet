@@ -4,21 +4,27 @@ import ./counts {
   Card, all_cards, class_count, count_group, group_count, head_of_class, head_of_group,
 }
 import ./herd { Class, Group }
+import ./mixing { keeps_settled_animals_down, mixing_in }
 import ./moves { Move }
 import ./turns { all_get_a_turn, find_holdup }
 
 pub type Refusal =
   // This move can never be made, as when its group has already moved up.
   | not_allowed(Move)
+  // This move would let animals move up that may have done so already, or been found.
+  | settled(Move)
   // On this move's day, its group would be this many animals below zero.
   | short(Move, Int)
   // The move to change isn't in the books, as when another tab has deleted it.
   | gone
 
 pub spec fn keeps_the_rules(moves: [Move]) -> Bool {
-  (every move in moves { move.is_possible() }) and all_get_a_turn(moves) and every group: Group {
-    every day: Int { group_count(moves, group, day) >= 0 }
-  }
+  (every move in moves { move.is_possible() })
+    and keeps_settled_animals_down(moves)
+    and all_get_a_turn(moves)
+    and every group: Group {
+      every day: Int { group_count(moves, group, day) >= 0 }
+    }
 }
 
 // The moves are in the order that they were entered, which needn't be the order of their days.
@@ -31,9 +37,15 @@ pub fn Ledger.of(take moves: List<Move>) -> Ledger {
   claim succeeds == keeps_the_rules(moves)
   claim if succeeds { result.moves == moves }
 
+  mixed = mixing_in(moves)
+
   // Going by date means that a refusal names the first day on which the books go wrong.
   for move in moves.sorted_by(move => move.day) {
     if not move.is_possible() { fail Refusal.not_allowed(move) }
+    if move.leads_up() and mixed.may_hold_settled(move.group, move.day) {
+      fail Refusal.settled(move)
+    }
+
     if move.source() is some(group) {
       left = count_group(moves, group, move.day)
       if left < 0 { fail Refusal.short(move, -left) }

@@ -86,3 +86,22 @@ test "the animals that a day trip took can't be written out of the books afterwa
   expect ledger.delete(opening) fails Refusal.short(out, 10)
   ledger.record([of_calves(100, 1, :leave(:died))])
 }
+
+test "joined animals are part of the other card from that day, even one of the same name" {
+  name = each("Early", "Blue tags")
+  other = Group { ..calves, name, standing: :new }
+  var ledger = ten_calves()
+  ledger.record([
+    Move { day: 5, head: 3, group: other, change: :arrive(:born) },
+    of_calves(30, 10, :join(name, :new)),
+  ])
+  expect ledger.cards(29) == [Card { group: calves, head: 10 }, Card { group: other, head: 3 }]
+  expect ledger.cards(30) == [Card { group: other, head: 13 }]
+  expect json.try_decode<Ledger>(json.encode(ledger)) == ledger
+}
+
+test "a card can't join itself" {
+  var ledger = ten_calves()
+  join = of_calves(30, 10, :join(calves.name, calves.standing))
+  expect ledger.record([join]) fails Refusal.not_allowed(join)
+}

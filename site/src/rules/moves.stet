@@ -1,7 +1,7 @@
 // A move is one line of the books. It takes animals out of one group, or puts them into one, or
 // does both.
 import json { Json }
-import ./herd { Class, Group, Name, Place, suits }
+import ./herd { Class, Group, Name, Place, Standing, suits }
 
 // No move is later than this day, which is the last of a season that has a 29 February.
 pub const closing_day = 365
@@ -23,6 +23,8 @@ pub type Change =
   | move_back(Class)
   | shift(Place)
   | split(Name)
+  // The card that's joined has the group's own class, sex and place.
+  | join(name: Name, standing: Standing)
 
 // `group` is where an arrival's animals go, and where any other move's come from.
 pub data Move { day: Day, head: Head, group: Group, change: Change, note: Text = "" }
@@ -44,7 +46,13 @@ pub fn Move.destination(self) -> Group? {
     :move_back(class) => Group { ..@group, class }
     :shift(place) => Group { ..@group, place }
     :split(name) => Group { ..@group, name }
+    :join(name, standing) => Group { ..@group, name, standing }
   }
+}
+
+// Whether it moves animals up, or joins them to a card that can move up.
+pub fn Move.leads_up(self) -> Bool {
+  @change is :move_up(_) or (@change is :join(_, _) and @destination()?.next_class() is not none)
 }
 
 // Whether this can ever happen to the group, however many animals it has.
@@ -59,6 +67,7 @@ pub fn is_allowed(group: Group, change: Change) -> Bool {
     :move_back(class) => group.can_go_back_to(class)
     :shift(place) => place != group.place
     :split(name) => name != group.name
+    :join(name, standing) => name != group.name or standing != group.standing
   }
 }
 

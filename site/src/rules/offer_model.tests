@@ -56,7 +56,7 @@ fn model(seasons: [Season], edited: List<Move>, first_day: Int) -> Outcome {
 const changes: List<Change> = [
   :shift(:away), :shift(:home), :split("A"), :split("B"), :split("C"), :leave(:sold),
   :leave(:missing), :move_up(:yearlings), :move_up(:heifers), :move_up(:cows), :move_back(:calves),
-  :arrive(:bought),
+  :arrive(:bought), :join("A", :carried_in), :join("B", :new), :join("A", :moved_up),
 ]
 
 // Moves often take their whole group, so that a late docket leaves them short.

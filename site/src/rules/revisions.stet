@@ -72,13 +72,13 @@ pub fn reopened(moves: [Move], take opening: List<Move>) -> List<Revision> {
 
 // These only take animals from one of the farm's groups to another.
 pub fn is_adjustable(move: Move) -> Bool {
-  move.change is :move_up(_) | :move_back(_) | :shift(_) | :split(_)
+  move.change is :move_up(_) | :move_back(_) | :shift(_) | :split(_) | :join(_, _)
 }
 
 // Whether the one is the other, or else a smaller move that isn't dated before that day.
 pub spec fn is_trimmed(before: Revision, after: Revision, first_day: Int) -> Bool {
   after == before
-    or (before.entry.change is :move_up(_) | :move_back(_) | :shift(_) | :split(_)
+    or (before.entry.change is :move_up(_) | :move_back(_) | :shift(_) | :split(_) | :join(_, _)
       and before.entry.day >= first_day
       and after.head < before.head
       and after == Revision { ..before, head: after.head, note: after.note })

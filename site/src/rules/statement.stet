@@ -50,7 +50,7 @@ pub fn is_on_line(move: Move, line: Line, class: Class) -> Bool {
     :leave(:missing) => is_own and line == :missing
     :move_up(to) => (is_own and line == :aged_out) or (to == class and line == :aged_in)
     :move_back(to) => (is_own and line == :corrected_out) or (to == class and line == :corrected_in)
-    :shift(_) | :split(_) => false
+    :shift(_) | :split(_) | :join(_, _) => false
   }
 }
 

@@ -20,22 +20,32 @@ spec fn is_by_date(moves: [Move]) -> Bool {
   }
 }
 
-// Within a day, animals come into a class, are then shifted and split, and only then leave it. So
-// the order of entry only matters among shifts and splits.
-fn place_in_line(move: Move) -> (Int, Bool, Bool, Int, Bool) {
+// Within a day, animals come into a class, are then shifted, split and joined, and only then leave
+// it. So the order of entry only matters among shifts, splits and joins.
+//
+// But a join between standings can take animals back up that line, so on its day, all the moves
+// between groups go as they were entered.
+fn place_in_line(move: Move, is_mixing_day: Bool) -> (Int, Bool, Bool, Int, Bool) {
+  if is_mixing_day {
+    return (move.day, move.change is not :arrive(_), false, 0, move.change is :leave(_))
+  }
+
   (
     move.day,
     move.change is not :arrive(_),
     move.group.standing == :moved_up,
     -move.group.class.stage,
-    move.change is not :shift(_) | :split(_),
+    move.change is not :shift(_) | :split(_) | :join(_, _),
   )
 }
 
 fn line_up(moves: [Move]) -> List<Move> {
   claim is_permutation(result, moves) and is_by_date(result)
 
-  moves.sorted_by(move => place_in_line(move))
+  mixing_days = moves
+    .filter(move => move.change is :join(_, standing) and standing != move.group.standing)
+    .map(move => move.day)
+  moves.sorted_by(move => place_in_line(move, mixing_days.has(move.day)))
 }
 
 // The next move to be made is the first of its day whose animals are there. The rest wait.

@@ -60,11 +60,25 @@ test "on the day of a round trip, shifts and splits are taken as they were enter
   expect find_holdup([ten_cows, split] + trip(10)) is not none
 }
 
+test "a trip can take the first calvers that joined that day, before that day's sale" {
+  calvers = Group { ..at_home, name: "Blue tags", standing: :moved_up }
+  moves = [
+    ten_cows,
+    Move { ..ten_cows, head: 5, group: Group { name: "Blue tags", class: :heifers } },
+    entry(5, Group { name: "Blue tags", class: :heifers }, :move_up(:cows)),
+    entry(5, calvers, :join("Milkers", :carried_in)),
+  ]
+    + trip(15)
+    + [entry(10, at_home, :leave(:sold))]
+  expect find_holdup(moves) is none
+}
+
 type Few = Int where 1 <= it <= 4
 
 const changes: List<Change> = [
   :shift(:away), :shift(:home), :split("A"), :split("B"), :leave(:sold),
   :move_up(:yearlings), :move_up(:heifers), :move_back(:calves), :move_back(:yearlings),
+  :join("A", :carried_in), :join("B", :carried_in), :join("A", :moved_up), :join("B", :moved_up),
 ]
 
 test "a day's entries are never held up if they were entered as they happened" (

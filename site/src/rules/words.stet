@@ -19,6 +19,7 @@ pub fn action_title(change: Change) -> Text {
     :shift(:away) => "Send to grazing"
     :shift(:home) => "Bring home"
     :split(_) => "Split"
+    :join(_, _) => "Join another mob"
   }
 }
 
@@ -29,6 +30,7 @@ pub fn entry_kind(change: Change) -> Text {
     :move_up(_) => "Moved up"
     :move_back(_) => "Reclassed"
     :shift(_) => "Grazing"
+    :join(_, _) => "Joined"
   }
 }
 
@@ -42,6 +44,7 @@ pub fn outcome(change: Change) -> Text {
     :shift(:away) => "sent to grazing"
     :shift(:home) => "brought home"
     :split(name) => "split off to {name}"
+    :join(name, _) => "joined {name}"
   }
 }
 
@@ -64,8 +67,25 @@ pub fn explain(refusal: Refusal, calendar: Calendar) -> Text {
     :short(move, by) => "That would leave {move.group.name} {by} head short on "
       + "{calendar.label(move.day)}, with {move.head} {outcome(move.change)} that day."
     :not_allowed(move) => why_not(move.group, move.change)
+    :settled(move) => why_settled(move, calendar)
     :gone => "That entry is no longer in the books."
   }
+}
+
+fn why_settled(move: Move, calendar: Calendar) -> Text {
+  name = move.group.name
+  if move.group.is_settled() and move.change is :join(other, _) {
+    why = if move.group.standing == :found {
+      "were found this season, so they don't move up until the next"
+    } else {
+      "have already moved up this season, and an animal only moves up once a year"
+    }
+
+    return "{name} can't join {other}, which can still move up. They {why}."
+  }
+
+  "After a join, {name} may include animals that have already moved up or were found this season. "
+    + "So the books can't have {move.head} {outcome(move.change)} on {calendar.label(move.day)}."
 }
 
 // The reason for a change that isn't allowed.
