@@ -1,4 +1,11 @@
+import json
 import test_tabs { BrowserTab, css }
+import ./rules/farm { Farm }
+import ./rules/sample { sample_farm }
+
+pub fn saved_farm(tab: BrowserTab) -> Farm {
+  json.decode<Farm>(tab.stored(:unsent, "farm") else return sample_farm())
+}
 
 pub fn card(name: Str) -> Text { css(".board .mob", showing: name) }
 

@@ -1,16 +1,13 @@
 import json
 import test_tabs { BoundingBox, BrowserTab, css, open_tab, wait }
-import ./helpers { adjust, closing_counts, fill_move, listed, open_tally, record_move, start_books }
-import ./rules/farm { Farm }
+import ./helpers {
+  adjust, closing_counts, fill_move, listed, open_tally, record_move, saved_farm, start_books,
+}
 import ./rules/herd { Class }
 import ./rules/sample { sample_farm }
 import ./rules/statement { figure }
 
 with test_tabs
-
-fn saved_farm(tab: BrowserTab) -> Farm {
-  json.decode<Farm>(tab.stored(:unsent, "farm") else return sample_farm())
-}
 
 // Fills in the form of the card that's on the board on that date.
 fn fill_late(tab: BrowserTab, group: Str, choice: Str, head: Int, date: Str) {

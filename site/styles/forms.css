@@ -7,6 +7,7 @@ dialog.entry h2 { font-size: 1.5rem; overflow-wrap: anywhere }
 .choices legend { margin-bottom: 0.4rem; padding: 0 }
 .choices label { padding: 0.35rem 0.75rem 0.35rem 0.55rem; border: 1px solid var(--border); border-radius: 2rem; cursor: pointer }
 .choices label:has(:checked) { border-color: var(--primary); background: color-mix(in srgb, var(--primary) 12%, transparent) }
+.mobs span { min-width: 0; overflow-wrap: anywhere }
 
 .offer { display: grid; grid-template-columns: minmax(0, 1fr); gap: 0.5rem; margin: 0 }
 .offer :is(p, h3) { margin: 0 }

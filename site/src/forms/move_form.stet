@@ -2,10 +2,11 @@
 import time { Date }
 import unicode
 import ../books
-import ../rules/counts { count_group }
+import ../rules/counts { Card, count_group }
 import ../rules/herd { Class, Group, Name }
 import ../rules/moves { Change, Head, Move, is_allowed }
 import ../rules/words { action_title, kind_of }
+import ./mobs_to_join { MobsToJoin }
 import ./other_cards { OtherCards }
 import ./parts { DateField, EntryDialog, HeadField, day_in_season }
 
@@ -18,7 +19,15 @@ pub fn usual_head(change: Change, present: Int) -> Head {
   }
 }
 
-// The split has the group's own name here, since its new one is typed in another field.
+// A split or a join has the group's own name here, since the other one is given in another field.
+fn as_choice(change: Change, group: Group) -> Change {
+  match change {
+    :split(_) => :split(group.name)
+    :join(_, _) => :join(group.name, :carried_in)
+    else => change
+  }
+}
+
 fn choices_for(group: Group) -> List<Change> {
   ups = Class.all.map(class => Change.move_up(class))
   backs = Class.all.reversed().map(class => Change.move_back(class))
@@ -27,27 +36,42 @@ fn choices_for(group: Group) -> List<Change> {
     :leave(:died),
     :leave(:missing),
     :split(group.name),
+    :join(group.name, :carried_in),
     :shift(:away),
     :shift(:home),
   ]
-  (ups + usual + backs).filter(change => change is :split(_) or is_allowed(group, change))
+  (ups + usual + backs).filter(
+    change => change is :split(_) | :join(_, _) or is_allowed(group, change)
+  )
+}
+
+// A join that's in the books can still be changed, even if its card was emptied again that day.
+fn mobs_for(group: Group, day: Int, original: Move?) -> List<Card> {
+  var mobs = books.ledger.cards_to_join(group, day)
+  if original is some(move)
+      and move.change is :join(_, _)
+      and move.day == day
+      and move.destination() is some(joined)
+      and not mobs.any(card => card.group == joined) {
+    mobs.push(Card { group: joined, head: 0 })
+  }
+
+  mobs
 }
 
 pub view MoveForm(draft: Move, is_recorded: Bool = false, keeps_head: Bool = false, on.close) {
   var group = draft.group
-  var change: Change = if draft.change is :split(_) {
-    :split(draft.group.name)
-  } else {
-    draft.change
-  }
-
+  var change: Change = as_choice(draft.change, draft.group)
   var new_name: Text = if draft.change is :split(name) { name } else { "" }
+  var joined: Group? = if draft.change is :join(_, _) { draft.destination() } else { none }
   var date: Date? = books.calendar.date(draft.day)
   var head: Head? = draft.head
   var note = draft.note
   var is_head_chosen = keeps_head
 
-  live present = count_group(books.ledger.moves, @group, day_in_season(@date) else draft.day)
+  live shown_day = day_in_season(@date) else draft.day
+  live present = count_group(books.ledger.moves, @group, @shown_day)
+  live mobs = mobs_for(@group, @shown_day, if is_recorded { draft } else { none })
   live choices = choices_for(@group)
 
   // The number follows the choice and the date, until she has entered one of her own.
@@ -65,10 +89,13 @@ pub view MoveForm(draft: Move, is_recorded: Bool = false, keeps_head: Bool = fal
   fn entered() -> Move? {
     // If she has switched to a card that doesn't allow what she chose, the form doesn't guess.
     if not @choices.has(@change) { return none }
-    chosen: Change = if @change is :split(_) {
-      :split(try Name.of(unicode.trim(@new_name)))
-    } else {
-      @change
+    chosen: Change = match @change {
+      :split(_) => :split(try Name.of(unicode.trim(@new_name)))
+      :join(_, _) => {
+        mob = try @mobs.first_where(card => card.group == @joined)
+        :join(mob.group.name, mob.group.standing)
+      }
+      else => @change
     }
 
     Move {
@@ -108,6 +135,9 @@ pub view MoveForm(draft: Move, is_recorded: Bool = false, keeps_head: Bool = fal
     }
     if @change is :split(_) {
       <label>"Name for those split off" <input value={edit @new_name}/></label>
+    }
+    if @change is :join(_, _) {
+      <MobsToJoin group={@group} day={@shown_day} cards={@mobs} joined={edit @joined}/>
     }
     if @change is :move_back(_) and @choices.has(@change) and @group.standing == :moved_up {
       <p class="muted">

@@ -45,8 +45,9 @@ test "a group that has moved up isn't offered it again" {
   tab = open_tab("/")
   record_move(tab, "Autumn born", "Move up to yearlings", 14, "2025-07-01")
   tab.click(card("Autumn born"))
-  expect tab.texts(css(".choices label"))
-    == ["Sold", "Died", "Missing", "Split", "Send to grazing", "Reclass as calves"]
+  expect tab.texts(css(".choices label")) == [
+    "Sold", "Died", "Missing", "Split", "Join another mob", "Send to grazing", "Reclass as calves",
+  ]
 }
 
 test "the number follows the choice and the date until one is typed" {

@@ -4,7 +4,7 @@ import ../rules/herd { Group, Standing }
 import ../rules/words { singular }
 
 // Cards can differ in this alone.
-table tag(standing: Standing) -> Str? {
+pub table tag(standing: Standing) -> Str? {
   :carried_in => none
   :new        => "New this season"
   :found      => "Found this season"

@@ -76,6 +76,11 @@ pub fn Group.next_class(self) -> Class? {
 // but they're usually entered in the class that they'll end the season in.
 pub fn Group.is_due(self) -> Bool { @standing == :carried_in and @next_class() is not none }
 
+// Whether they're different cards of one class, sex and place.
+pub fn Group.runs_with(self, other: Group) -> Bool {
+  other != self and other.class == @class and other.sex == @sex and other.place == @place
+}
+
 // A correction can only make animals younger. Otherwise it would be a second way to move up.
 pub fn Group.can_go_back_to(self, class: Class) -> Bool {
   class.stage < @class.stage and suits(class, @sex)

@@ -164,6 +164,24 @@ pub fn Ledger.namesakes(self, group: Group, day: Int) -> List<Card> {
   @cards(day).filter(card => card.group.name == group.name and card.group.sex == group.sex)
 }
 
+// The other cards of the group's class, sex and place that have animals at the end of the day.
+pub fn Ledger.cards_to_join(self, group: Group, day: Int) -> List<Card> {
+  claim every card in result {
+    card.group != group
+      and Group { ..card.group, name: group.name, standing: group.standing } == group
+      and 0 < card.head
+      and card.head == group_count(@moves, card.group, day)
+  }
+
+  claim every other: Group {
+    if other != group and Group { ..other, name: group.name, standing: group.standing } == group {
+      head_of_group(result, other) == group_count(@moves, other, day)
+    }
+  }
+
+  @cards(day).filter(card => group.runs_with(card.group))
+}
+
 // Moves that were saved, or that come from a file, are checked again as they're read.
 pub Ledger is StandIn {
   fn stand_in(self) -> List<Move> { @moves }
