@@ -73,7 +73,7 @@
 .gate h3 { display: flex; align-items: center; gap: 0.4rem; font-size: 0.9rem }
 .gate b { font: 700 1.6rem var(--font-heading) }
 
-button.mob { cursor: grab; user-select: none; -webkit-touch-callout: none; transition: box-shadow 0.15s }
+button.mob { position: relative; cursor: grab; user-select: none; -webkit-touch-callout: none; transition: box-shadow 0.15s }
 button.mob:hover { box-shadow: 0 0 0 2px var(--tint), 0 3px 8px #0003 }
 .mob.lifted { opacity: 0.35 }
 
@@ -97,6 +97,8 @@ button.mob:hover { box-shadow: 0 0 0 2px var(--tint), 0 3px 8px #0003 }
   background: color-mix(in srgb, var(--sheet) 80%, transparent);
 }
 
+.mob .drop-hint { inset: 0; overflow: hidden }
+.mob .drop-hint span { white-space: normal; overflow-wrap: anywhere }
 .paddock:has(.drop-hint) .nobody { visibility: hidden }
 .drop-hint span { padding: 0.3rem 0.8rem; border-radius: 1rem; background: var(--sheet); font-weight: 600; text-align: center }
 .gate .drop-hint { inset: -2px; background: var(--sheet) }

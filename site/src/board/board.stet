@@ -44,12 +44,14 @@ view Paddock(class: Class, place: Place) {
 
 view GroupCard(card: Card) {
   <button
+    id={drag.card_id(card.group)}
     class="plain mob"
     class.lifted={drag.held?.group == card.group}
     on.pointerdown={drag.gesture.begin(card, event.handle)}
     on.click={forms.start_move(card, likeliest_change(card.group))}
   >
     <CardFace card={card}/>
+    <DropHint target={:mob(card.group)}/>
   </button>
 }
 

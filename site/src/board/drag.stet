@@ -3,9 +3,11 @@ import browser
 import page
 import extra/sortable/dragging
 import widgets/toasts
+import ../books
 import ../forms/forms
 import ../rules/counts { Card }
 import ../rules/drops { Target, all_targets, change_for, landing }
+import ../rules/herd { Group }
 import ../rules/moves { is_allowed }
 import ../rules/words { action_title, why_not }
 
@@ -24,13 +26,19 @@ fn lift(card: Card) {
 
 fn aim() {
   card = @held else return
-  @aimed_at = all_targets()
+  @aimed_at = all_targets(card.group, books.cards)
     .first_where(target => is_under_pointer(target))
     .map(target => landing(card.group, target))
 }
 
+// The id of the group's card on the board.
+pub fn card_id(group: Group) -> HtmlName? {
+  "card-{try books.cards.find_where(card => card.group == group)}"
+}
+
 fn is_under_pointer(target: Target) -> Bool {
   box = page.rect(match target {
+    :mob(group) => "#{card_id(group) else return false}"
     :paddock(class, place) => ".column.of-{class.name} .at-{place.name}"
     :gate(departure) => ".gate.to-{departure.name}"
   }) else return false
@@ -82,8 +90,10 @@ pub view DropHint(target: Target) {
   change = change_for(group, target) else return
 
   if is_allowed(group, change) and landing(group, target) == target {
-    <div class="drop-hint" class.aimed={@aimed_at == target}>
-      <span>{action_title(change)}</span>
-    </div>
+    <span class="drop-hint" class.aimed={@aimed_at == target}>
+      <span>
+        if change is :join(name, _) { "Join {name}" } else { "{action_title(change)}" }
+      </span>
+    </span>
   }
 }

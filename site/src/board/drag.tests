@@ -65,3 +65,37 @@ test "a drag that's canceled, or ends where it began, opens nothing" {
   tab.pointer_up()
   expect tab.count(css("dialog, .drop-hint, .carried")) == 0
 }
+
+test "a card dropped on another of its class, sex and place opens the form with that one chosen" {
+  set_time_limit(120s)
+  tab = open_board()
+  tab.point_at(card("Empties"), 20.0, 20.0)
+  tab.pointer_down()
+  tab.point_at(card("Milkers"), 30.0, 30.0)
+  expect tab.texts(css(".mob .drop-hint")) == ["Join Milkers", "Join Blue tags"]
+  expect tab.texts(css(".aimed")) == ["Join Milkers"]
+  tab.pointer_up()
+  expect tab.texts(css(".choices label:has(:checked)")) == ["Join another mob", "Milkers 224"]
+  expect tab.value("How many") == "9"
+  tab.type("How many", "4")
+  tab.click("Record")
+  expect tab.texts(css(".of-cows .at-home .mob-title"))
+    == ["Milkers 228", "Blue tags 64", "Empties 5"]
+}
+
+test "a drop on any other card is a drop on its paddock" {
+  set_time_limit(120s)
+  tab = open_board()
+  for (other, choice) in [
+    ("Carryovers", "Send to grazing"),
+    ("Green tags", "Reclass as older heifers"),
+  ] {
+    tab.drag(card("Empties"), card(other))
+    expect tab.texts(css(".choices label:has(:checked)")) == [choice]
+    tab.click("Cancel")
+  }
+
+  tab.type("Board date", "2025-06-10")
+  tab.drag(card("Keeper bulls"), card("Autumn born"))
+  expect tab.count(css("dialog, .toast")) == 0
+}
