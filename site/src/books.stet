@@ -6,6 +6,7 @@ import widgets/toasts
 import ./rules/calendar { Calendar }
 import ./rules/farm { Edit, Farm, Objection }
 import ./rules/herd { Class, Place }
+import ./rules/mixing { mixing_in }
 import ./rules/moves { Day, Move, closing_day }
 import ./rules/offer { Offer, offer_for }
 import ./rules/paddock { Counted }
@@ -38,6 +39,7 @@ pub live heading = (@farm.name, @calendar)
 pub live ledger = @season.ledger
 pub live day: Day = min(@chosen_day, @calendar.last_day())
 pub live cards = @ledger.cards(@day)
+pub live mixed = mixing_in(@ledger.moves)
 pub live has_her_work = @farm != sample_farm()
 pub live is_unreadable = @saved.is_unreadable
 pub live can_undo = @history.can_undo()

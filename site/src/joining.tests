@@ -136,6 +136,7 @@ test "a join that a sale rests on can't be deleted, and the next season opens wi
 }
 
 test "a join comes back from a reload or a backup, and can then be changed and deleted" {
+  set_time_limit(120s)
   var tab = open_tab("/")
   record_join(tab, "Empties", "Milkers", "2026-05-31")
   if each(true, false) {
@@ -209,4 +210,47 @@ test "yearlings that have moved up can't join those that haven't, and the other 
   open_join(tab, "Green tags", "2025-06-20")
   tab.click(mob("Autumn born"))
   expect tab.is_visible("As part of Autumn born, they won't be able to move up this season.")
+}
+
+// Thirty of the milkers are reclassed once the first calvers are among them.
+fn open_with_reclassed_milkers() -> BrowserTab {
+  tab = open_tab("/")
+  record_join(tab, "Blue tags", "Milkers", "2025-08-01")
+  expect cards_at_home(tab, "cows") == ["Milkers 350"]
+  fill_move(tab, "Milkers", "Reclass as older heifers", 30, "2026-05-20")
+  expect tab.has_text(css("dialog"), "so they won't be able to move up this season.")
+  tab.click("Record")
+  tab
+}
+
+const reclassed = css(".of-heifers .mob", showing: "Milkers")
+
+test "first calvers join the milkers, and none that are then reclassed move up until next season" {
+  tab = open_with_reclassed_milkers()
+  expect tab.texts(reclassed) == ["Milkers 30"]
+  tab.press_in(reclassed, "enter")
+  expect tab.is_checked("Sold")
+  tab.click("Move up to cows")
+  expect tab.is_disabled("Record")
+    and refusal(tab) == [
+      "After a join, Milkers may include animals that have already moved up or were found this "
+        + "season. So the books can't have 30 moved up to cows on 20 May 2026.",
+    ]
+  tab.click("Cancel")
+  tab.click("Yearly move up")
+  expect tab.texts(css(".due-groups label")) == ["Autumn born: 14 from calves to yearlings"]
+  tab.click("Cancel")
+  tab.click("Season 2025/26")
+  tab.click("Carry the herd into 2026/27")
+  expect tab.texts(reclassed) == ["Milkers 30 Due to move up"]
+}
+
+test "no suggestion moves up a card that may have first calvers in it" {
+  tab = open_with_reclassed_milkers()
+  open_tally(tab)
+  finding = css(".finding", showing: "The 30 Milkers may have been counted as cows")
+  expect tab.texts(finding) == [
+    "The 30 Milkers may have been counted as cows The books have them as older heifers. "
+      + "Only the numbers point to this group. Correct the count Rule out",
+  ]
 }

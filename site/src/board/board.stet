@@ -74,8 +74,12 @@ view CardFace(card: Card) {
   <Tags group={card.group}/>
 }
 
+fn is_due(group: Group) -> Bool {
+  group.is_due() and not books.mixed.may_hold_settled(group, books.day)
+}
+
 fn likeliest_change(group: Group) -> Change {
-  if group.is_due() and group.next_class() is some(class) { :move_up(class) } else { :leave(:sold) }
+  if is_due(group) and group.next_class() is some(class) { :move_up(class) } else { :leave(:sold) }
 }
 
 view Tags(group: Group) {
@@ -83,7 +87,7 @@ view Tags(group: Group) {
     if group.standing == :moved_up { <span><Icon name={icons.check}/>"Moved up"</span> }
     if group.standing == :new { <span>"New this season"</span> }
     if group.standing == :found { <span>"Found this season"</span> }
-    if group.is_due() {
+    if is_due(group) {
       <span class="due"><Icon name={icons.arrow_right}/>"Due to move up"</span>
     }
     if group.sex == :male and group.class != :bulls { <span>"Males"</span> }

@@ -16,7 +16,7 @@ pub view Toolbar() {
         "Start by adding each group that the farm owned on "<b>{books.calendar.label(0)}</b>"."
       } else {
         "Drag a card to record a move on "<b>{books.calendar.label(books.day)}</b>
-        ", or click one to split it."
+        ", or click one to split or join it."
       }
     </p>
     <button on.click={forms.open(:aging)}>

@@ -72,6 +72,7 @@ pub view MoveForm(draft: Move, is_recorded: Bool = false, keeps_head: Bool = fal
   live shown_day = day_in_season(@date) else draft.day
   live present = count_group(books.ledger.moves, @group, @shown_day)
   live mobs = mobs_for(@group, @shown_day, if is_recorded { draft } else { none })
+  live is_mixed = not @group.is_settled() and books.mixed.may_hold_settled(@group, @shown_day)
   live choices = choices_for(@group)
 
   // The number follows the choice and the date, until she has entered one of her own.
@@ -142,6 +143,10 @@ pub view MoveForm(draft: Move, is_recorded: Bool = false, keeps_head: Bool = fal
     if @change is :move_back(_) and @choices.has(@change) and @group.standing == :moved_up {
       <p class="muted">
         "They won't be able to move up again this season. To take back the move up itself, change it in the journal."
+      </p>
+    } else if @change is :move_back(_) and @choices.has(@change) and @is_mixed {
+      <p class="muted">
+        "After a join, they may include animals that have moved up or were found, so they won't be able to move up this season."
       </p>
     }
 

@@ -3,6 +3,7 @@
 import ./counts { Card }
 import ./farm { Season }
 import ./herd { Class, Group }
+import ./mixing { Mixing, mixing_in }
 import ./moves { closing_day }
 import ./paddock { PaddockCount, difference }
 import ./suspects { Suspect, corrected_count, lookalikes }
@@ -18,11 +19,12 @@ pub data Review { suggestions: List<Suggestion>, unexplained: List<Int> }
 
 pub fn review(season: Season, take ruled_out: List<Group>) -> Review {
   cards = season.ledger.cards(closing_day)
+  mixed = mixing_in(season.ledger.moves)
   var count = season.count
   var suggestions = List<Suggestion>()
   loop {
     gaps = Class.all.map(class => difference(season.ledger, count, class) else 0)
-    suspects = whole_groups(cards, count).filter(it => not ruled_out.has(it.card.group))
+    suspects = whole_groups(cards, count, mixed).filter(it => not ruled_out.has(it.card.group))
     best = best_whole_fit(suspects, gaps, count)
       else best_partial_fit(suspects, gaps)
       else return Review { suggestions, unexplained: gaps }
@@ -33,7 +35,7 @@ pub fn review(season: Season, take ruled_out: List<Group>) -> Review {
 }
 
 // Each way that a whole card could have been miscounted, among the classes that have been counted.
-fn whole_groups(cards: [Card], count: PaddockCount) -> List<Suspect> {
+fn whole_groups(cards: [Card], count: PaddockCount, mixed: Mixing) -> List<Suspect> {
   var suspects = List<Suspect>()
   for card in cards {
     if count.total(card.group.class) is none { continue }
@@ -41,9 +43,10 @@ fn whole_groups(cards: [Card], count: PaddockCount) -> List<Suspect> {
       suspects.push(Suspect { card, head: card.head, counted_as: none })
     }
 
+    may_be_settled = mixed.may_hold_settled(card.group, closing_day)
     for class in lookalikes(card.group) {
       if count.total(class) is not none {
-        suspects.push(Suspect { card, head: card.head, counted_as: class })
+        suspects.push(Suspect { card, head: card.head, counted_as: class, may_be_settled })
       }
     }
   }
