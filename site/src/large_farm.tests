@@ -1,6 +1,8 @@
 import json
 import test_tabs { css, open_tab }
-import ./helpers { adjust, class_totals, differences, fill_move, listed, open_tally, record_move }
+import ./helpers {
+  adjust, card, class_totals, differences, fill_move, listed, open_tally, record_move,
+}
 import ./rules/calendar { Calendar }
 import ./rules/farm { Farm, Season }
 import ./rules/herd { Class, Group, sex_in }
@@ -93,4 +95,43 @@ test "a shortfall that goes round the largest trip still ends in a refusal" with
   tab.type("Board date", "2025-07-01")
   fill_move(tab, "Mob", "Died", 1, "2025-07-01")
   expect tab.has_text(css("dialog [role=alert]"), "1 head short on 9 Sep 2025, with 99999 sold")
+}
+
+// First calvers go through 1,398 joins, which are entered last first, among a hundred mobs of cows.
+fn boxed_season(year: Int) -> Season {
+  mobs = List.filled_by(100, number => Group { name: "Mob {number.zero_pad(2)}", class: :cows })
+  heifers = Group { name: "Calvers", class: :heifers }
+  calvers = Group { ..heifers, class: :cows, standing: :moved_up }
+  var moves = mobs.map(group => Move { day: 0, head: 200, group, change: :arrive(:opening) })
+  for step in reverse 0..1398 {
+    group = if step == 0 { calvers } else { mobs[(step - 1) % 100] }
+    moves.push(Move {
+      day: 1 + step / 4,
+      head: 10,
+      group,
+      change: :join(mobs[step % 100].name, :carried_in),
+    })
+  }
+
+  moves.push(Move { day: 0, head: 10, group: heifers, change: :arrive(:opening) })
+  moves.push(Move { day: 0, head: 10, group: heifers, change: :move_up(:cows) })
+  Season { calendar: Calendar { year }, ledger: Ledger.of(moves) }
+}
+
+test "a mob can be joined in a farm with three seasons of 1,500 entries, nearly all joins"
+    with test_tabs {
+  set_time_limit(180s)
+  tab = open_tab("/")
+  tab.store(:unsent, "farm", json.encode(Farm {
+    name: "Station",
+    seasons: [2023, 2024, 2025].map(boxed_season),
+  }))
+
+  tab.press_in(card("Mob 03"), "enter")
+  tab.click("Join another mob")
+  expect tab.count(css(".mobs label")) == 99
+  tab.click(css(".mobs label", showing: "Mob 97"))
+  tab.click("Record")
+  expect tab.texts(css(".mob-title", showing: "Mob 97")) == ["Mob 97 410"]
+  expect class_totals(tab)[3] == "20010"
 }
