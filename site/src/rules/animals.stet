@@ -3,7 +3,8 @@
 import ./counts { group_count }
 import ./herd { Group, suits }
 import ./ledger { Ledger }
-import ./moves { Move, an_animal_moves_up_once, closing_day, is_allowed, is_one_animals_path }
+import ./mixing { an_animal_moves_up_once, is_trail }
+import ./moves { Move, closing_day, is_allowed, is_one_animals_path }
 import ./turns { is_in_turn, order_of, turns_leave_no_group_short }
 
 // `path` has the moves that the animal takes part in, and `turns` has their places in the order.
@@ -54,7 +55,20 @@ pub proof fn no_animal_in_the_books_moves_up_twice(ledger: Ledger) {
   turns_leave_no_group_short(ledger.moves)
   moves_in_turn_have_animals(order)
   prove every animal in herd { animal.ages_once_at_most() } by {
-    an_animal_moves_up_once(animal.path)
+    an_animals_path_is_a_trail(animal, order, ledger.moves)
+    an_animal_moves_up_once(animal.path, ledger.moves)
+  }
+}
+
+proof fn an_animals_path_is_a_trail(animal: Animal, order: [Move], moves: [Move]) {
+  require animal.follows(order) and is_in_turn(order) and is_permutation(order, moves)
+
+  claim is_trail(animal.path, moves)
+
+  prove every move in order { moves.has(move) }
+  prove every at, leg in animal.path { leg == order[animal.turns[at]] and moves.has(leg) }
+  prove every at in 1..animal.path.size {
+    animal.turns[at - 1] < animal.turns[at] and animal.path[at - 1].day <= animal.path[at].day
   }
 }
 

@@ -99,6 +99,22 @@ pub proof fn shifts_and_splits_change_no_class(move: Move, class: Class) {
   claim if move.change is :shift(_) | :split(_) { gain_of_class(move, class) == 0 }
 }
 
+spec fn gain_away(move: Move) -> Int {
+  (if move.destination()?.place == :away { Int(move.head) } else { 0 })
+    - (if move.source()?.place == :away { Int(move.head) } else { 0 })
+}
+
+spec fn away_count(moves: [Move], day: Int) -> Int {
+  moves.sum(move => if move.day <= day { gain_away(move) } else { 0 })
+}
+
+// On every day, each class's count and the number away are what they'd be with no joins at all.
+pub proof fn joins_change_no_count(moves: [Move], class: Class, day: Int) {
+  spec others = moves.filter(move => move.change is not :join(_, _))
+  claim class_count(moves, class, day) == class_count(others, class, day)
+  claim away_count(moves, day) == away_count(others, day)
+}
+
 // No move between classes makes an animal or loses one.
 pub proof fn only_arrivals_and_departures_change_the_herd(move: Move) {
   claim Class.all.sum(class => gain_of_class(move, class)) == match move.change {

@@ -7,7 +7,8 @@ import ./carry_forward {
 import ./herd { Class }
 import ./ledger { Ledger, Refusal, keeps_the_rules }
 import ./mending { LedgerV1 }
-import ./moves { Move, a_found_animal_stays_found, is_one_animals_path }
+import ./mixing { a_found_animal_stays_down, is_trail }
+import ./moves { Move }
 import ./paddock { PaddockCount }
 
 pub data Season {
@@ -107,8 +108,14 @@ pub fn Season.apply(edit self, change: Edit) {
 
 // Whatever edit enters an animal as found, nothing that happens to it that season moves it up. The
 // one exception is a change to a found entry from older books, which had them among the new ones.
-pub proof fn a_found_animal_does_not_move_up(season: Season, change: Edit, path: [Move]) {
-  require is_acceptable(season, change) and path.size > 0 and is_one_animals_path(path)
+// `later` is the season's books after any number of further edits.
+pub proof fn a_found_animal_does_not_move_up(
+  season: Season,
+  change: Edit,
+  later: Ledger,
+  path: [Move],
+) {
+  require is_acceptable(season, change) and is_trail(path, later.moves)
   require path[0].change == :arrive(:found)
   require moves_after(season.ledger.moves, change) is some(after)
     and after.count(move => move == path[0]) > season.ledger.moves.count(move => move == path[0])
@@ -126,7 +133,7 @@ pub proof fn a_found_animal_does_not_move_up(season: Season, change: Edit, path:
     prove with_notes_from(before, opening).has(path[0])
   }
 
-  a_found_animal_stays_found(path)
+  a_found_animal_stays_down(path, later.moves)
 }
 
 // `calendar` is the season that refuses an edit, which may be later than the one that's edited.

@@ -87,27 +87,3 @@ pub spec fn is_one_animals_path(path: [Move]) -> Bool {
     path[i].source() is not none and path[i].source() == path[i - 1].destination()
   }
 }
-
-pub proof fn an_animal_moves_up_once(path: [Move]) {
-  require path.size > 0 and is_one_animals_path(path)
-
-  spec moves_up = path.count(move => move.change is :move_up(_))
-  claim moves_up <= 1
-  claim if path[path.size - 1].destination() is some(last) {
-    // No mix of splits, shifts and corrections leaves it more than one class older either.
-    last.class.stage <= path[0].group.class.stage + moves_up
-      and (moves_up == 0 or last.standing == :moved_up)
-  }
-
-  if path.size > 1 { an_animal_moves_up_once(path[..path.size - 1]) }
-}
-
-pub proof fn a_found_animal_stays_found(path: [Move]) {
-  require path.size > 0 and is_one_animals_path(path) and path[0].group.standing == :found
-
-  claim every move in path {
-    move.group.standing == :found and move.change is not :move_up(_)
-  }
-
-  if path.size > 1 { a_found_animal_stays_found(path[..path.size - 1]) }
-}

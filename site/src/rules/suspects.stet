@@ -20,7 +20,8 @@ pub fn lookalikes(group: Group) -> List<Class> {
 
 // The usual slips are a mob at the grazier's that's forgotten, and a move up that isn't recorded.
 pub fn Suspect.is_usual(self) -> Bool {
-  @counted_as is none or (@card.group.is_due() and not @may_be_settled and @card.group.next_class() == @counted_as)
+  @counted_as is none
+    or (@card.group.is_due() and not @may_be_settled and @card.group.next_class() == @counted_as)
 }
 
 // Whether the farmer would still be calling the group by the class that it has moved up from.
