@@ -64,12 +64,6 @@ proof fn an_animals_path_is_a_trail(animal: Animal, order: [Move], moves: [Move]
   require animal.follows(order) and is_in_turn(order) and is_permutation(order, moves)
 
   claim is_trail(animal.path, moves)
-
-  prove every move in order { moves.has(move) }
-  prove every at, leg in animal.path { leg == order[animal.turns[at]] and moves.has(leg) }
-  prove every at in 1..animal.path.size {
-    animal.turns[at - 1] < animal.turns[at] and animal.path[at - 1].day <= animal.path[at].day
-  }
 }
 
 // The books never close with a male cow or a female bull.

@@ -124,8 +124,6 @@ pub proof fn only_a_join_mixes_animals(moves: [Move]) {
         and trail.legs[trail.legs.size - 1].destination() is some(group) {
       group.is_settled()
     }
-  } by {
-    every_trail_is_followed(Mixing { since: Map() }, moves, trail.legs)
   }
 }
 
