@@ -48,15 +48,18 @@ These are proved, for every set of books, including those that have been adjuste
 |-|-|-|
 | In every class, the opening count plus arrivals minus departures equals the closing count. That holds for the lines that the table shows, and each line has just its own kind of entry. | At the rows' figures. Their titles, and drawing them, are only tested. | statement.stet, report.stet |
 | Opening stock is dated 1 June, so the table opens with what the board has before that day's other entries. | | ledger.stet, statement.stet |
-| No group or class is below zero at the end of any day, and a day's entries have an order in which each has its animals. Adding, changing or deleting an entry is refused if it would break that, and the books are left as they were. If it breaks no rule, it's accepted. | Only one order is tried (see below). Books with no round trip are proved to be accepted whenever their counts are. That a round trip is accepted if it was entered as it happened is only tested, and so are a refusal's words. | ledger.stet, turns.stet |
+| No group or class is below zero at the end of any day, and a day's entries have an order in which each has its animals. Adding, changing or deleting an entry is refused if it would break that, and the books are left as they were. If it breaks no rule, it's accepted. | Only one order is tried (see below). Books with no round trip are proved to get their order whenever their counts are sound. That a round trip is accepted if it was entered as it happened is only tested, and so are a refusal's words. | ledger.stet, turns.stet |
 | A change to an earlier season is refused if the next one's entries would then be short of animals. | The rule is off from the first season that would already refuse the herd carried into it. That the seasons after the next are checked too, and that a change is otherwise accepted, are only tested. | farm.stet |
-| No animal moves up twice in a season, or ends more than one class older. For any books there's a herd of single animals that makes exactly their entries, and this holds for each of them. Splitting, grazing and reclassing don't get round it. | It's about one season, so 31 May and 1 June can each have a move up. An animal that's bought back counts as a new one, and so does one that's found, which the next rule covers. | animals.stet, moves.stet |
-| An animal that's entered as found doesn't move up in that season, even after a split, a shift or a reclass. | Found entries that were saved before this rule aren't under it, even once they've been changed, so their animals can still move up. That the form makes such an entry, and what the forms, cards and suggestions say of it, are only tested. | farm.stet, moves.stet |
+| No animal moves up twice in a season, or ends more than one class older. For any books there's a herd of single animals that makes exactly their entries, and this holds for each of them. Splitting, grazing, reclassing and joining don't get round it. | It's about one season, so 31 May and 1 June can each have a move up. An animal that's bought back counts as a new one, and so does one that's found, which the next rule covers. | animals.stet, mixing.stet |
+| An animal that's entered as found doesn't move up in that season, even after a split, a shift, a reclass or a join. | Found entries that were saved before this rule aren't under it, even once they've been changed, so their animals can still move up. That the form makes such an entry, and what the forms, cards and suggestions say of it, are only tested. | farm.stet, mixing.stet |
 | Animals that graze elsewhere are still owned: neither a shift nor a split changes any class's count. Moves between classes don't change the herd's size. | | counts.stet |
+| On every day, each class's count and the number away grazing are what they'd be with no joins. A join is on no line of the year-end table. | At the sums of the entries. The number away that's drawn is only tested. | counts.stet, statement.stet |
+| A move up, or a join to a card that can move up, is refused if the card's animals have moved up or were found, or if a chain of entries, in date order, could have brought such animals to it by that day. This rule refuses nothing else, and never refuses books that have no join. | That "Yearly move up", the cards' tags and the suggestions leave such a card out is only tested. So is opening older books with the same figures. | mixing.stet, ledger.stet |
+| The cards that can be joined are just the others of that class, sex and place that have animals on the day, each with its count. | At the list of cards. The form, and what a drop opens, are only tested. | ledger.stet |
 | Every group that has animals has a card with its count, and a class's cards add up to its count on every day. | At the list of cards. | ledger.stet |
 | The books are said to agree just when all five classes have been counted, and each one matches. Each difference is the farmer's two figures less the closing count. | The number of classes on the badge is only tested. | paddock.stet, report.stet |
 | An edit that goes in as it stands changes only what it names, in only the season that it names. Carrying forward again keeps every entry but the opening stock. | That the page names the season on the screen, and passes last season's herd, is only tested. So is keeping the opening stock's notes, which go only if their group does. | farm.stet |
-| Taking an offer records her edit and exactly the changes that it lists, in every season, or else nothing if the books have changed. The listed changes are in date order. They only make moves up, reclasses, shifts and splits smaller, or change a later season's opening stock. | At the list of changes, and not its drawing. Which edits get an offer, that one is made whenever the rules allow, how much comes off which move, that none is before her entry's day, the notes, the entry that a refusal names, and which later seasons are carried into and with what herd, are only tested. | offer.stet, revisions.stet |
+| Taking an offer records her edit and exactly the changes that it lists, in every season, or else nothing if the books have changed. The listed changes are in date order. They only make moves up, reclasses, shifts, splits and joins smaller, or change a later season's opening stock. | At the list of changes, and not its drawing. Which edits get an offer, that one is made whenever the rules allow, how much comes off which move, that none is before her entry's day, the notes, the entry that a refusal names, and which later seasons are carried into and with what herd, are only tested. | offer.stet, revisions.stet |
 | An offer alters no other sale, death, missing entry, birth, purchase or find, and no farmer's count. On every day of her entry's season, the herd's size is what her edit alone would make it. | | offer.stet, revisions.stet |
 | The other cards that a form lists are just those of that name and sex that have animals on the day, each with its count. | At the list of cards. When it shows, and switching to one, are only tested. | ledger.stet |
 | A new season opens with the latest one's closing herd, by name, class, sex and place, and with nothing counted. That herd is always accepted, and earlier seasons are untouched. | | farm.stet, carry_forward.stet |
@@ -69,10 +72,11 @@ The rest is only tested. That includes all that's drawn, the table's row of thos
 ## Decisions where the brief is silent
 
 - Calves become yearlings. Female yearlings become older heifers and then cows, and males become bulls. Animals that were born or bought this season are left out of "Yearly move up", but can be moved up once by hand.
-- The books can't tell a stray from one of the farm's own, so found animals are entered in the class that they'll end the season in, and move up like any others in the next. Until then they have a card of their own, even if they share a name with others. So an entry can't be changed to or from Found while later entries need its animals. Earlier versions of the page can't read books that have such a card.
+- The books can't tell a stray from one of the farm's own, so found animals are entered in the class that they'll end the season in, and move up like any others in the next. Until then they have a card of their own, even if they share a name with others, unless she joins them to one. So an entry can't be changed to or from Found while later entries need its animals. Earlier versions of the page can't read books that have such a card.
 - Reclassing only goes to a younger class, since it would otherwise be a second way to move up.
-- The books know groups and not ear tags.
-- Counts are taken at the end of a day, so the order of one day's entries doesn't matter, unless that day has a round trip, such as to grazing and back. A round trip can only take animals that are there. That day's shifts and splits are taken as they were entered, and one whose animals haven't come yet waits for them. Only that one order is tried, so an entry can be refused as short though another order would work. If so, enter them in the order that they happened.
+- The books know groups and not ear tags. So once first calvers have joined the milkers, any that are reclassed from that card on that day or later might be among them, however few they are.
+- The form only joins a card that has animals on the date. If other entries later empty that card, the join stands, and it can still be changed. A join's own form shows the cards as the board has them, with the joined animals included. Earlier versions of the page can't read books that have a join.
+- Counts are taken at the end of a day, so the order of one day's entries doesn't matter, unless that day has a round trip, such as to grazing and back. A round trip can only take animals that are there. That day's shifts, splits and joins are taken as they were entered, and one whose animals haven't come yet waits for them. So are its moves up and reclasses, if it has a join between cards that differ in having moved up, been found or being new. Only that one order is tried, so an entry can be refused as short though another order would work. If so, enter them in the order that they happened.
 - A group can't go below zero even if its class wouldn't.
 - A changed entry gets the offer to adjust if it's a sale, death or missing entry both before and after, or an arrival that has fewer animals and stays on its card. Its own day is the one that she has now given it.
 - A later season "already couldn't take the herd" if it would refuse both what the season before it closes with now, and what that one would close with once it was carried forward again. A season that was out of step is put in step by the offer, so its opening stock can grow too. Opening stock keeps its note and gains none, and an entry of it that's removed takes its note with it unless it's merged into another.
