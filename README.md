@@ -74,7 +74,7 @@ The rest is only tested. That includes all that's drawn, the table's row of thos
 - Calves become yearlings. Female yearlings become older heifers and then cows, and males become bulls. Animals that were born or bought this season are left out of "Yearly move up", but can be moved up once by hand.
 - The books can't tell a stray from one of the farm's own, so found animals are entered in the class that they'll end the season in, and move up like any others in the next. Until then they have a card of their own, even if they share a name with others, unless she joins them to one. So an entry can't be changed to or from Found while later entries need its animals. Earlier versions of the page can't read books that have such a card.
 - Reclassing only goes to a younger class, since it would otherwise be a second way to move up.
-- The books know groups and not ear tags. So once first calvers have joined the milkers, any that are reclassed from that card on that day or later might be among them, however few they are.
+- The books know groups and not ear tags. So once first calvers have joined the milkers, any that are reclassed from that card on that day or later might be among them, however few they are. If those land on a card that's already there, none of that card can move up either.
 - The form only joins a card that has animals on the date. If other entries later empty that card, the join stands, and it can still be changed. A join's own form shows the cards as the board has them, with the joined animals included. Earlier versions of the page can't read books that have a join.
 - Counts are taken at the end of a day, so the order of one day's entries doesn't matter, unless that day has a round trip, such as to grazing and back. A round trip can only take animals that are there. That day's shifts, splits and joins are taken as they were entered, and one whose animals haven't come yet waits for them. So are its moves up and reclasses, if it has a join between cards that differ in having moved up, been found or being new. Only that one order is tried, so an entry can be refused as short though another order would work. If so, enter them in the order that they happened.
 - A group can't go below zero even if its class wouldn't.

@@ -4,6 +4,7 @@ import ./aging { due_moves }
 import ./counts { count_group }
 import ./herd { Group, Place, sex_in }
 import ./history { steps_of }
+import ./mixing { mixing_in }
 import ./moves { Change, Day, closing_day, max_head }
 import ./report { Row, away_row, closing_row }
 
@@ -95,9 +96,12 @@ fn expect_a_full_move_up(take ledger: Ledger, day: Day) {
   for card in ledger.cards(day).filter(card => card.group.standing == :carried_in) {
     class = card.group.next_class() else continue
     var trial = copy ledger
-    expect trial.record([
-      Move { day, head: 1, group: card.group, change: :move_up(class) },
-    ]) fails Refusal.short(_, _)
+    one_more = Move { day, head: 1, group: card.group, change: :move_up(class) }
+    if mixing_in(ledger.moves).may_hold_settled(card.group, day) {
+      expect trial.record([one_more]) fails Refusal.settled(one_more)
+    } else {
+      expect trial.record([one_more]) fails Refusal.short(_, _)
+    }
   }
 }
 
@@ -106,6 +110,20 @@ test "the yearly move up is accepted, and takes every due animal that can go" (
   month: Month,
 ) {
   expect_a_full_move_up(farm_after(actions).latest().ledger, month * 30)
+}
+
+test "the yearly move up leaves out calves that may include a stray, after a join and a reclass" {
+  ledger = farm_after([
+    :enter(0, 23, 27, 1),
+    :enter(0, 2, 27, 2),
+    :enter(0, 2, 27, 4),
+    :enter(0, 2, 30, 1),
+    :enter(0, 5, 14, 1),
+  ]).latest().ledger
+  reclassed = Group { name: "A", class: :calves, sex: :female }
+  expect count_group(ledger.moves, reclassed, 0) > 0
+  expect due_moves(ledger, 0).all(move => move.group != reclassed)
+  expect_a_full_move_up(ledger, 0)
 }
 
 test "the yearly move up leaves no more behind than a tangle of day trips needs" {
