@@ -42,32 +42,38 @@ If a new entry's card has no animals on the date typed, the form lists the cards
 
 ## The rules
 
-These are proved, for every set of books, including those that have been adjusted, or read from the browser or a backup. The proofs take as given which moves a group can make and where each one puts its animals, so those are only tested.
+These are proved for every set of books, including those that have been adjusted, or read from the browser or a backup. All the proofs share two limits:
+
+- They stop at the figures and lists that the page works from. The forms, the wording and all that's drawn are only tested.
+- They take as given which moves a group can make, and where each one puts its animals. That's only tested too.
+
+A "round trip" goes out and back within one day, such as to grazing and home. The "offer" is a late docket's "Record and adjust later entries".
 
 | Rule | Where the proof stops | In site/src/rules/ |
 |-|-|-|
-| In every class, the opening count plus arrivals minus departures equals the closing count. That holds for the lines that the table shows, and each line has just its own kind of entry. | At the rows' figures. Their titles, and drawing them, are only tested. | statement.stet, report.stet |
+| In every class, the opening count plus arrivals minus departures equals the closing count. Each line of the table has just its own kind of entry. | | statement.stet, report.stet |
 | Opening stock is dated 1 June, so the table opens with what the board has before that day's other entries. | | ledger.stet, statement.stet |
-| No group or class is below zero at the end of any day, and a day's entries have an order in which each has its animals. Adding, changing or deleting an entry is refused if it would break that, and the books are left as they were. If it breaks no rule, it's accepted. | Only one order is tried (see below). Books with no round trip are proved to get their order whenever their counts are sound. That a round trip is accepted if it was entered as it happened is only tested, and so are a refusal's words. | ledger.stet, turns.stet |
-| A change to an earlier season is refused if the next one's entries would then be short of animals. | The rule is off from the first season that would already refuse the herd carried into it. That the seasons after the next are checked too, and that a change is otherwise accepted, are only tested. | farm.stet |
-| No animal moves up twice in a season, or ends more than one class older. For any books there's a herd of single animals that makes exactly their entries, and this holds for each of them. Splitting, grazing, reclassing and joining don't get round it. | It's about one season, so 31 May and 1 June can each have a move up. An animal that's bought back counts as a new one, and so does one that's found, which the next rule covers. | animals.stet, mixing.stet |
-| An animal that's entered as found doesn't move up in that season, even after a split, a shift, a reclass or a join. | Found entries that were saved before this rule aren't under it, even once they've been changed, so their animals can still move up. That the form makes such an entry, and what the forms, cards and suggestions say of it, are only tested. | farm.stet, mixing.stet |
+| No group or class is below zero at the end of any day, and no entry takes animals that aren't there. A change that would break this is refused, and leaves the books as they were. A season accepts any change that breaks no rule. | On a day with a round trip, only one order of the entries is tried, so a sound change can be refused. That it's accepted if they were entered as they happened is only tested. | ledger.stet, turns.stet |
+| A change to an earlier season is refused if it would leave the next one's entries short of animals. | It's only tested for the seasons after the next, for a change made by the offer, and that this check refuses nothing else. The rule can also be off: see below the table. | farm.stet |
+| No animal moves up twice in a season, or ends it more than one class older. Splitting, grazing, reclassing and joining don't get round that. | Each season stands alone, so an animal can move up on 31 May and again on 1 June. One that's bought back or found counts as a new animal. | animals.stet, mixing.stet |
+| An animal that's entered as found doesn't move up in that season, even after a split, a shift, a reclass or a join. | Found entries that were saved before this rule are outside it, even once they've been changed. Their animals can still move up. | farm.stet, mixing.stet |
+| A card is held back from the first day that its entries could have brought it an animal that has moved up or was found. It then can't move up, and can only join cows, bulls, or a card that's tagged as moved up or found. This refuses nothing else, and refuses no books that have no join. | That "Yearly move up", the "Due" tag and the suggestions leave such a card out is only tested. | mixing.stet, ledger.stet |
 | Animals that graze elsewhere are still owned: neither a shift nor a split changes any class's count. Moves between classes don't change the herd's size. | | counts.stet |
-| On every day, each class's count and the number away grazing are what they'd be with no joins. A join is on no line of the year-end table. | At the sums of the entries. The number away that's drawn is only tested. | counts.stet, statement.stet |
-| A move up, or a join to a card that can move up, is refused if the card's animals have moved up or were found, or if a chain of entries, in date order, could have brought such animals to it by that day. This rule refuses nothing else, and never refuses books that have no join. | That "Yearly move up", the cards' tags and the suggestions leave such a card out is only tested. So is opening older books with the same figures. | mixing.stet, ledger.stet |
-| The cards that can be joined are just the others of that class, sex and place that have animals on the day, each with its count. | At the list of cards. The form, and what a drop opens, are only tested. | ledger.stet |
-| Every group that has animals has a card with its count, and a class's cards add up to its count on every day. | At the list of cards. | ledger.stet |
-| The books are said to agree just when all five classes have been counted, and each one matches. Each difference is the farmer's two figures less the closing count. | The number of classes on the badge is only tested. | paddock.stet, report.stet |
-| An edit that goes in as it stands changes only what it names, in only the season that it names. Carrying forward again keeps every entry but the opening stock. | That the page names the season on the screen, and passes last season's herd, is only tested. So is keeping the opening stock's notes, which go only if their group does. | farm.stet |
-| Taking an offer records her edit and exactly the changes that it lists, in every season, or else nothing if the books have changed. The listed changes are in date order. They only make moves up, reclasses, shifts, splits and joins smaller, or change a later season's opening stock. | At the list of changes, and not its drawing. Which edits get an offer, that one is made whenever the rules allow, how much comes off which move, that none is before her entry's day, the notes, the entry that a refusal names, and which later seasons are carried into and with what herd, are only tested. | offer.stet, revisions.stet |
-| An offer alters no other sale, death, missing entry, birth, purchase or find, and no farmer's count. On every day of her entry's season, the herd's size is what her edit alone would make it. | | offer.stet, revisions.stet |
-| The other cards that a form lists are just those of that name and sex that have animals on the day, each with its count. | At the list of cards. When it shows, and switching to one, are only tested. | ledger.stet |
+| A join changes no class's count, nor the number away grazing, on any day. It's on no line of the year-end table. | | counts.stet, statement.stet |
+| Every group that has animals has a card with its count, and a class's cards add up to its count on every day. | | ledger.stet |
+| The cards listed to join are just the others of that class, sex and place that have animals on the day. Those listed in place of an empty card are just the ones of that name and sex that do. Each has its true count. | The form for changing a join also lists the card that it joined, even if that's empty, which is only tested. | ledger.stet |
+| The books are said to agree just when all five classes have been counted, and each one matches. A class's count is the farm's figure plus the grazier's, and if only one is entered, the other counts as 0. Each difference is that count less the closing count. | The number of classes on the badge is only tested. | paddock.stet, report.stet |
+| Without the offer, a change alters only what it names, in only its own season. Carrying forward again keeps every entry but the opening stock. | It's only tested that the page passes the season on the screen and last season's herd, and that opening stock keeps its notes unless its group goes. | farm.stet |
+| Taking the offer records her change and exactly those listed, or nothing if the books have changed meanwhile. The list is in date order. It only makes moves up, reclasses, shifts, splits and joins smaller, or changes a later season's opening stock. | The rest of "A late docket" is only tested, including when there's an offer, how much comes off which entry, and the herd that's carried into later seasons. | offer.stet, revisions.stet |
+| The offer alters no other sale, death, missing entry, birth, purchase or find, and no farmer's count. On every day of her entry's season, the herd's size is what her change alone would make it. | | offer.stet, revisions.stet |
 | A new season opens with the latest one's closing herd, by name, class, sex and place, and with nothing counted. That herd is always accepted, and earlier seasons are untouched. | | farm.stet, carry_forward.stet |
-| A season is called out of step just when its opening stock isn't the herd that the one before closed with, group by group. | At the list of such seasons. The notice, and the groups that it names, are only tested. | carry_forward.stet, farm.stet |
+| A season is called out of step just when its opening stock isn't the herd that the one before closed with, group by group. | Which groups the notice names is only tested. | carry_forward.stet, farm.stet |
+
+A season's entries are checked against its own opening stock, even while that's out of step. So until the herd is carried forward again, it can sell an animal that died the season before. Once it has entries that last season's herd can't cover, changes to earlier seasons are no longer checked against it, or against those after it. The out-of-step notice is then the only warning.
 
 Two rules are checked as the page runs, on every change and every read: no entry is dated after its season's 31 May, and the seasons are in consecutive years.
 
-The rest is only tested. That includes all that's drawn, the table's row of those away, the chart and the CSV. It also includes the suggestions and what's ruled out, finding the groups that are due to move up, turning dates into days, dragging, the forms, the keyboard's focus, Undo, saving, two tabs at once, reading backups, the warnings about books that are unreadable or about to be replaced, and mending the first version's books. The offer is compared with a slow, plain version of its rules on generated farms. The largest farm tested has three seasons of 1,500 entries.
+The rest is only tested. That includes the number away that's shown, the chart and the CSV. It also includes the suggestions and what's ruled out, finding the groups that are due to move up, turning dates into days, dragging, the forms, the keyboard's focus, Undo, saving, two tabs at once, reading backups, opening older books with the same figures, the warnings about books that are unreadable or about to be replaced, and mending the first version's books. The offer is compared with a slow, plain version of its rules on generated farms. The largest farm tested has three seasons of 1,500 entries.
 
 ## Decisions where the brief is silent
 
