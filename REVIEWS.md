@@ -39,3 +39,36 @@ README.md allows each of these. I saw each, and each could hurt.
 4. **An animal can move up twice in a season if it comes back.** Keeper bulls, moved up on 1 Jul 2025, sold, and bought back as yearlings, can move up to bulls on 1 Nov. So can an animal that moved up, went missing, and was entered as found by an earlier version of the page.
 5. **A found calf can't go back in with the calves.** In the sample, a calf found on 1 Oct 2025 is refused when it joins Red tags, though "Yearly move up" leaves them out too.
 6. **A day trip can block a true entry.** In the sample, send the 4 Jersey bulls to grazing and home on 1 Aug 2025. A death on 1 Jul is then refused with no offer. And in a mob of 10 that all make a day trip, a split of 6 that was entered first can't be redated to that day, though it fits after the trip.
+
+## 8 Jan 2027, a second review, at bad38ff
+
+I tried the released site in Chromium, where the review above hadn't, and found one small bug. It loses no data and records nothing wrong. The code hasn't changed since that review, and I didn't repeat its findings.
+
+What I tried, and found nothing else in:
+
+- About 1,600 entries opened from the journal, on 69 random farms of two seasons, and saved with a new number, date or kind, or as they were. What was accepted and what was saved matched a model written apart from the code. All 49 offers left sound books that were in step, and Undo put every change back. None of these farms had a round trip.
+- Killing the browser just after an entry and just after an Undo, blocked storage, going Back to a page that another tab had changed, and 100 Undos and Redos.
+- Backups with a byte order mark, in UTF-16, from a later version, and pasted in twice.
+- A season with a 29 February, on Chile's time.
+- Enter held down, Ctrl+Z in a form and in a count, and the journal's filters and pages across a change of season.
+- A herd of 3,000, in the print layout at A4's width, and a figure with 90 entries behind it.
+- Suggestions for 200 cards of one animal each, and "Yearly move up" with day trips in three seasons of 1,500 entries. Each took under a second.
+
+### Bug
+
+**"Yearly move up" doesn't leave out the animals that the next season needs, though it says that it does.**
+
+Carry the sample into 2026/27, and enter 2 Autumn born died on 1 Jul 2026. Go back to 2025/26, and open "Yearly move up" on 31 May 2026.
+
+- The right answer: it offers to move up 12. The form says "Any that a later entry needs in their present group are left out", and it does offer 12 if the deaths are later in the same season. Moving the 12 up from their card is accepted.
+- What it did: it listed all 14, refused its own list, and disabled "Move up 14 head". The refusal points her to the deaths in 2026/27's journal. The form has no way to make the number smaller.
+
+### For the owner to decide
+
+I saw each of these, and each could hurt. README.md allows the first two, and is silent on the rest.
+
+1. **A suggestion can name a mob that the grazier's count clears.** Open with 20 calves away, "Grazing mob", and then 20 on the farm, "Home mob". Count 20 calves away and 20 yearlings on the farm, and 0 for the rest. Only Home mob fits, but the page names Grazing mob. "Record the move up" ages the wrong mob, and the page then says "Every animal is accounted for". Should suggestions use where the animals were counted?
+2. **Five short at the grazier's can pass for agreement.** Put the sample right, and then count its calves as 71 away and 5 on the farm. The books have all 76 away, and the page still says "Every animal is accounted for". Should it mention a difference by place?
+3. **Two presses of Enter on a card sell the whole mob.** With the focus on the sample's Milkers, press Enter twice, 0.12 seconds apart. That records 224 sold. The focus goes back to the card after an entry, so two extra presses after recording 1 death sold the other 223. A toast says so, and there's Undo. Holding the key down is safe.
+4. **A slip in a repaired file can drop a season's entries with no warning.** The page suggests repairing unreadable books and opening the file. In a backup of the sample, misspell `"ledger"`. It says "Opened the backup", and shows 0 head. With `"place"` misspelt, animals that are away open as on the farm. Should a file with an unknown field be refused?
+5. **"Yearly move up" can list two cards that look the same.** In the sample, send 7 Autumn born to grazing. Both lines read "Autumn born: 7 from calves to yearlings", so she can't tell which to untick to hold back those that are away.
