@@ -1,5 +1,9 @@
+import json
 import test_tabs { BrowserTab, css, open_tab }
-import ./helpers { class_totals, fill_move, open_tally, record_move }
+import ./helpers { adjust, class_totals, closing_counts, fill_move, open_tally, record_move }
+import ./rules/herd { Group }
+import ./rules/moves { Move }
+import ./rules/sample { sample_farm }
 
 with test_tabs
 
@@ -19,6 +23,19 @@ fn lose_a_bull_last_season(tab: BrowserTab) {
   show_season(tab, "2026/27", "2025/26")
   record_move(tab, "Jersey bulls", "Died", 1, "2026-05-01")
   show_season(tab, "2025/26", "2026/27")
+}
+
+// Earlier versions of the page could save these books: 1 of 4 bulls died, and then all 4 were sold.
+fn open_with_a_dead_bull_sold() -> BrowserTab {
+  group = Group { name: "Jersey bulls", class: :bulls, sex: :male }
+  var farm = sample_farm()
+  farm.add_season()
+  farm.seasons[0].apply(:record([Move { day: 334, head: 1, group, change: :leave(:died) }]))
+  farm.seasons[1].apply(:record([Move { day: 30, head: 4, group, change: :leave(:sold) }]))
+  tab = open_tab("/")
+  tab.store(:unsent, "farm", json.encode(farm))
+  tab.reload()
+  tab
 }
 
 fn add_calves(tab: BrowserTab, arrival: Str, head: Int, date: Str) {
@@ -52,9 +69,7 @@ test "a late change to last season is noticed, and can be carried forward" {
 }
 
 test "carrying forward again is refused if this season has sold those animals" {
-  tab = open_second_season()
-  lose_a_bull_last_season(tab)
-  record_move(tab, "Jersey bulls", "Sold", 4, "2026-07-01")
+  tab = open_with_a_dead_bull_sold()
   tab.click("Carry forward again")
   expect tab.has_text(css(".toasts"), "That would leave Jersey bulls 1 head short on 1 Jul 2026")
 }
@@ -156,4 +171,122 @@ test "carrying forward again keeps a note on the opening stock" {
   tab.click("Journal")
   tab.click("Change Jersey bulls: 3 on hand at opening")
   expect tab.value("Note") == "Valued at $1,900 each"
+}
+
+fn refusal(tab: BrowserTab) -> List<Text> { tab.texts(css("dialog [role=alert]")) }
+
+fn expect_refused(tab: BrowserTab, reason: Str) {
+  expect refusal(tab) == [reason] and tab.is_disabled("Record") and not tab.is_visible(adjust)
+  tab.click("Cancel")
+}
+
+// What the CSV has below the table's last row.
+fn end_of_csv(tab: BrowserTab) -> List<Text> {
+  open_tally(tab)
+  tab.click("Download CSV")
+  tab.click("Board")
+  text = (tab.downloads().last()?.text() else "").replace("\"", "")
+  lines = text.lines()
+  last_row =
+    lines.find_where(line => line.starts_with("Counted less")) else panic("it has no table")
+  lines[last_row + 1..].map(line => "{line}")
+}
+
+const carry_again =
+  "The opening stock for 2026/27 is out of step, so carry forward again in that season."
+
+const csv_warning = "Warning: the opening stock for 2026/27 is out of step with the season before. "
+  + "Carry forward again before relying on these figures.,,,,,,"
+
+test "a bull that died last season can't be sold, though the herd hasn't been carried again" {
+  tab = open_second_season()
+  lose_a_bull_last_season(tab)
+  fill_move(tab, "Jersey bulls", "Sold", 4, "2026-07-01")
+  expect_refused(
+    tab,
+    "That would leave Jersey bulls 1 head short on 1 Jul 2026, with 4 sold that day. {carry_again}",
+  )
+  record_move(tab, "Jersey bulls", "Sold", 3, "2026-07-01")
+  show_season(tab, "2026/27", "2025/26")
+  fill_move(tab, "Jersey bulls", "Sold", 1, "2026-05-02")
+  expect_refused(
+    tab,
+    "That would leave Jersey bulls 1 head short on 1 Jul 2026, with 3 sold that day. "
+      + "If that entry is wrong, change it in the journal for 2026/27 first.",
+  )
+  show_season(tab, "2025/26", "2026/27")
+  tab.click("Carry forward again")
+  expect closing_counts(tab)[4] == "0" and tab.texts(css("tbody.balance td"))[4] == "3"
+}
+
+fn open_third_season() -> BrowserTab {
+  tab = open_second_season()
+  show_season(tab, "2026/27", "Carry the herd into 2027/28")
+  show_season(tab, "2027/28", "2026/27")
+  lose_a_bull_last_season(tab)
+  show_season(tab, "2026/27", "2027/28")
+  tab
+}
+
+test "nor can it be sold two seasons on, and the refusal names the season that's out of step" {
+  tab = open_third_season()
+  fill_move(tab, "Jersey bulls", "Sold", 4, "2027-07-01")
+  expect_refused(
+    tab,
+    "That would leave Jersey bulls 1 head short on 1 Jul 2027, with 4 sold that day. {carry_again}",
+  )
+  record_move(tab, "Jersey bulls", "Sold", 3, "2027-07-01")
+  expect class_totals(tab)[4] == "1"
+}
+
+test "opening stock that's renamed can't be sold under its new name, but other groups can" {
+  tab = open_second_season()
+  tab.click("Journal")
+  tab.click("Change Jersey bulls: 4 on hand at opening")
+  tab.type("Group's name", "Old bulls")
+  tab.click("Save")
+  tab.click("Board")
+  fill_move(tab, "Old bulls", "Sold", 1, "2026-07-01")
+  expect_refused(
+    tab,
+    "That would leave Old bulls 1 head short on 1 Jul 2026, with 1 sold that day. {carry_again}",
+  )
+  record_move(tab, "Milkers", "Died", 1, "2026-07-01")
+  expect class_totals(tab)[3] == "308"
+}
+
+test "books that sold a dead bull still open, can't be made worse, and can be put right" {
+  tab = open_with_a_dead_bull_sold()
+  expect closing_counts(tab)[4] == "0"
+  show_season(tab, "2026/27", "2025/26")
+  expect closing_counts(tab)[4] == "3"
+  tab.click("Board")
+  fill_move(tab, "Jersey bulls", "Sold", 3, "2026-05-02")
+  expect_refused(
+    tab,
+    "That would leave Jersey bulls 4 head short on 1 Jul 2026, with 4 sold that day. "
+      + "If that entry is wrong, change it in the journal for 2026/27 first.",
+  )
+  show_season(tab, "2025/26", "2026/27")
+  tab.click("Journal")
+  tab.click("Change Jersey bulls: 4 sold")
+  tab.type("How many", "3")
+  tab.click("Save")
+  tab.click("Carry forward again")
+  expect closing_counts(tab)[4] == "0" and tab.count(css(".notice.warns")) == 0
+}
+
+test "the CSV ends with a warning just while its season, or one before it, is out of step" {
+  tab = open_third_season()
+  expect end_of_csv(tab) == [csv_warning]
+  show_season(tab, "2027/28", "2025/26")
+  expect end_of_csv(tab).is_empty()
+  show_season(tab, "2025/26", "2026/27")
+  expect end_of_csv(tab) == [csv_warning]
+  tab.click("Carry forward again")
+  expect end_of_csv(tab).is_empty()
+  show_season(tab, "2026/27", "2027/28")
+  expect end_of_csv(tab) == [csv_warning.replace("2026/27", "2027/28")]
+  tab.click("Carry forward again")
+  expect end_of_csv(tab).is_empty()
 }
