@@ -10,6 +10,7 @@ import ./mending { LedgerV1 }
 import ./mixing { a_found_animal_stays_down, is_trail }
 import ./moves { Move }
 import ./paddock { PaddockCount }
+import ./true_herd { adds_no_shortfall }
 
 pub data Season {
   calendar: Calendar,
@@ -165,7 +166,10 @@ fn objection_from(later: [Season], before: Ledger, after: Ledger) -> Objection? 
   objection_from(later[1..], as_it_is.ledger, as_it_would_be.ledger)
 }
 
+pub fn Farm.ledgers(self) -> List<Ledger> { @seasons.map(season => season.ledger) }
+
 pub fn Farm.apply(edit self, calendar: Calendar, change: Edit) {
+  claim adds_no_shortfall((old self).ledgers(), @ledgers())
   claim succeeds == any at, season in old @seasons {
     season.calendar == calendar and older_find_added_by(change) is none and any edited: Ledger {
       moves_after(season.ledger.moves, change) == edited.moves

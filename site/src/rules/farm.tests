@@ -6,6 +6,7 @@ import ./herd { Group, Place, sex_in }
 import ./history { steps_of }
 import ./mixing { mixing_in }
 import ./moves { Change, Day, closing_day, max_head }
+import ./offer { offer_for }
 import ./report { Row, away_row, closing_row }
 
 type Few = Int where 1 <= it <= 4
@@ -194,30 +195,58 @@ fn carried_through(farm: Farm) -> List<Season> {
 type OneOfThree = Int where 0 <= it <= 2
 type LateActions = List<(OneOfThree, Action)> where it.size <= 30
 
-test "an edit in any season is refused just when that season or a later one would be short" (
-  actions: LateActions,
-) {
+// Half of each group is sold at the very end, so that many edits leave too few for that.
+fn half_sold_in_third_season() -> Farm {
   var farm = farm_after([:next_season, :next_season])
-
-  // Half of each group is sold at the very end, so that many edits leave too few for that.
   sales = farm.latest().ledger
     .cards(0)
     .map(card => Move { day: 90, head: 3, group: card.group, change: :leave(:sold) })
   farm.seasons[2].apply(:record(sales))
+  farm
+}
 
+// How many seasons can be carried forward again in turn, starting from the one at that position.
+fn reach_from(farm: Farm, at: Int) -> Int {
+  carried_through(Farm { ..farm, seasons: farm.seasons[at..] }).size
+}
+
+test "an edit in any season is refused just when that season or a later one would be short" (
+  actions: LateActions,
+) {
+  var farm = half_sold_in_third_season()
   for (at, action) in actions {
     change = edit_for(farm.seasons[at], action) else continue
-    before = Farm { ..farm, seasons: farm.seasons[at..] }
+    before = copy farm
     var wanted = copy before
-    wanted.seasons[0].apply(change) catch _ { continue }
-    if carried_through(wanted).size < carried_through(before).size {
-      expect farm.apply(before.seasons[0].calendar, change) fails _
-      expect farm.seasons[at..] == before.seasons
+    wanted.seasons[at].apply(change) catch _ { continue }
+    if reach_from(wanted, 0) < 3 or reach_from(wanted, at) < reach_from(before, at) {
+      expect farm.apply(before.seasons[at].calendar, change) fails _
+      expect farm == before
     } else {
-      farm.apply(before.seasons[0].calendar, change)
-      expect farm.seasons[at..] == wanted.seasons
+      farm.apply(before.seasons[at].calendar, change)
+      expect farm == wanted
     }
   }
+}
+
+test "whatever is recorded, with or without an offer, each season can be carried forward in turn" (
+  actions: LateActions,
+) {
+  var farm = farm_after([:next_season, :next_season])
+  for (at, action) in actions {
+    change = edit_for(farm.seasons[at], action) else continue
+    calendar = copy farm.seasons[at].calendar
+    found = offer_for(farm, calendar, change) catch _ { continue }
+    if found is some(offer) { offer.record_in(edit farm) } else { farm.apply(calendar, change) }
+    expect carried_through(farm).size == 3
+  }
+
+  for at in 1..3 {
+    opening = opening_after(farm.seasons[at - 1].ledger)
+    farm.apply(copy farm.seasons[at].calendar, :reopen(opening))
+  }
+
+  expect farm.out_of_step().is_empty()
 }
 
 test "carrying forward again keeps every note, unless its group no longer opens the season" (

@@ -9,6 +9,7 @@ import ./revisions {
   moves_before_all, trimming_keeps_the_herds_size, cuts_a_round_trip, moves_after_all, reopened,
   trimmed, unrevised,
 }
+import ./true_herd { adds_no_shortfall }
 import ./words { outcome }
 
 // An edit that can get the offer. `cause` is how the notes of the smaller moves put it.
@@ -196,6 +197,7 @@ pub data BooksHaveChanged {}
 
 pub fn Offer.record_in(self, edit farm: Farm) {
   claim succeeds == (old farm == @books)
+  claim adds_no_shortfall((old farm).ledgers(), farm.ledgers())
   claim if fails { identical(farm, old farm) }
   claim farm.name == old farm.name, farm.is_sample == old farm.is_sample
   claim farm.seasons.size == old farm.seasons.size
