@@ -26,6 +26,14 @@ The books can't tell a card's animals apart, and none may move up twice, or in t
 - They can join any card of cows or bulls, as first calvers do the milkers. From that day on, animals that are reclassed out of that card can't move up again that season, nor join a card that can. That follows them through splits, shifts and joins, and a backdated join is refused if a later entry would break it.
 - Otherwise the animals move up, or don't, with the card that they join. The form says so where that's a change for them.
 
+### A season that's out of step
+
+A late change to one season leaves the next out of step, until "Carry forward again" is pressed there. So does changing a later season's opening stock. Meanwhile, a season's entries must fit both its own opening stock and its *true herd*, which is what it would open with if each season in turn were carried forward again.
+
+- A change that would break this is refused, with or without the offer below, and the refusal names the entry that would be short. If that group's opening stock is out of step, it also names the first season to carry forward again.
+- Books that were saved with an entry already short of the true herd still open, with the same figures. A change to them is only refused if it leaves an entry short that wasn't, or leaves one shorter. So they can be put right an entry at a time, though an entry that rests on another may have to be changed first.
+- **Until such books are put right, the check has two limits.** If an entry already moves more animals than there were onto another card, that card is taken to have them all, and they can be sold from it. And a round trip in a season that's already short is only checked against that season's own opening stock.
+
 ### A late docket
 
 Adding or changing a sale, death or missing entry, or reducing or deleting an arrival, is refused if it leaves a later entry short. But where these rules make it fit, the page lists every entry that would change, and offers "Record and adjust later entries". That takes a press of its own, and is one change for Undo. The button, Cancel and the number of entries that would change stay in view while the list scrolls. The refusal only advises changing an entry in the journal when there's no offer.
@@ -35,6 +43,7 @@ Adding or changing a sale, death or missing entry, or reducing or deleting an ar
 - If that isn't enough there's no offer, and the refusal names the sale, death or missing entry that would still be short. An earlier day's entry is never made smaller to make room.
 - A round trip within a day is never cut down as a whole, so such a day may get no offer. The refusal then names the first entry that's short as the books stand.
 - The herd is carried forward again into each later season, whose entries are adjusted in the same way. That stops at a season that already couldn't take the herd carried into it, and leaves it and those after it alone.
+- The adjusting goes by her season's own opening stock. If the result would leave an entry short of the true herd, or shorter than it was, there's no offer.
 - Her edit and the listed changes are recorded together, or nothing is. No other sale, death, missing entry, birth, purchase or find is altered, and nor is the farmer's count. If another tab changes the books, the list follows them, or else nothing is recorded and the page says why.
 - Deleting the late entry afterwards doesn't grow the others back. Only Undo does.
 
@@ -54,7 +63,8 @@ A "round trip" goes out and back within one day, such as to grazing and home. Th
 | In every class, the opening count plus arrivals minus departures equals the closing count. Each line of the table has just its own kind of entry. | | statement.stet, report.stet |
 | Opening stock is dated 1 June, so the table opens with what the board has before that day's other entries. | | ledger.stet, statement.stet |
 | No group or class is below zero at the end of any day, and no entry takes animals that aren't there. A change that would break this is refused, and leaves the books as they were. A season accepts any change that breaks no rule. | On a day with a round trip, only one order of the entries is tried, so a sound change can be refused. That it's accepted if they were entered as they happened is only tested. | ledger.stet, turns.stet |
-| A change to an earlier season is refused if it would leave the next one's entries short of animals. | It's only tested for the seasons after the next, for a change made by the offer, and that this check refuses nothing else. The rule can also be off: see below the table. | farm.stet |
+| No change, with or without the offer, leaves an entry in any season taking animals that the true herd doesn't have at the end of that day, unless its group was already at least as short on that day. | That a round trip has its animals in the true herd is only tested. So is that this check refuses nothing else, that short books can be put right, and which entry and season a refusal names. Undo, and opening a backup, can bring back books that are short. | true_herd.stet, farm.stet, offer.stet |
+| A change to an earlier season is also refused if the next one's entries fitted the closing herd that it shows, and no longer would. | It's only tested for the seasons after the next, for a change made by the offer, and that this check refuses nothing else. | farm.stet |
 | No animal moves up twice in a season, or ends it more than one class older. Splitting, grazing, reclassing and joining don't get round that. | Each season stands alone, so an animal can move up on 31 May and again on 1 June. One that's bought back or found counts as a new animal. | animals.stet, mixing.stet |
 | An animal that's entered as found doesn't move up in that season, even after a split, a shift, a reclass or a join. | Found entries that were saved before this rule are outside it, even once they've been changed. Their animals can still move up. | farm.stet, mixing.stet |
 | A card is held back from the first day that its entries could have brought it an animal that has moved up or was found. It then can't move up, and can only join cows, bulls, or a card that's tagged as moved up or found. This refuses nothing else, and refuses no books that have no join. | That "Yearly move up", the "Due" tag and the suggestions leave such a card out is only tested. | mixing.stet, ledger.stet |
@@ -68,8 +78,6 @@ A "round trip" goes out and back within one day, such as to grazing and home. Th
 | The offer alters no other sale, death, missing entry, birth, purchase or find, and no farmer's count. On every day of her entry's season, the herd's size is what her change alone would make it. | | offer.stet, revisions.stet |
 | A new season opens with the latest one's closing herd, by name, class, sex and place, and with nothing counted. That herd is always accepted, and earlier seasons are untouched. | | farm.stet, carry_forward.stet |
 | A season is called out of step just when its opening stock isn't the herd that the one before closed with, group by group. | Which groups the notice names is only tested. | carry_forward.stet, farm.stet |
-
-A season's entries are checked against its own opening stock, even while that's out of step. So until the herd is carried forward again, it can sell an animal that died the season before. Once it has entries that last season's herd can't cover, changes to earlier seasons are no longer checked against it, or against those after it. The out-of-step notice is then the only warning.
 
 Two rules are checked as the page runs, on every change and every read: no entry is dated after its season's 31 May, and the seasons are in consecutive years.
 

@@ -110,23 +110,31 @@ pub data Refused { reason: Text, offer: Offer? = none }
 // Why the edit would be refused, so that a form can say so before it's sent.
 pub fn objection_to(change: Edit) -> Refused? {
   found = offer_for(@farm, @calendar, change) catch objection {
-    return Refused { reason: explain_and_advise(objection) }
+    return Refused { reason: reason_for(change, objection) + journal_advice(objection) }
   }
 
   offer = try found
-  Refused { reason: explain(offer.objection.refusal, offer.objection.calendar), offer }
+  Refused { reason: reason_for(change, offer.objection), offer }
 }
 
-fn explain_and_advise(objection: Objection) -> Text {
-  advice = if objection.calendar != @calendar {
+fn reason_for(change: Edit, objection: Objection) -> Text {
+  reason = explain(objection.refusal, objection.calendar)
+  :short(move, _) = objection.refusal else return reason
+  stale = @farm.season_to_carry(@calendar, move.group) else return reason
+
+  // That's just what she has tried.
+  if change is :reopen(_) and stale == @calendar { return reason }
+  "{reason} The opening stock for {stale.title()} is out of step, so carry forward again in that season."
+}
+
+fn journal_advice(objection: Objection) -> Text {
+  if objection.calendar != @calendar {
     " If that entry is wrong, change it in the journal for {objection.calendar.title()} first."
   } else if objection.refusal is :short(move, _) and @ledger.moves.has(move) {
     " If that entry is wrong, change it in the journal first."
   } else {
     ""
   }
-
-  explain(objection.refusal, objection.calendar) + advice
 }
 
 // Makes the edit and says so, or else says why not and returns false.
@@ -145,7 +153,7 @@ pub fn delete_unless_offered(move: Move) -> Bool {
     // Only an arrival can get the offer.
     refused = if move.change is :arrive(_) { objection_to(:delete(move)) } else { none }
     if refused?.offer is not none { return true }
-    say_refused(refused?.reason else explain(objection.refusal, objection.calendar))
+    say_refused(refused?.reason else reason_for(:delete(move), objection))
     return false
   }
 
@@ -200,7 +208,7 @@ fn catch_up() -> Bool {
 
 fn save(change: Edit, summary: Str) -> Bool {
   store(change, summary) catch objection {
-    say_refused(explain(objection.refusal, objection.calendar))
+    say_refused(reason_for(change, objection))
     return false
   }
 

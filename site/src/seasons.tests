@@ -71,7 +71,9 @@ test "a late change to last season is noticed, and can be carried forward" {
 test "carrying forward again is refused if this season has sold those animals" {
   tab = open_with_a_dead_bull_sold()
   tab.click("Carry forward again")
-  expect tab.has_text(css(".toasts"), "That would leave Jersey bulls 1 head short on 1 Jul 2026")
+  expect tab.is_visible(
+    "That would leave Jersey bulls 1 head short on 1 Jul 2026, with 4 sold that day."
+  )
 }
 
 test "carrying forward again keeps what has been entered this season" {
@@ -253,6 +255,35 @@ test "opening stock that's renamed can't be sold under its new name, but other g
   )
   record_move(tab, "Milkers", "Died", 1, "2026-07-01")
   expect class_totals(tab)[3] == "308"
+}
+
+test "a refusal says to carry forward again just if that group's opening stock is out of step" {
+  tab = open_second_season()
+  show_season(tab, "2026/27", "2025/26")
+  tab.click("Journal")
+  tab.click("Delete Milkers: 3 died")
+  tab.click("Board")
+  show_season(tab, "2025/26", "2026/27")
+  fill_move(tab, "Milkers", "Sold", 227, "2026-07-01")
+  expect_refused(
+    tab,
+    "That would leave Milkers 3 head short on 1 Jul 2026, with 227 sold that day. {carry_again}",
+  )
+  fill_move(tab, "Jersey bulls", "Sold", 5, "2026-07-01")
+  expect_refused(
+    tab,
+    "That would leave Jersey bulls 1 head short on 1 Jul 2026, with 5 sold that day.",
+  )
+}
+
+test "of two seasons that are out of step, the refusal names the one that's the reason" {
+  tab = open_third_season()
+  show_season(tab, "2027/28", "2026/27")
+  record_move(tab, "Empties", "Died", 1, "2027-05-01")
+  show_season(tab, "2026/27", "2027/28")
+  (group, head, year) = each(("Jersey bulls", 4, "2026/27"), ("Empties", 9, "2027/28"))
+  fill_move(tab, group, "Sold", head, "2027-07-01")
+  expect refusal(tab)[0].ends_with(carry_again.replace("2026/27", year))
 }
 
 test "books that sold a dead bull still open, can't be made worse, and can be put right" {

@@ -4,13 +4,13 @@ import ./calendar { Calendar }
 import ./carry_forward {
   Mismatch, is_carried_from, is_in_step, mismatch_between, opening_after, with_notes_from,
 }
-import ./herd { Class }
+import ./herd { Class, Group }
 import ./ledger { Ledger, Refusal, keeps_the_rules }
 import ./mending { LedgerV1 }
 import ./mixing { a_found_animal_stays_down, is_trail }
 import ./moves { Move }
 import ./paddock { PaddockCount }
-import ./true_herd { adds_no_shortfall }
+import ./true_herd { added_shortfall, adds_no_shortfall, drift_begins }
 
 pub data Season {
   calendar: Calendar,
@@ -168,12 +168,24 @@ fn objection_from(later: [Season], before: Ledger, after: Ledger) -> Objection? 
 
 pub fn Farm.ledgers(self) -> List<Ledger> { @seasons.map(season => season.ledger) }
 
+// Why these can't take the place of the seasons' ledgers, going by the herd that each would open
+// with if they were all carried forward again.
+pub fn Farm.objection_to(self, ledgers: [Ledger]) -> Objection? {
+  require ledgers.size == @seasons.size
+
+  claim if result is none { adds_no_shortfall(@ledgers(), ledgers) }
+
+  short = try added_shortfall(@ledgers(), ledgers)
+  Objection { calendar: @seasons[short.at].calendar, refusal: :short(short.move, short.by) }
+}
+
 pub fn Farm.apply(edit self, calendar: Calendar, change: Edit) {
   claim adds_no_shortfall((old self).ledgers(), @ledgers())
   claim succeeds == any at, season in old @seasons {
     season.calendar == calendar and older_find_added_by(change) is none and any edited: Ledger {
       moves_after(season.ledger.moves, change) == edited.moves
         and objection_from((old @seasons)[at + 1..], season.ledger, edited) is none
+        and (old self).objection_to((old self).ledgers().with_item_at(at, edited)) is none
     }
   }
 
@@ -197,6 +209,9 @@ pub fn Farm.apply(edit self, calendar: Calendar, change: Edit) {
     fail objection
   }
 
+  var ledgers = @ledgers()
+  ledgers[at] = edited.ledger
+  if @objection_to(ledgers) is some(objection) { fail objection }
   @seasons[at] = edited
 }
 
@@ -245,4 +260,11 @@ pub fn Farm.out_of_step(self) -> List<OutOfStep> {
   }
 
   found
+}
+
+// The season to carry forward again, if the one that's named opens with the wrong number of the
+// group's animals.
+pub fn Farm.season_to_carry(self, calendar: Calendar, group: Group) -> Calendar? {
+  at = try @seasons.find_where(season => season.calendar == calendar)
+  @seasons[try drift_begins(@ledgers()[..at + 1], group)].calendar
 }

@@ -249,6 +249,61 @@ test "whatever is recorded, with or without an offer, each season can be carried
   expect farm.out_of_step().is_empty()
 }
 
+test "a day trip can't take an animal that died the season before" {
+  group = Group { name: "A", class: :cows }
+  var farm = farm_with([Move { day: 0, head: 4, group, change: :arrive(:opening) }])
+  farm.add_season()
+  (first, second) = (Calendar { year: 2025 }, Calendar { year: 2026 })
+  farm.apply(first, :record([Move { day: 9, head: 1, group, change: :leave(:died) }]))
+  out = Move { day: each(0, 50), head: 4, group, change: :shift(:away) }
+  back = Move { ..out, group: Group { ..group, place: :away }, change: :shift(:home) }
+  expect farm.apply(second, :record([back, out])) fails Objection {
+    calendar: second,
+    refusal: :short(out, 1),
+  }
+
+  farm.apply(second, :record([back, out].map(move => Move { ..move, head: 3 })))
+}
+
+// Earlier versions only held an entry to its own season's opening stock.
+fn unchecked_farm(actions: LateActions) -> Farm {
+  var farm = half_sold_in_third_season()
+  for (at, action) in actions {
+    farm.seasons[at].apply(edit_for(farm.seasons[at], action) else continue) catch _ { continue }
+  }
+
+  farm
+}
+
+// Deletes the first entry that the books will let go, and returns whether there was one.
+fn delete_an_entry(edit farm: Farm) -> Bool {
+  for season in copy farm.seasons[1..] {
+    for move in season.ledger.moves.filter(it => it.source() is not none) {
+      farm.apply(season.calendar, :delete(move)) catch _ { continue }
+      return true
+    }
+  }
+
+  false
+}
+
+test "books that are already short can be read, and put right an entry at a time" (
+  actions: LateActions,
+) {
+  var farm = unchecked_farm(actions)
+  expect json.try_decode<Farm>(json.encode(farm)) == farm
+  for season in copy farm.seasons {
+    for move in season.ledger.moves {
+      var trial = copy farm
+      trial.apply(season.calendar, :amend(move, Move { ..move, note: "Checked" }))
+      trial = copy farm
+      if move.change is :leave(_) { trial.apply(season.calendar, :delete(move)) }
+    }
+  }
+
+  while carried_through(farm).size < 3 { expect delete_an_entry(edit farm) }
+}
+
 test "carrying forward again keeps every note, unless its group no longer opens the season" (
   actions: Actions,
   late_actions: Actions,

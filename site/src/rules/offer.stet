@@ -149,6 +149,14 @@ fn adjusted_from(seasons: [Season], moves: [Move], late: Docket) -> List<Adjuste
   all
 }
 
+// The farm's ledgers, with the adjusted ones in their places from the position `first` on.
+fn ledgers_with(farm: Farm, first: Int, seasons: [Adjusted]) -> List<Ledger> {
+  require 0 <= first <= farm.seasons.size - seasons.size
+
+  ledgers = farm.ledgers()
+  ledgers[..first] + seasons.map(season => season.ledger) + ledgers[first + seasons.size..]
+}
+
 // `objection` is why the edit is refused as it stands. `seasons` begins with the edit's own, which
 // is at the position `first` in the `books` that the offer was worked out from.
 pub type Offer {
@@ -158,6 +166,7 @@ pub type Offer {
   first: Int,
 }
   claim 0 <= @first and 1 <= @seasons.size <= @books.seasons.size - @first
+  claim adds_no_shortfall(@books.ledgers(), ledgers_with(@books, @first, @seasons))
 
 pub fn Offer.change_count(self) -> Int { @seasons.sum(season => season.changes().size) }
 
@@ -190,6 +199,16 @@ pub fn offer_for(farm: Farm, calendar: Calendar, change: Edit) -> Offer? {
   first = farm.seasons.find_where(it => it.calendar == calendar) else fail objection
   moves = moves_with(farm.seasons[first].ledger.moves, change) else fail objection
   seasons = adjusted_from(farm.seasons[first..], moves, late) else fail objection
+
+  // The adjusting went by her season's own opening stock, which may be out of step.
+  if farm.objection_to(ledgers_with(farm, first, seasons)) is some(still) {
+    fail if still.refusal is :short(move, _) and move.change is :leave(_) {
+      still
+    } else {
+      objection
+    }
+  }
+
   Offer { objection, seasons, books: farm, first }
 }
 
@@ -213,6 +232,8 @@ pub fn Offer.record_in(self, edit farm: Farm) {
 
   if farm != @books { fail BooksHaveChanged {} }
   for at, season in @seasons { farm.seasons[@first + at].ledger = season.ledger }
+  prove (old farm).ledgers() == @books.ledgers()
+  prove farm.ledgers() == ledgers_with(@books, @first, @seasons)
 }
 
 // In every season, the sales, deaths, missing entries, births, purchases and finds are just what

@@ -99,12 +99,35 @@ test "a later season that was out of step is put in step, and the list says so" 
 }
 
 test "it stops at a season that already couldn't take the herd" {
-  too_many: List<Move> = [stock(12, reds_away), entry(5, 12, reds_away, :shift(:home))]
-  var farm = farm_of([[stock(10, reds), trip_out], too_many, [stock(12, reds)]])
+  too_many: List<Move> = [stock(10, reds_away), stock(2, blues), entry(5, 2, blues, :shift(:away))]
+  var farm = farm_of([[stock(10, reds), trip_out], too_many, [stock(10, reds_away)]])
   before = copy farm
   offer = offer_for(farm, this_year, :record([death])) else panic("the edit fits")
   offer.record_in(edit farm)
   expect offer.seasons.size == 1 and farm.seasons[1..] == before.seasons[1..]
+}
+
+test "there's no offer if it would leave such a season shorter still" {
+  too_many: List<Move> = [stock(12, reds_away), entry(5, 12, reds_away, :shift(:home))]
+  farm = farm_of([[stock(10, reds), trip_out], too_many, [stock(12, reds)]])
+  expect offer_for(farm, this_year, :record([death])) fails short(2025, trip_out, 1)
+}
+
+test "an offer in a season that's out of step has to fit the true herd too" {
+  (next_year, shift) = (Calendar { year: 2026 }, Move { ..trip_out, head: 9 })
+  sale = entry(30, 8, reds_away, :leave(:sold))
+  farm = farm_of([[stock(10, reds), death], [stock(10, reds), shift, sale]])
+  for head in [1, 2] {
+    expect offer_for(farm, next_year, :record([Move { ..death, head }])) fails short(2026, shift, 1)
+  }
+
+  // The Blues are in step, so they still get theirs.
+  blues_away = Move { ..trip_out, group: blues }
+  other = farm_of([
+    [stock(10, reds), stock(10, blues), death],
+    [stock(10, reds), stock(10, blues), blues_away],
+  ])
+  expect offer_for(other, next_year, :record([Move { ..death, group: blues }])) is not none
 }
 
 test "a season isn't left short because the one before it was out of step" {
