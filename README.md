@@ -31,6 +31,7 @@ The books can't tell a card's animals apart, and none may move up twice, or in t
 A late change to one season leaves the next out of step, until "Carry forward again" is pressed there. So does changing a later season's opening stock. Meanwhile, a season's entries must fit both its own opening stock and its *true herd*, which is what it would open with if each season in turn were carried forward again.
 
 - A change that would break this is refused, with or without the offer below, and the refusal names the entry that would be short. If that group's opening stock is out of step, it also names the first season to carry forward again.
+- While a season, or one before it, is out of step, its CSV ends with a line that says which.
 - Books that were saved with an entry already short of the true herd still open, with the same figures. A change to them is only refused if it leaves an entry short that wasn't, or leaves one shorter. So they can be put right an entry at a time, though an entry that rests on another may have to be changed first.
 - **Until such books are put right, the check has two limits.** If an entry already moves more animals than there were onto another card, that card is taken to have them all, and they can be sold from it. And a round trip in a season that's already short is only checked against that season's own opening stock.
 

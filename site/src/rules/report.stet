@@ -1,7 +1,7 @@
 // The rows of the year-end table, which the page and the spreadsheet share.
 import csv
 import ./counts { class_count }
-import ./farm { Season }
+import ./farm { Farm, Season }
 import ./herd { Class }
 import ./moves { Move, closing_day }
 import ./paddock { difference }
@@ -108,15 +108,28 @@ pub fn difference_row(season: Season) -> Row {
   row_of("Counted less books", class => difference(season.ledger, season.count, class))
 }
 
-pub fn spreadsheet(farm_name: Str, season: Season) -> Text {
+pub fn spreadsheet(farm: Farm, season: Season) -> Text {
   var writer = csv.Writer.for_people(',')
   writer.write_row(
-    ["{farm_name} {season.calendar.title()}"] + Class.all.map(class => "{class.title}") + ["Herd"]
+    ["{farm.name} {season.calendar.title()}"] + Class.all.map(class => "{class.title}") + ["Herd"]
   )
   totals = [closing_row(season), away_row(season), counted_row(season), difference_row(season)]
   for row in lines_in_use(season).map(line => line_row(season, line)) + totals {
     figures = (row.figures + [row.total()]).map(head => head.map(it => "{it}") else "")
     writer.write_row([row.title] + figures)
+  }
+
+  stale = farm.out_of_step().filter(it => it.calendar.year <= season.calendar.year)
+  if not stale.is_empty() {
+    titles = stale.map(it => it.calendar.title()).join(" and ")
+    writer.write_cell(
+      "Warning: the opening stock for {titles} is out of step with the season before. "
+        + "Carry forward again before relying on these figures."
+    )
+
+    // It's as wide as the other rows, since some programs read no file that's ragged.
+    for _ in 0..Class.all.size + 1 { writer.write_cell("") }
+    writer.end_row()
   }
 
   // Without this mark, Excel garbles the macrons in a name.

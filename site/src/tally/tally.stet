@@ -28,7 +28,7 @@ pub view Tally() {
 
 fn download_spreadsheet() {
   name = "{books.farm.name} tally {books.calendar.closes()}.csv"
-  Files.download(File([spreadsheet(books.farm.name, books.season)], name))
+  Files.download(File([spreadsheet(books.farm, books.season)], name))
 }
 
 pub view VerdictBadge() {
