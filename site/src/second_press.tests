@@ -126,3 +126,16 @@ test "Enter on a card opens its form with nothing chosen, and more presses recor
   press_enter(tab, 2)
   expect class_totals(tab)[0] == "90" and tab.is_disabled("Record")
 }
+
+test "whichever card or button on the board has the focus, Enter alone never changes the books" {
+  set_time_limit(120s)
+  tab = open_tab("/")
+  tab.type("Board date", each("2025-06-01", "2025-10-01", "2026-05-31"))
+  cards = List.filled_by(tab.count(css(".board .mob")), at => css("#card-{at}"))
+  for target in cards + ["Yearly move up", "Add animals"] {
+    tab.focus(target)
+    press_enter(tab, 3)
+    expect tab.count(css("dialog")) == 1 and tab.stored(:unsent, "farm") is none
+    tab.click("Cancel")
+  }
+}
