@@ -11,7 +11,7 @@ It's written in Stet, whose pages are experimental. It has only been tried in Ch
 
 ## Using it
 
-- **Board.** Choose a date on the timeline. Drag a card to the next class, over the fence to grazing, or to Sold, Died or Missing, and say how many went. A click or Enter on a card opens the same form, which can also split a group or join it to another. Splitting off all of a group renames it from that date.
+- **Board.** Choose a date on the timeline. Drag a card to the next class, over the fence to grazing, or to Sold, Died or Missing, and say how many went. A click or Enter on a card opens the same form, which can also split a group or join it to another. It then has nothing chosen, and records nothing until she says what happened. A second Enter on "Yearly move up" records nothing either. Splitting off all of a group renames it from that date.
 - **Year-end tally.** The table takes each class from opening to closing, and an underlined figure opens the entries behind it. Enter the farmer's count under it. Where the two differ, the page suggests groups that could explain why, and offers to put the books or the count right.
 - **Journal.** Search, change or delete any entry. Deleting an arrival that later moves rest on may bring up the offer below. After a delete the keyboard's focus stays in the journal, but not on a button, so a second Enter does nothing.
 - **Season** carries the closing herd into the next year. **Books** starts your own farm, and saves or opens a backup. Undo goes back 100 changes, until the page is reloaded or another tab saves.

@@ -229,7 +229,6 @@ test "first calvers join the milkers, and none that are then reclassed move up u
   tab = open_with_reclassed_milkers()
   expect tab.texts(reclassed) == ["Milkers 30"]
   tab.press_in(reclassed, "enter")
-  expect tab.is_checked("Sold")
   tab.click("Move up to cows")
   expect tab.is_disabled("Record")
     and refusal(tab) == [

@@ -4,7 +4,7 @@ import ../books
 import ../forms/forms
 import ../rules/counts { Card, count_class }
 import ../rules/herd { Class, Group, Place }
-import ../rules/moves { Change, Departure }
+import ../rules/moves { Departure }
 import ./drag { DropHint }
 import ./pictures { Animal, Dots }
 
@@ -48,7 +48,7 @@ view GroupCard(card: Card) {
     class="plain mob"
     class.lifted={drag.held?.group == card.group}
     on.pointerdown={drag.gesture.begin(card, event.handle)}
-    on.click={forms.start_move(card, likeliest_change(card.group))}
+    on.click={forms.start_move(card, none)}
   >
     <CardFace card={card}/>
     <DropHint target={:mob(card.group)}/>
@@ -76,10 +76,6 @@ view CardFace(card: Card) {
 
 fn is_due(group: Group) -> Bool {
   group.is_due() and not books.mixed.may_hold_settled(group, books.day)
-}
-
-fn likeliest_change(group: Group) -> Change {
-  if is_due(group) and group.next_class() is some(class) { :move_up(class) } else { :leave(:sold) }
 }
 
 view Tags(group: Group) {

@@ -25,6 +25,7 @@ test "cards go to the gates and over the fence, and those that graze away are st
   set_time_limit(120s)
   tab = open_board()
   tab.drag(card("Empties"), css(".to-sold"))
+  expect tab.texts(css(".choices label:has(:checked)")) == ["Sold"] and tab.value("How many") == "9"
   tab.click("Record")
   tab.drag(card("Jersey bulls"), css(".to-died"))
   tab.click("Record")

@@ -36,7 +36,8 @@ pub view AgingForm(on.close) {
     on.accept={record()}
     on.close={on.close()}
   >
-    <DateField date={edit @date}/>
+    // The focus starts here and not in the field, so a second Enter on the button moves nobody up.
+    <div class="resting-place" tabindex="-1" autofocus><DateField date={edit @date}/></div>
     <div class="stack due-groups">
       for move in @due key move.group {
         <label>

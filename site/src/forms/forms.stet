@@ -6,12 +6,12 @@ import ./aging_form { AgingForm }
 import ./arrival_form { ArrivalDraft, ArrivalForm }
 import ./deletion_form { DeletionForm }
 import ./farm_form { FarmForm }
-import ./move_form { MoveForm, usual_head }
+import ./move_form { MoveDraft, MoveForm, usual_head }
 
 pub type Form =
-  | new_entry(Move)
+  | new_entry(MoveDraft)
   // A new entry whose number comes from the farmer's count.
-  | shortfall(Move)
+  | shortfall(MoveDraft)
   | recorded(Move)
   // An entry that can only be deleted if later ones are adjusted.
   | deletion(Move)
@@ -23,9 +23,10 @@ var current: Form? = none
 
 pub fn open(form: Form) { @current = form }
 
-// Starts an entry for the card, on the board's date.
-pub fn start_move(card: Card, change: Change) {
-  open(:new_entry(Move {
+// Starts an entry for the card, on the board's date. `change` is none unless she has said what
+// happened, as by a drop, since a stray Enter would record a guess.
+pub fn start_move(card: Card, change: Change?) {
+  open(:new_entry(MoveDraft {
     day: books.day,
     head: usual_head(change, card.head),
     group: card.group,
@@ -56,7 +57,8 @@ pub view OpenForm() {
       draft = ArrivalDraft { arrival, day: move.day, class: move.group.class, head: move.head }
       <ArrivalForm draft={draft} original={move} on.close={close()}/>
     } else {
-      <MoveForm draft={move} is_recorded keeps_head on.close={close()}/>
+      draft = MoveDraft { day: move.day, head: move.head, group: move.group, change: move.change }
+      <MoveForm draft={draft} original={move} keeps_head on.close={close()}/>
     }
   }
 }

@@ -4,14 +4,17 @@ import unicode
 import ../books
 import ../rules/counts { Card, count_group }
 import ../rules/herd { Class, Group, Name }
-import ../rules/moves { Change, Head, Move, is_allowed }
+import ../rules/moves { Change, Day, Head, Move, is_allowed }
 import ../rules/words { action_title, kind_of }
 import ./mobs_to_join { MobsToJoin }
 import ./other_cards { OtherCards }
 import ./parts { DateField, EntryDialog, HeadField, day_in_season }
 
+// What's known when the form opens.
+pub data MoveDraft { day: Day, head: Head, group: Group, change: Change? }
+
 // Deaths usually come one at a time, and other moves usually take the whole group.
-pub fn usual_head(change: Change, present: Int) -> Head {
+pub fn usual_head(change: Change?, present: Int) -> Head {
   match change {
     :leave(:died) | :leave(:missing) => 1
     :split(_) => Head.of(present / 2) else 1
@@ -59,21 +62,30 @@ fn mobs_for(group: Group, day: Int, original: Move?) -> List<Card> {
   mobs
 }
 
-pub view MoveForm(draft: Move, is_recorded: Bool = false, keeps_head: Bool = false, on.close) {
+// `original` is the entry that's being changed, if this isn't a new one.
+pub view MoveForm(draft: MoveDraft, original: Move? = none, keeps_head: Bool = false, on.close) {
   var group = draft.group
-  var change: Change = as_choice(draft.change, draft.group)
+  var change: Change? = draft.change.map(it => as_choice(it, draft.group))
   var new_name: Text = if draft.change is :split(name) { name } else { "" }
-  var joined: Group? = if draft.change is :join(_, _) { draft.destination() } else { none }
+  var joined: Group? = if draft.change is :join(name, standing) {
+    Group { ..draft.group, name, standing }
+  } else {
+    none
+  }
+
   var date: Date? = books.calendar.date(draft.day)
   var head: Head? = draft.head
-  var note = draft.note
+  var note: Text = original?.note else ""
   var is_head_chosen = keeps_head
 
   live shown_day = day_in_season(@date) else draft.day
   live present = count_group(books.ledger.moves, @group, @shown_day)
-  live mobs = mobs_for(@group, @shown_day, if is_recorded { draft } else { none })
+  live mobs = mobs_for(@group, @shown_day, original)
   live is_mixed = not @group.is_settled() and books.mixed.may_hold_settled(@group, @shown_day)
   live choices = choices_for(@group)
+
+  // If she has switched to a card that doesn't allow what she chose, the form doesn't guess.
+  live choice = @choices.first_where(it => it == @change)
 
   // The number follows the choice and the date, until she has entered one of her own.
   task offer_head {
@@ -88,15 +100,14 @@ pub view MoveForm(draft: Move, is_recorded: Bool = false, keeps_head: Bool = fal
   }
 
   fn entered() -> Move? {
-    // If she has switched to a card that doesn't allow what she chose, the form doesn't guess.
-    if not @choices.has(@change) { return none }
-    chosen: Change = match @change {
+    picked = try @choice
+    chosen: Change = match picked {
       :split(_) => :split(try Name.of(unicode.trim(@new_name)))
       :join(_, _) => {
         mob = try @mobs.first_where(card => card.group == @joined)
         :join(mob.group.name, mob.group.standing)
       }
-      else => @change
+      else => picked
     }
 
     Move {
@@ -112,26 +123,26 @@ pub view MoveForm(draft: Move, is_recorded: Bool = false, keeps_head: Bool = fal
 
   <EntryDialog
     title={draft.group.name}
-    detail={if is_recorded { kind } else { "{kind}. {@present} head on this date." }}
+    detail={if original is not none { kind } else { "{kind}. {@present} head on this date." }}
     move={entered()}
-    original={if is_recorded { draft } else { none }}
+    original={original}
     on.close={on.close()}
   >
     <fieldset class="choices">
       <legend>"What happened?"</legend>
-      for choice in @choices key choice {
+      for option in @choices key option {
         <label>
           <input
             type="radio"
             name="change"
-            checked={choice == @change}
-            on.change={@change = choice}
+            checked={option == @change}
+            on.change={@change = option}
           />
-          {action_title(choice)}
+          {action_title(option)}
         </label>
       }
     </fieldset>
-    if not @choices.has(@change) {
+    if @choice is none {
       <p class="muted">"Choose what happened to these animals."</p>
     }
     if @change is :split(_) {
@@ -140,11 +151,11 @@ pub view MoveForm(draft: Move, is_recorded: Bool = false, keeps_head: Bool = fal
     if @change is :join(_, _) {
       <MobsToJoin group={@group} day={@shown_day} cards={@mobs} joined={edit @joined}/>
     }
-    if @change is :move_back(_) and @choices.has(@change) and @group.standing == :moved_up {
+    if @choice is :move_back(_) and @group.standing == :moved_up {
       <p class="muted">
         "They won't be able to move up again this season. To take back the move up itself, change it in the journal."
       </p>
-    } else if @change is :move_back(_) and @choices.has(@change) and @is_mixed {
+    } else if @choice is :move_back(_) and @is_mixed {
       <p class="muted">
         "After a join, they may include animals that have moved up or were found, so they won't be able to move up this season."
       </p>
@@ -156,7 +167,7 @@ pub view MoveForm(draft: Move, is_recorded: Bool = false, keeps_head: Bool = fal
         <HeadField head={edit @head} autofocus on.input={@is_head_chosen = true}/>
         <DateField date={edit @date}/>
       </div>
-      if not is_recorded and @present == 0 and day_in_season(@date) is some(day) {
+      if original is none and @present == 0 and day_in_season(@date) is some(day) {
         <OtherCards group={@group} day={day} on.choose={switch_to(value)}/>
       }
     </div>

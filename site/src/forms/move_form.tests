@@ -54,7 +54,7 @@ test "the number follows the choice and the date until one is typed" {
   set_time_limit(120s)
   tab = open_tab("/")
   tab.click(card("Empties"))
-  expect tab.value("How many") == "9"
+  expect tab.value("How many") == "9" and tab.count(css(".choices :checked")) == 0
   tab.type("Date", "2026-03-01")
   expect tab.value("How many") == "38"
   tab.click("Split")
@@ -72,6 +72,8 @@ test "a form with a bad number or date can't be sent, and Escape records nothing
   (field, text) =
     each(("How many", "0"), ("How many", "2.5"), ("How many", ""), ("Date", "2026-06-01"))
   tab.press_in(card("Milkers"), "enter")
+  tab.click("Sold")
+  expect tab.is_enabled("Record")
   tab.type(field, text)
   expect tab.is_disabled("Record")
   tab.press("escape")

@@ -34,6 +34,7 @@ test "a death that's dated while the group was away is taken to the card that ha
 test "the number that's showing is kept, though she didn't type it" {
   tab = open_tab("/")
   tab.press_in(card("Green tags"), "enter")
+  tab.click("Sold")
   tab.type("Date", "2025-12-10")
   expect tab.value("How many") == "1"
   tab.click(other_card)

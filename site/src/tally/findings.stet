@@ -4,10 +4,11 @@ import widgets/menus
 import ../books
 import ../forms/arrival_form { ArrivalDraft }
 import ../forms/forms
+import ../forms/move_form { MoveDraft }
 import ../rules/calendar { Calendar }
 import ../rules/farm { Edit }
 import ../rules/herd { Class, Group }
-import ../rules/moves { Head, Move, closing_day }
+import ../rules/moves { Head, closing_day }
 import ../rules/paddock { verdict }
 import ../rules/suggestions { Suggestion, review }
 import ../rules/suspects { Suspect, book_entries, corrected_count }
@@ -151,7 +152,7 @@ view MissingMenu(class: Class, head: Int) {
     view label() { "Record as missing" }
     for card in books.ledger.cards(closing_day).filter(it => it.group.class == class)
         key card.group {
-      draft = Move {
+      draft = MoveDraft {
         day: books.calendar.last_day(),
         head: Head.of(min(head, card.head)) else 1,
         group: card.group,
