@@ -4,6 +4,11 @@ import ./helpers {
   adjust, card, closing_counts, fill_move, listed, open_backup, open_tally, record_move, saved_farm,
   start_books,
 }
+import ./rules/calendar { Calendar }
+import ./rules/farm { Farm, Season }
+import ./rules/herd { Group }
+import ./rules/ledger { Ledger }
+import ./rules/moves { Move }
 import ./rules/sample { sample_farm }
 
 with test_tabs
@@ -252,4 +257,54 @@ test "no suggestion moves up a card that may have first calvers in it" {
     "The 30 Milkers may have been counted as cows The books have them as older heifers. "
       + "Only the numbers point to this group. Correct the count Rule out",
   ]
+}
+
+// Two milkers are reclassed on 10 Aug, once first calvers are among them, so their card is held
+// back.
+fn open_with_a_held_back_card(more: List<Move> = []) -> BrowserTab {
+  milkers = Group { name: "Milkers", class: :cows }
+  blues = Group { name: "Blue tags", class: :heifers }
+  calvers = Group { ..blues, class: :cows, standing: :moved_up }
+  bought = Group { name: "Bought in", class: :heifers, standing: :new }
+  moves: List<Move> = [
+    Move { day: 0, head: 200, group: milkers, change: :arrive(:opening) },
+    Move { day: 0, head: 40, group: blues, change: :arrive(:opening) },
+    Move {
+      day: 0,
+      head: 10,
+      group: Group { ..blues, name: "Late calvers" },
+      change: :arrive(:opening),
+    },
+    Move { day: 49, head: 40, group: blues, change: :move_up(:cows) },
+    Move { day: 61, head: 40, group: calvers, change: :join("Milkers", :carried_in) },
+    Move { day: 70, head: 2, group: milkers, change: :move_back(:heifers) },
+    Move { day: 72, head: 5, group: bought, change: :arrive(:bought) },
+  ]
+  season = Season { calendar: Calendar { year: 2025 }, ledger: Ledger.of(moves + more) }
+  tab = open_tab("/")
+  tab.store(:unsent, "farm", json.encode(Farm { name: "Rimu Downs", seasons: [season] }))
+  tab
+}
+
+fn cautions(tab: BrowserTab) -> List<Text> { tab.texts(css("dialog p", showing: "As part of")) }
+
+const no_move_up = "As part of Milkers, they won't be able to move up this season."
+
+test "the form says that animals won't move up if they join a card that's held back" {
+  tab = open_with_a_held_back_card()
+  (group, joined) = each(("Late calvers", "Milkers 12"), ("Bought in", "Milkers 7"))
+  open_join(tab, group, "2025-08-15")
+  tab.click(mob("Milkers"))
+  expect cautions(tab) == [no_move_up]
+  tab.click("Record")
+  expect tab.texts(reclassed) == [joined]
+}
+
+test "bought heifers that join a card that's due are said to be due, and then are" {
+  tab = open_with_a_held_back_card()
+  open_join(tab, "Bought in", "2025-08-15")
+  tab.click(mob("Late calvers"))
+  expect cautions(tab) == ["As part of Late calvers, they'll be due to move up this season."]
+  tab.click("Record")
+  expect tab.texts(card("Late calvers")) == ["Late calvers 15 Due to move up"]
 }
