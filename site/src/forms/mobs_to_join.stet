@@ -29,22 +29,4 @@ pub view MobsToJoin(group: Group, day: Int, cards: List<Card>, edit joined: Grou
       </label>
     }
   </fieldset>
-  if cards.first_where(card => card.group == @joined) is some(card)
-      and caution(group, card.group) is some(text) {
-    <p class="muted">{text}</p>
-  }
-}
-
-// Joined animals move up, or don't, with their new card. This says so if it's a change for them.
-fn caution(group: Group, other: Group) -> Text? {
-  if group.next_class() is none { return none }
-  if other.next_class() is none {
-    "As part of {other.name}, they won't be able to move up this season."
-  } else if group.is_due() == other.is_due() {
-    none
-  } else if other.is_due() {
-    "As part of {other.name}, they'll be due to move up this season."
-  } else {
-    "As part of {other.name}, they'll be left out of “Yearly move up”."
-  }
 }

@@ -5,10 +5,12 @@ import ../books
 import ../rules/counts { Card, count_group }
 import ../rules/herd { Class, Group, Name }
 import ../rules/moves { Change, Day, Head, Move, is_allowed }
-import ../rules/words { action_title, kind_of }
+import ../rules/offer { moves_with }
+import ../rules/outlook { new_outlook }
+import ../rules/words { action_title, caution, kind_of }
 import ./mobs_to_join { MobsToJoin }
 import ./other_cards { OtherCards }
-import ./parts { DateField, EntryDialog, HeadField, day_in_season }
+import ./parts { DateField, EntryDialog, HeadField, day_in_season, edit_for }
 
 // What's known when the form opens.
 pub data MoveDraft { day: Day, head: Head, group: Group, change: Change? }
@@ -62,6 +64,11 @@ fn mobs_for(group: Group, day: Int, original: Move?) -> List<Card> {
   mobs
 }
 
+fn caution_for(move: Move, original: Move?) -> Text? {
+  outlook = try new_outlook(try moves_with(books.ledger.moves, edit_for(move, original)), move)
+  caution(outlook, try move.destination(), books.calendar)
+}
+
 // `original` is the entry that's being changed, if this isn't a new one.
 pub view MoveForm(draft: MoveDraft, original: Move? = none, keeps_head: Bool = false, on.close) {
   var group = draft.group
@@ -99,7 +106,7 @@ pub view MoveForm(draft: MoveDraft, original: Move? = none, keeps_head: Bool = f
     @is_head_chosen = true
   }
 
-  fn entered() -> Move? {
+  fn entered(number: Head?) -> Move? {
     picked = try @choice
     chosen: Change = match picked {
       :split(_) => :split(try Name.of(unicode.trim(@new_name)))
@@ -112,7 +119,7 @@ pub view MoveForm(draft: MoveDraft, original: Move? = none, keeps_head: Bool = f
 
     Move {
       day: try day_in_season(@date),
-      head: try @head,
+      head: try number,
       group: @group,
       change: chosen,
       note: unicode.trim(@note),
@@ -124,7 +131,7 @@ pub view MoveForm(draft: MoveDraft, original: Move? = none, keeps_head: Bool = f
   <EntryDialog
     title={draft.group.name}
     detail={if original is not none { kind } else { "{kind}. {@present} head on this date." }}
-    move={entered()}
+    move={entered(@head)}
     original={original}
     on.close={on.close()}
   >
@@ -150,6 +157,11 @@ pub view MoveForm(draft: MoveDraft, original: Move? = none, keeps_head: Bool = f
     }
     if @change is :join(_, _) {
       <MobsToJoin group={@group} day={@shown_day} cards={@mobs} joined={edit @joined}/>
+    }
+
+    // This holds for any number, so it stays while she types one.
+    if entered(1) is some(move) and caution_for(move, original) is some(text) {
+      <p class="muted">{text}</p>
     }
     if @choice is :move_back(_) and @group.standing == :moved_up {
       <p class="muted">

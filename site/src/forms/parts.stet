@@ -79,7 +79,7 @@ pub view EntryDialog(
   </FormDialog>
 }
 
-fn edit_for(move: Move, original: Move?) -> Edit {
+pub fn edit_for(move: Move, original: Move?) -> Edit {
   if original is some(was) { :amend(was, move) } else { :record([move]) }
 }
 

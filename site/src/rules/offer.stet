@@ -44,7 +44,7 @@ fn docket(move: Move, calendar: Calendar, ending: Str) -> Docket {
 }
 
 // The season's entries with the docket among them, whether or not they keep the rules.
-fn moves_with(moves: [Move], change: Edit) -> List<Move>? {
+pub fn moves_with(moves: [Move], change: Edit) -> List<Move>? {
   claim result is none or result == moves_after(moves, change)
 
   var edited: List<Move> = moves

@@ -3,6 +3,7 @@ import ./calendar { Calendar }
 import ./herd { Class, Group, class_above }
 import ./ledger { Refusal }
 import ./moves { Change, Move }
+import ./outlook { Outlook }
 
 // What a change is called while it's being chosen.
 pub fn action_title(change: Change) -> Text {
@@ -61,6 +62,16 @@ pub table singular(class: Class) -> Str {
 pub fn describe(move: Move) -> Text { "{move.group.name}: {move.head} {outcome(move.change)}" }
 
 pub fn deletion_summary(move: Move) -> Text { "Deleted “{describe(move)}”." }
+
+// `other` is the card that the animals are put on.
+pub fn caution(outlook: Outlook, other: Group, calendar: Calendar) -> Text {
+  "As part of {other.name}, " + match outlook {
+    :due => "they'll be due to move up this season."
+    :by_hand => "they'll be left out of “Yearly move up”."
+    :only_before(day) => "they won't be able to move up from {calendar.label(day)} on."
+    :no_move_up => "they won't be able to move up this season."
+  }
+}
 
 pub fn explain(refusal: Refusal, calendar: Calendar) -> Text {
   match refusal {
