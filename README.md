@@ -24,7 +24,7 @@ The books can't tell a card's animals apart, and none may move up twice, or in t
 
 - Animals that have moved up or were found this season can't join a card that can still move up. It's listed, but the form refuses it and says why.
 - They can join any card of cows or bulls, as first calvers do the milkers. From that day on, animals that are reclassed out of that card can't move up again that season, nor join a card that can. That follows them through splits, shifts and joins, and a backdated join is refused if a later entry would break it.
-- Otherwise the animals move up, or don't, with the card that they join. The form says so where that's a change for them.
+- Otherwise the animals move up, or don't, with the card that they join. The form says so where that's a change for them, including when that card is held back, or will be from a later date. It says the same if a split, a shift or a reclass puts them on such a card. It doesn't say if an entry holds back the animals on some other card.
 
 ### A season that's out of step
 
@@ -69,6 +69,7 @@ A "round trip" goes out and back within one day, such as to grazing and home. Th
 | No animal moves up twice in a season, or ends it more than one class older. Splitting, grazing, reclassing and joining don't get round that. | Each season stands alone, so an animal can move up on 31 May and again on 1 June. One that's bought back or found counts as a new animal. | animals.stet, mixing.stet |
 | An animal that's entered as found doesn't move up in that season, even after a split, a shift, a reclass or a join. | Found entries that were saved before this rule are outside it, even once they've been changed. Their animals can still move up. | farm.stet, mixing.stet |
 | A card is held back from the first day that its entries could have brought it an animal that has moved up or was found. It then can't move up, and can only join cows, bulls, or a card that's tagged as moved up or found. This refuses nothing else, and refuses no books that have no join. | That "Yearly move up", the "Due" tag and the suggestions leave such a card out is only tested. | mixing.stet, ledger.stet |
+| What a form says about moving up as part of another card holds on every day from the entry's own, in the books as they'll be once it's recorded. Animals that could move up never lose that, or become or stop being due, without its saying so. | It's only about the animals that the entry moves, and the card that it puts them on. The two warnings about reclassing animals that may have moved up are only tested. | outlook.stet |
 | Animals that graze elsewhere are still owned: neither a shift nor a split changes any class's count. Moves between classes don't change the herd's size. | | counts.stet |
 | A join changes no class's count, nor the number away grazing, on any day. It's on no line of the year-end table. | | counts.stet, statement.stet |
 | Every group that has animals has a card with its count, and a class's cards add up to its count on every day. | | ledger.stet |

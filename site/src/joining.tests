@@ -308,3 +308,33 @@ test "bought heifers that join a card that's due are said to be due, and then ar
   tab.click("Record")
   expect tab.texts(card("Late calvers")) == ["Late calvers 15 Due to move up"]
 }
+
+test "a split that puts animals on a held-back card says so too, and one that doesn't is silent" {
+  tab = open_with_a_held_back_card()
+  fill_move(tab, "Late calvers", "Split", 4, "2025-08-15")
+  tab.type("Name for those split off", "Lights")
+  expect cautions(tab).is_empty()
+  tab.type("Name for those split off", "Milkers")
+  tab.type("How many", "")
+  expect cautions(tab) == [no_move_up]
+}
+
+test "a backdated join says from when its card will be held back" {
+  group = Group { name: "Milkers", class: :heifers }
+  tab = open_with_a_held_back_card(more: [
+    Move { day: 0, head: 3, group, change: :arrive(:opening) },
+  ])
+  open_join(tab, "Late calvers", "2025-08-09")
+  tab.click(mob("Milkers"))
+  expect cautions(tab) == ["As part of Milkers, they won't be able to move up from 10 Aug 2025 on."]
+}
+
+test "a held-back card's join is refused as before, and isn't said to make it due" {
+  tab = open_with_a_held_back_card()
+  tab.type("Board date", "2025-08-15")
+  tab.press_in(reclassed, "enter")
+  tab.click(join)
+  tab.click(mob(each("Late calvers", "Bought in")))
+  expect cautions(tab).is_empty() and tab.is_disabled("Record")
+  expect refusal(tab)[0].starts_with("After a join, Milkers may include animals")
+}

@@ -36,6 +36,8 @@ pub fn Mixing.may_hold_settled(self, group: Group, day: Int) -> Bool {
   group.is_settled() or (@since.get(group) is some(first) and first <= day)
 }
 
+pub fn Mixing.first_day(self, group: Group) -> Int? { @since.get(group) }
+
 // Whether the move could take settled animals to a group that isn't yet known to have them by then.
 fn Mixing.is_spread_by(self, move: Move) -> Bool {
   @may_hold_settled(move.group, move.day)

@@ -1,6 +1,6 @@
 // Animals move up, or don't, with the card that they're put on. This finds what that means for them.
 import ./herd { Group }
-import ./mixing { may_hold_settled }
+import ./mixing { may_hold_settled, mixing_in }
 import ./moves { Move }
 
 // With `by_hand`, they can move up but aren't due to.
@@ -39,8 +39,12 @@ pub fn new_outlook(moves: [Move], move: Move) -> Outlook? {
 
   (group, other) = (move.group, try move.destination())
   if move.change is :move_up(_) or group.next_class() is none { return none }
-  if other.next_class() is none {
+  mixed = mixing_in(moves)
+  if mixed.may_hold_settled(group, move.day) { return none }
+  if other.next_class() is none or mixed.may_hold_settled(other, move.day) {
     :no_move_up
+  } else if mixed.first_day(other) is some(day) {
+    :only_before(day)
   } else if group.is_due() == other.is_due() {
     none
   } else if other.is_due() {
