@@ -1,7 +1,11 @@
 import json
 import test_tabs { BrowserTab, css, in_row, open_tab }
 import ../helpers { differences, open_backup, open_tally, record_move, start_books }
-import ../rules/farm { Farm }
+import ../rules/calendar { Calendar }
+import ../rules/farm { Farm, Season }
+import ../rules/herd { Class, Group, Place }
+import ../rules/ledger { Ledger }
+import ../rules/moves { Head, Move }
 import ../rules/sample { sample_farm }
 
 with test_tabs
@@ -94,6 +98,39 @@ test "a fix is dated 31 May, and takes no more than its group has" {
   tab.click("Record")
   tab.click("Journal")
   expect tab.texts(css("tbody td:first-child"))[..3] == ["31 May 2026", "31 May 2026", "1 May 2026"]
+}
+
+// Books with 20 calves on the farm and some away, in either order. Other figures on the farm are 0.
+fn open_two_mobs(grazing: Head, figures: List<(Class, Place, Int)>) -> BrowserTab {
+  group = Group { name: "Home mob", class: :calves }
+  home = Move { day: 0, head: 20, group, change: :arrive(:opening) }
+  away = Move { ..home, head: grazing, group: Group { ..group, name: "Grazing mob", place: :away } }
+  ledger = Ledger.of(if each(true, false) { [away, home] } else { [home, away] })
+  var season = Season { calendar: Calendar { year: 2025 }, ledger }
+  for class in Class.all { season.count.set(class, :home, 0) }
+  for (class, place, head) in figures { season.count.set(class, place, head) }
+  tab = open_tab("/")
+  tab.store(:unsent, "farm", json.encode(Farm { name: "Rimu Downs", seasons: [season] }))
+  open_tally(tab)
+  tab
+}
+
+test "a mob that the grazier's count clears isn't named, and the other one is moved up" {
+  tab = open_two_mobs(20, [(:calves, :away, 20), (:yearlings, :home, 20)])
+  expect headlines(tab) == ["The 20 Home mob may have been counted as yearlings"]
+  tab.click("Record the move up")
+  expect tab.is_visible("Every animal is accounted for")
+  expect tab.texts(css(".closing .aside td"))[..2] == ["20", "0"]
+}
+
+test "the grazing mob is named if it's the grazier who counted yearlings" {
+  tab = open_two_mobs(20, [(:calves, :home, 20), (:calves, :away, 0), (:yearlings, :away, 20)])
+  expect headlines(tab) == ["The 20 Grazing mob may have been counted as yearlings"]
+}
+
+test "part of a mob is named by place too, though the other mob is larger" {
+  tab = open_two_mobs(60, [(:calves, :away, 60), (:calves, :home, 15), (:yearlings, :home, 5)])
+  expect headlines(tab) == ["5 of the 20 Home mob may have been counted as yearlings"]
 }
 
 const autumn_born = "The 14 Autumn born may have been counted as yearlings"
