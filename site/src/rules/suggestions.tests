@@ -101,3 +101,39 @@ test "following every suggestion leaves just what was called unexplained" (
   expect Class.all.map(class => difference(season.ledger, season.count, class) else 0)
     == found.unexplained
 }
+
+type Mobs = List<(Class, Small, Place, Bool)> where 1 <= it.size <= 12
+
+// The farmer counts every animal where it is, and only has some of one mob in the wrong class.
+test "if one mob is misclassified, no mob in the other place is named" (
+  mobs: Mobs,
+  which_mob: u8,
+  which_class: u8,
+  part: Small,
+) {
+  moves = List.filled_by(mobs.size, at => {
+    (class, head, place, is_bought) = mobs[at]
+    stock = mob("{at}", class, head, place: place)
+    if not is_bought { return stock }
+    Move { ..stock, group: Group { ..stock.group, standing: :new }, change: :arrive(:bought) }
+  })
+
+  slip = moves[which_mob % moves.size]
+  mistakes = lookalikes(slip.group)
+  (counted_as, head) = (mistakes[which_class % mistakes.size], min(Int(part), slip.head))
+  var season = Season { calendar: Calendar { year: 2025 }, ledger: Ledger.of(copy moves) }
+  for class in Class.all {
+    for place in Place.all {
+      var counted = moves
+        .filter(it => it.group.class == class and it.group.place == place)
+        .sum(it => Int(it.head))
+      if place == slip.group.place and class == slip.group.class { counted -= head }
+      if place == slip.group.place and class == counted_as { counted += head }
+      season.count.set(class, place, counted)
+    }
+  }
+
+  found = review(season, []).suggestions
+  expect not found.is_empty()
+  expect found.all(suspects => suspects.all(it => it.card.group.place == slip.group.place))
+}
