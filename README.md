@@ -96,8 +96,10 @@ The rest is only tested. That includes the number away that's shown, the chart a
 - A group can't go below zero even if its class wouldn't.
 - A changed entry gets the offer to adjust if it's a sale, death or missing entry both before and after, or an arrival that has fewer animals and stays on its card. Its own day is the one that she has now given it.
 - A later season "already couldn't take the herd" if it would refuse both what the season before it closes with now, and what that one would close with once it was carried forward again. A season that was out of step is put in step by the offer, so its opening stock can grow too. Opening stock keeps its note and gains none, and an entry of it that's removed takes its note with it unless it's merged into another.
-- The farmer's count is compared by class, with the farm and the grazier's added together.
+- The farmer's count is compared by class, with the farm and the grazier's added together. So the books can agree though some animals are in the wrong place.
 - Suggestions come from the numbers alone. The search takes the best fit first, so it can be wrong, and can miss a combination.
+- Of the groups that explain the class totals at least as well as that fit, the one that leaves the least difference by place is named. That outranks being due to move up, and being a whole group. A class is only compared by place if its grazier's figure has been entered, and a blank for the farm then counts as 0.
+- **The count can't always settle which mob it was.** It can't tell apart two mobs in one place, or any two if neither class has a grazier's figure, and a shift that wasn't recorded can point to the wrong one. A mob that the grazier's count clears is still named if no other explains the class totals as well. So check the mob before following a suggestion.
 - "Rule out" holds for that season in that tab, until she looks again, reloads the page or replaces the books. Undoing or redoing a replacement counts as one. Books that another tab puts in their place only count if the farm's name differs. It isn't saved with the books or in a backup.
 - An earlier season can still be changed, so long as the later ones keep the animals that their entries need. A notice then says if the next one's opening stock no longer matches, and that season offers to carry the herd forward again. To regroup without the notice, split on 1 June, and leave the opening stock as it is.
 - Each tab stays on its own season. If another tab takes that season away, or puts another farm in its place, an open form is closed and nothing is recorded. Farms are told apart by name.

@@ -11,6 +11,10 @@ import ./suspects { Suspect, corrected_count, lookalikes }
 // How many more the farmer counted than the books have, for each of `Class.all`.
 type Gaps = List<Int>
 
+// The same for those away grazing. It's none for a class if its grazier's figure hasn't been
+// entered.
+type AwayGaps = List<Int?>
+
 // One suspect, or several that only fit the differences together.
 pub type Suggestion = List<Suspect>
 
@@ -21,14 +25,16 @@ pub fn review(season: Season, take ruled_out: List<Group>) -> Review {
   cards = season.ledger.cards(closing_day)
   mixed = mixing_in(season.ledger.moves)
   var count = season.count
+  var away_gaps: AwayGaps =
+    Class.all.map(class => (try season.count.get(class, :away)) - head_away(cards, class))
   var suggestions = List<Suggestion>()
   loop {
     gaps = Class.all.map(class => difference(season.ledger, count, class) else 0)
     suspects = whole_groups(cards, count, mixed).filter(it => not ruled_out.has(it.card.group))
-    best = best_whole_fit(suspects, gaps, count)
-      else best_partial_fit(suspects, gaps)
+    best = best_fit(suspects, gaps, away_gaps, count)
       else return Review { suggestions, unexplained: gaps }
     count = corrected_count(best, count) else return Review { suggestions, unexplained: gaps }
+    away_gaps = away_gaps_after(best, away_gaps)
     ruled_out += best.map(suspect => suspect.card.group)
     suggestions.push(best)
   }
@@ -56,17 +62,61 @@ fn whole_groups(cards: [Card], count: PaddockCount, mixed: Mixing) -> List<Suspe
 
 fn may_be_left_out(card: Card, cards: [Card], count: PaddockCount) -> Bool {
   class = card.group.class
-  away = cards.filter(it => it.group.class == class and it.group.place == :away).sum(it => it.head)
-  card.group.place == :away and away - (count.get(class, :away) else 0) >= card.head
+  card.group.place == :away
+    and head_away(cards, class) - (count.get(class, :away) else 0) >= card.head
 }
 
-fn best_whole_fit(suspects: [Suspect], gaps: Gaps, count: PaddockCount) -> Suggestion? {
+fn head_away(cards: [Card], class: Class) -> Int {
+  cards.filter(it => it.group.class == class and it.group.place == :away).sum(it => it.head)
+}
+
+// The likeliest fit gives way to one that explains the class totals as well as it does, and leaves
+// less difference by place.
+fn best_fit(
+  suspects: [Suspect],
+  gaps: Gaps,
+  away_gaps: AwayGaps,
+  count: PaddockCount,
+) -> Suggestion? {
   if size_of(gaps) == 0 { return none }
-  possible = combinations(suspects)
+  var wholes = combinations(suspects)
     .filter(it => fits(it, gaps) and corrected_count(it, copy count) is not none)
-  possible.min_by(suggestion => {
+  var parts = partial_fits(suspects, gaps)
+  to_match = gaps_after(try likeliest(wholes, parts, gaps), copy gaps)
+  wholes.retain(it => explains_as_much(it, gaps, to_match))
+  parts.retain(it => explains_as_much(it, gaps, to_match))
+
+  least = try (wholes + parts).map(it => misplaced_after(it, gaps, away_gaps)).min()
+  wholes.retain(it => misplaced_after(it, gaps, away_gaps) == least)
+  parts.retain(it => misplaced_after(it, gaps, away_gaps) == least)
+  likeliest(wholes, parts, gaps)
+}
+
+// Whole groups come before any part of one.
+fn likeliest(wholes: [Suggestion], parts: [Suggestion], gaps: Gaps) -> Suggestion? {
+  if wholes.is_empty() {
+    return parts.min_by(it => (-it[0].head, it[0].doubt(), -it[0].card.head))
+  }
+
+  wholes.min_by(suggestion => {
     after = gaps_after(suggestion, copy gaps)
     (-settled(gaps, after), suggestion.size, suggestion.sum(it => it.doubt()), size_of(after))
+  })
+}
+
+fn explains_as_much(suggestion: Suggestion, gaps: Gaps, to_match: Gaps) -> Bool {
+  after = gaps_after(suggestion, copy gaps)
+  settled(gaps, after) >= settled(gaps, to_match) and size_of(after) <= size_of(to_match)
+}
+
+// How far the two places would still be out, beyond what their classes' totals would.
+fn misplaced_after(suggestion: Suggestion, gaps: Gaps, away_gaps: AwayGaps) -> Int {
+  totals = gaps_after(suggestion, copy gaps)
+  aways = away_gaps_after(suggestion, away_gaps)
+  Class.all.sum(class => {
+    total = totals[Int(class)]
+    away = aways[Int(class)] else return 0
+    away.abs() + (total - away).abs() - total.abs()
   })
 }
 
@@ -97,13 +147,13 @@ fn fits(suggestion: Suggestion, gaps: Gaps) -> Bool {
 }
 
 // Part of a group, from a class that's short to one that's over.
-fn best_partial_fit(suspects: [Suspect], gaps: Gaps) -> Suggestion? {
+fn partial_fits(suspects: [Suspect], gaps: Gaps) -> List<Suggestion> {
   parts = suspects.filter_map(suspect => {
     (short, over) = (-gaps[Int(suspect.card.group.class)], gaps[Int(try suspect.counted_as)])
     Suspect { ..suspect, head: min(suspect.head, min(short, over)) }
   })
 
-  [try parts.filter(it => it.head > 0).min_by(it => (-it.head, it.doubt(), -it.card.head))]
+  parts.filter(it => it.head > 0).map(it => [it])
 }
 
 fn gaps_after(suggestion: Suggestion, take gaps: Gaps) -> Gaps {
@@ -113,6 +163,13 @@ fn gaps_after(suggestion: Suggestion, take gaps: Gaps) -> Gaps {
   }
 
   gaps
+}
+
+// Animals that are put in the wrong class are still counted where they are.
+fn away_gaps_after(suggestion: Suggestion, away_gaps: AwayGaps) -> AwayGaps {
+  away = suggestion.filter(it => it.card.group.place == :away)
+  after = gaps_after(away, away_gaps.map(gap => gap else 0))
+  List.filled_by(after.size, at => away_gaps[at].map(_ => after[at]))
 }
 
 fn size_of(gaps: Gaps) -> Int { gaps.sum(gap => gap.abs()) }

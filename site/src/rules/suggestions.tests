@@ -10,6 +10,10 @@ fn mob(name: Str, class: Class, head: Head, place: Place = :home) -> Move {
   Move { day: 0, head, group, change: :arrive(:opening) }
 }
 
+fn bought(stock: Move) -> Move {
+  Move { ..stock, group: Group { ..stock.group, standing: :new }, change: :arrive(:bought) }
+}
+
 // A season in which the farmer's count is out by these gaps.
 fn season_of(moves: List<Move>, gaps: [Int]) -> Season {
   var season = Season { calendar: Calendar { year: 2025 }, ledger: Ledger.of(moves) }
@@ -76,6 +80,60 @@ test "a class that hasn't been counted is never blamed" {
   expect review(season, []).suggestions.is_empty()
 }
 
+// The first group that's named, if the grazier's figure for calves is this and the gaps are the
+// totals'.
+fn named_first(moves: List<Move>, gaps: [Int], calves_away: Int?) -> Text {
+  var season = season_of(moves, gaps)
+  total = season.count.total(:calves) else 0
+  season.count.set(:calves, :home, total - (calves_away else 0))
+  season.count.set(:calves, :away, calves_away)
+  review(season, []).suggestions[0].map(it => "{it.head} {it.card.group.name}").join(", ")
+}
+
+const grazing = mob("Grazing", :calves, 20, place: :away)
+const twenty_aged = [-20, 20, 0, 0, 0]
+
+test "a class is only compared by place once its grazier's figure has been entered" {
+  home = mob("Home", :calves, 20)
+  expect named_first([grazing, home], twenty_aged, 20) == "20 Home"
+  expect named_first([home, grazing], twenty_aged, 0) == "20 Grazing"
+  expect named_first([grazing, home], twenty_aged, none) == "20 Grazing"
+  expect named_first([home, grazing], twenty_aged, none) == "20 Home"
+}
+
+test "place counts for more than being due, or being one whole group" {
+  choices: List<(List<Move>, Text)> = [
+    ([bought(mob("Home", :calves, 20))], "20 Home"),
+    ([mob("Home", :calves, 30)], "20 Home"),
+    ([mob("Early", :calves, 12), mob("Late", :calves, 8)], "12 Early, 8 Late"),
+  ]
+  (others, named) = each(choices)
+  expect named_first([grazing] + others, twenty_aged, 20) == named
+  expect named_first([grazing] + others, twenty_aged, none) == "20 Grazing"
+}
+
+test "a group that explains the class totals less well isn't named for its place" {
+  moves = [mob("Early", :calves, 19), mob("Late", :calves, 5), grazing]
+  expect named_first(moves, twenty_aged, 20) == "20 Grazing"
+}
+
+test "what one suggestion explains by place isn't counted again for the next" {
+  moves = [
+    mob("Red", :calves, 5, place: :away),
+    mob("Blue", :calves, 5, place: :away),
+    mob("Green", :calves, 5),
+  ]
+  var season = season_of(moves.map(bought), [-10, 10, 0, 0, 0])
+  season.count.set(:calves, :home, 0)
+  season.count.set(:calves, :away, 5)
+  var named = List<Text>()
+  for suspects in review(season, []).suggestions {
+    named += suspects.map(it => "{it.card.group.name}")
+  }
+
+  expect named == ["Red", "Green"]
+}
+
 type Small = Int where 1 <= it <= 9
 type Gap = Int where -9 <= it <= 9
 
@@ -114,8 +172,7 @@ test "if one mob is misclassified, no mob in the other place is named" (
   moves = List.filled_by(mobs.size, at => {
     (class, head, place, is_bought) = mobs[at]
     stock = mob("{at}", class, head, place: place)
-    if not is_bought { return stock }
-    Move { ..stock, group: Group { ..stock.group, standing: :new }, change: :arrive(:bought) }
+    if is_bought { bought(stock) } else { stock }
   })
 
   slip = moves[which_mob % moves.size]
