@@ -33,7 +33,7 @@ A late change to one season leaves the next out of step, until "Carry forward ag
 - A change that would break this is refused, with or without the offer below, and the refusal names the entry that would be short. If that group's opening stock is out of step, it also names the first season to carry forward again.
 - While a season, or one before it, is out of step, its CSV ends with a line that says which.
 - Books that were saved with an entry already short of the true herd still open, with the same figures. A change to them is only refused if it leaves an entry short that wasn't, or leaves one shorter. So they can be put right an entry at a time, though an entry that rests on another may have to be changed first.
-- **Until such books are put right, the check has two limits.** If an entry already moves more animals than there were onto another card, that card is taken to have them all, and they can be sold from it. And a round trip in a season that's already short is only checked against that season's own opening stock.
+- **Until such books are put right, the check has two limits.** If an entry already moves more animals than there were onto another card, that card is taken to have them all, and they can be sold from it. And a round trip, or any move on from a card on the day that others were moved onto it, may only be checked against its season's own opening stock. Otherwise a trip couldn't always be taken out again.
 
 ### A late docket
 
@@ -64,7 +64,7 @@ A "round trip" goes out and back within one day, such as to grazing and home. Th
 | In every class, the opening count plus arrivals minus departures equals the closing count. Each line of the table has just its own kind of entry. | | statement.stet, report.stet |
 | Opening stock is dated 1 June, so the table opens with what the board has before that day's other entries. | | ledger.stet, statement.stet |
 | No group or class is below zero at the end of any day, and no entry takes animals that aren't there. A change that would break this is refused, and leaves the books as they were. A season accepts any change that breaks no rule. | On a day with a round trip, only one order of the entries is tried, so a sound change can be refused. That it's accepted if they were entered as they happened is only tested. | ledger.stet, turns.stet |
-| No change, with or without the offer, leaves an entry in any season taking animals that the true herd doesn't have at the end of that day, unless its group was already at least as short on that day. | That a round trip has its animals in the true herd is only tested. So is that this check refuses nothing else, that short books can be put right, and which entry and season a refusal names. Undo, and opening a backup, can bring back books that are short. | true_herd.stet, farm.stet, offer.stet |
+| No change, with or without the offer, leaves an entry in any season taking animals that the true herd doesn't have at the end of that day, unless its group was already at least as short on that day. | Books that are already short have the exception for round trips that's given above, and finding whether they're short is only tested. So is that a round trip has its animals in the true herd, that this check refuses nothing else, that short books can be put right, and which entry and season a refusal names. Undo, and opening a backup, can bring back books that are short. | true_herd.stet, farm.stet, offer.stet |
 | A change to an earlier season is also refused if the next one's entries fitted the closing herd that it shows, and no longer would. | It's only tested for the seasons after the next, for a change made by the offer, and that this check refuses nothing else. | farm.stet |
 | No animal moves up twice in a season, or ends it more than one class older. Splitting, grazing, reclassing and joining don't get round that. | Each season stands alone, so an animal can move up on 31 May and again on 1 June. One that's bought back or found counts as a new animal. | animals.stet, mixing.stet |
 | An animal that's entered as found doesn't move up in that season, even after a split, a shift, a reclass or a join. | Found entries that were saved before this rule are outside it, even once they've been changed. Their animals can still move up. | farm.stet, mixing.stet |

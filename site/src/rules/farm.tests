@@ -304,6 +304,12 @@ test "books that are already short can be read, and put right an entry at a time
   while carried_through(farm).size < 3 { expect delete_an_entry(edit farm) }
 }
 
+test "a day trip by animals that were never there can be taken out again" {
+  var farm = unchecked_farm([(2, :enter(3, 0, 0, 3)), (0, :remove(0)), (2, :enter(3, 4, 1, 1))])
+  expect carried_through(farm).size == 2
+  while carried_through(farm).size < 3 { expect delete_an_entry(edit farm) }
+}
+
 test "carrying forward again keeps every note, unless its group no longer opens the season" (
   actions: Actions,
   late_actions: Actions,

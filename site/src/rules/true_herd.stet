@@ -4,6 +4,7 @@ import ./counts { count_group, group_count }
 import ./herd { Group, Standing }
 import ./ledger { Ledger }
 import ./moves { Day, Move, closing_day, max_head }
+import ./revisions { is_adjustable }
 import ./turns { find_holdup }
 
 // The group's count in the season at that position, if each in turn were carried forward again.
@@ -22,7 +23,7 @@ pub spec fn true_count(seasons: [Ledger], at: Int, group: Group, day: Int) -> In
 }
 
 // Whether no entry takes animals that the farm no longer had, unless its group was already at least
-// as short on that day.
+// as short on that day, or it may be on a round trip in books that were already short.
 pub spec fn adds_no_shortfall(before: [Ledger], after: [Ledger]) -> Bool {
   before.size == after.size and every at, ledger in after {
     every move in ledger.moves { is_no_shorter(before, after, at, move) }
@@ -35,6 +36,25 @@ spec fn is_no_shorter(before: [Ledger], after: [Ledger], at: Int, move: Move) ->
   move.source() is none
     or true_count(after, at, move.group, move.day)
       >= min(0, true_count(before, at, move.group, move.day))
+    or is_let_off(before, at, move)
+}
+
+// A round trip is undone from its last leg, which lowers the day's count for its first. So if that
+// were refused, books that are short could be left with no way to take the trip out.
+fn is_let_off(before: [Ledger], at: Int, move: Move) -> Bool {
+  require 0 <= at < before.size
+
+  legs = before[at].moves.filter(it => it.day == move.day and is_adjustable(it))
+  legs.has(move) and legs.any(it => it.destination() == move.group) and is_short(before)
+}
+
+// Whether any entry lacks its animals in the true herd.
+fn is_short(seasons: [Ledger]) -> Bool {
+  for at, drift in drifts_in(seasons) {
+    if find_holdup(restocked(seasons[at], copy drift)) is not none { return true }
+  }
+
+  false
 }
 
 // How many animals each group would gain in a season, on every one of its days, if each season in
@@ -176,11 +196,15 @@ pub fn added_shortfall(before: [Ledger], after: [Ledger]) -> Shortfall? {
 
     // The entries fit their own opening stock, so only a group that would lose some can be short.
     at_risk = ledger.moves.filter(it => it.source() is not none and gain_in(drift, it.group) < 0)
-    for move in at_risk.sorted_by(it => it.day) {
+    by_date = at_risk.sorted_by(it => it.day)
+    for checked, move in by_date {
+      invariant every it in by_date[..checked] { is_no_shorter(before, after, at, it) }
+
       Move { group, day, .. } = move
       left = count_group(ledger.moves, group, day) + gain_in(drift, group)
       if left < 0
-          and left < count_group(before[at].moves, group, day) + gain_in(drift_before, group) {
+          and left < count_group(before[at].moves, group, day) + gain_in(drift_before, group)
+          and not is_let_off(before, at, move) {
         return Shortfall { at, move, by: -left }
       }
     }
