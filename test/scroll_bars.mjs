@@ -117,7 +117,7 @@ try {
 
   await send("Page.navigate", { url: `http://127.0.0.1:${server.address().port}/` }, sessionId)
   await run(bringUpTheOffer)
-  for (const [width, height] of [[1280, 800], [1366, 650]]) {
+  for (const [width, height] of [[1280, 800], [1366, 650], [700, 650], [560, 650], [390, 650]]) {
     const size = { width, height, deviceScaleFactor: 1, mobile: false }
     await send("Emulation.setDeviceMetricsOverride", size, sessionId)
     await sleep(300)

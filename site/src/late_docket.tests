@@ -3,7 +3,11 @@ import test_tabs { BoundingBox, BrowserTab, css, open_tab, wait }
 import ./helpers {
   adjust, closing_counts, fill_move, listed, open_tally, record_move, saved_farm, start_books,
 }
-import ./rules/herd { Class }
+import ./rules/calendar { Calendar }
+import ./rules/farm { Farm, Season }
+import ./rules/herd { Class, Group }
+import ./rules/ledger { Ledger }
+import ./rules/moves { Move, max_head }
 import ./rules/sample { sample_farm }
 import ./rules/statement { figure }
 
@@ -314,6 +318,25 @@ test "the list's numbers aren't cut off, on a wide screen or a phone" {
   (form, last) = (tab.bounding_box(css("dialog")), css(".offer tr:last-child td:last-child"))
   expect tab.texts(last) == ["0 Removed"] and not tab.overflows_horizontally(css("dialog"))
   expect tab.bounding_box(last).x + tab.bounding_box(last).width <= form.x + form.width
+}
+
+test "nothing in the list is cut off or has to be scrolled to, with the longest numbers and names" {
+  set_time_limit(120s)
+  name = "Taumatawhakatangihangakoauauotamateapokaiwhenua"
+  group = Group { name, class: :yearlings }
+  ledger = Ledger.of([
+    Move { day: 0, head: max_head, group, change: :arrive(:opening) },
+    Move { day: 363, head: max_head, group, change: :split("{name}kitanatahu") },
+  ])
+  season = Season { calendar: Calendar { year: 2025 }, ledger }
+  tab = open_tab("/")
+  tab.store(:unsent, "farm", json.encode(Farm { name: "Station", seasons: [season] }))
+  fill_late(tab, name, "Died", 1, "2025-10-01")
+  expect tab.texts(css(".offer td.numeric")) == ["99999", "99998"]
+  for width in [1280, 700, 560, 390] {
+    tab.resize(width, 800)
+    expect not tab.overflows_horizontally(css(".offer :is([role=region], td)"))
+  }
 }
 
 fn is_between(box: BoundingBox, top: F64, bottom: F64) -> Bool {
