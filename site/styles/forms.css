@@ -14,6 +14,13 @@ dialog.entry h2 { font-size: 1.5rem; overflow-wrap: anywhere }
 .offer h3 { font-size: 1rem }
 .offer td small { display: block; font-size: 0.75rem }
 
+/* The list is no wider than the buttons. Its numbers get the room they need, and its words wrap. */
+.offer .data-table { margin-inline: 0; padding-inline: 0 }
+.offer table { min-width: 0; table-layout: auto }
+.offer th { width: auto }
+.offer th:is(:nth-child(2), :nth-child(3)) { width: 30% }
+.offer td.wrap { min-width: 0; overflow-wrap: anywhere }
+
 /* The offer's buttons stay in view, and whatever gets the focus is scrolled clear of them. */
 dialog.entry:has(.offer) { padding-bottom: 0; scroll-padding-bottom: 9.5rem }
 dialog.entry footer:has(.take-offer) {

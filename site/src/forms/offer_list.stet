@@ -49,11 +49,11 @@ fn row_for(position: Int, revision: Revision, calendar: Calendar) -> Row {
 view SeasonChanges(calendar: Calendar, changes: List<Revision>) {
   live rows = List.filled_by(changes.size, at => row_for(at, changes[at], calendar))
   live columns = [
-    data_table.column("date", "Date", sortable: false, width: 106),
-    data_table.column("group", "Group", sortable: false, width: 124, cell_class: "wrap"),
-    data_table.column("kind", "What happened", sortable: false, width: 112, cell_class: "wrap"),
-    data_table.column("was", "Was", sortable: false, width: 60),
-    data_table.column("now", "Now", sortable: false, width: 76),
+    data_table.column("date", "Date", sortable: false),
+    data_table.column("group", "Group", sortable: false, cell_class: "wrap"),
+    data_table.column("kind", "What happened", sortable: false, cell_class: "wrap"),
+    data_table.column("was", "Was", sortable: false),
+    data_table.column("now", "Now", sortable: false),
   ]
   live table = data_table.table(@rows, row => "{row.position}", @columns, is_paged: false)
 
