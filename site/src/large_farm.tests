@@ -7,15 +7,15 @@ import ./rules/calendar { Calendar }
 import ./rules/farm { Farm, Season }
 import ./rules/herd { Class, Group, sex_in }
 import ./rules/ledger { Ledger }
-import ./rules/moves { Move, max_head }
+import ./rules/moves { Head, Move, max_head }
 
-// A hundred groups of 200, twenty to a class, which each lose 14 animals one at a time.
-fn large_season(year: Int) -> Season {
+// A hundred groups of that size, twenty to a class, which each lose 14 animals one at a time.
+fn large_season(year: Int, head: Head) -> Season {
   var moves = List<Move>()
   for number in 0..100 {
     class = Class.all[number % 5]
     group = Group { name: "Mob {number.zero_pad(2)}", class, sex: sex_in(class, :female) }
-    moves.push(Move { day: 0, head: 200, group, change: :arrive(:opening) })
+    moves.push(Move { day: 0, head, group, change: :arrive(:opening) })
     for loss in 0..14 {
       moves.push(Move { day: number + loss * 20, head: 1, group, change: :leave(:died) })
     }
@@ -34,7 +34,7 @@ test "a farm with three seasons of 1,500 entries can still be worked on" with te
   tab = open_tab("/")
   tab.store(:unsent, "farm", json.encode(Farm {
     name: "Station",
-    seasons: [2023, 2024, 2025].map(large_season),
+    seasons: [large_season(2023, 228), large_season(2024, 214), large_season(2025, 200)],
   }))
 
   record_move(tab, "Mob 03", "Sold", 6, "2026-05-31")
@@ -42,6 +42,24 @@ test "a farm with three seasons of 1,500 entries can still be worked on" with te
   open_tally(tab)
   tab.click("Record the move up")
   expect differences(tab) == ["0", "0", "0", "+6", "0", "+6"]
+}
+
+test "so can one in which every group is out of step, as far as its true herd goes" with test_tabs {
+  set_time_limit(180s)
+  tab = open_tab("/")
+  tab.store(:unsent, "farm", json.encode(Farm {
+    name: "Station",
+    seasons: [2023, 2024, 2025].map(year => large_season(year, 200)),
+  }))
+
+  record_move(tab, "Mob 03", "Sold", 158, "2026-05-31")
+  expect class_totals(tab) == ["3720", "3720", "3720", "3562", "3720"]
+  open_tally(tab)
+  tab.click("Record the move up")
+  expect tab.is_visible(
+    "That would leave Mob 00 28 head short on 31 May 2026, with 186 moved up to yearlings that day. "
+      + "The opening stock for 2024/25 is out of step, so carry forward again in that season."
+  )
 }
 
 // A hundred groups of 200 cows, which each go to grazing and back seven times.
