@@ -205,6 +205,8 @@ pub fn Farm.apply(edit self, calendar: Calendar, change: Edit) {
     else fail Objection { calendar, refusal: :gone }
   var edited = copy @seasons[at]
   edited.apply(change) catch refusal { fail Objection { calendar, refusal } }
+  prove is_edited(@seasons[at], change, edited)
+  prove every other, season in @seasons { season.calendar != calendar or other == at }
   if objection_from(@seasons[at + 1..], @seasons[at].ledger, edited.ledger) is some(objection) {
     fail objection
   }
