@@ -32,7 +32,7 @@ A late change to one season leaves the next out of step, until "Carry forward ag
 
 - A change that would break this is refused, with or without the offer below, and the refusal names the entry that would be short. If that group's opening stock is out of step, it also names the first season to carry forward again.
 - While a season, or one before it, is out of step, its CSV ends with a line that says which.
-- Books that were saved with an entry already short of the true herd still open, with the same figures. A change to them is only refused if it leaves an entry short that wasn't, or leaves one shorter. So they can be put right an entry at a time, though an entry that rests on another may have to be changed first.
+- Books that were saved with an entry already short of the true herd still open, with the same figures. This check only refuses a change to them that leaves an entry short that wasn't, or leaves one shorter. So they can be put right an entry at a time, though an entry that rests on another may have to be changed first.
 - **Until such books are put right, the check has two limits.** If an entry already moves more animals than there were onto another card, that card is taken to have them all, and they can be sold from it. And a round trip, or any move on from a card on the day that others were moved onto it, may only be checked against its season's own opening stock. Otherwise a trip couldn't always be taken out again.
 
 ### A late docket
@@ -69,7 +69,7 @@ A "round trip" goes out and back within one day, such as to grazing and home. Th
 | No animal moves up twice in a season, or ends it more than one class older. Splitting, grazing, reclassing and joining don't get round that. | Each season stands alone, so an animal can move up on 31 May and again on 1 June. One that's bought back or found counts as a new animal. | animals.stet, mixing.stet |
 | An animal that's entered as found doesn't move up in that season, even after a split, a shift, a reclass or a join. | Found entries that were saved before this rule are outside it, even once they've been changed. Their animals can still move up. | farm.stet, mixing.stet |
 | A card is held back from the first day that its entries could have brought it an animal that has moved up or was found. It then can't move up, and can only join cows, bulls, or a card that's tagged as moved up or found. This refuses nothing else, and refuses no books that have no join. | That "Yearly move up", the "Due" tag and the suggestions leave such a card out is only tested. | mixing.stet, ledger.stet |
-| What a form says about moving up as part of another card holds on every day from the entry's own, in the books as they'll be once it's recorded. Animals that could move up never lose that, or become or stop being due, without its saying so. | It's only about the animals that the entry moves, and the card that it puts them on. The two warnings about reclassing animals that may have moved up are only tested. | outlook.stet |
+| What a form says about moving up as part of another card holds on every day from the entry's own, in the books as they'll be once it's recorded. No join, split, shift or reclass takes away their move up, or changes whether they're due, without its saying so. | It's only about the animals that the entry moves, if they could move up before it, and the card that it puts them on. The two warnings about reclassing animals that may have moved up are only tested. | outlook.stet |
 | Animals that graze elsewhere are still owned: neither a shift nor a split changes any class's count. Moves between classes don't change the herd's size. | | counts.stet |
 | A join changes no class's count, nor the number away grazing, on any day. It's on no line of the year-end table. | | counts.stet, statement.stet |
 | Every group that has animals has a card with its count, and a class's cards add up to its count on every day. | | ledger.stet |
