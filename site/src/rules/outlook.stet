@@ -1,4 +1,5 @@
-// Animals move up, or don't, with the card that they're put on. This finds what that means for them.
+// Animals move up, or don't, with the card that they're put on. This finds what that means for
+// them.
 import ./herd { Group }
 import ./mixing { may_hold_settled, mixing_in }
 import ./moves { Move }
@@ -22,8 +23,8 @@ spec fn is_true_of(outlook: Outlook, moves: [Move], group: Group, first_day: Int
   }
 }
 
-// The outlook for the animals that the move puts on another card, or none if there's nothing to tell
-// her. `moves` are the season's entries as they'll be once it's recorded.
+// The outlook for the animals that the move puts on another card, or none if there's nothing to
+// tell her. `moves` are the season's entries as they'll be once it's recorded.
 pub fn new_outlook(moves: [Move], move: Move) -> Outlook? {
   claim if result is some(outlook) {
     move.destination() is some(other) and is_true_of(outlook, moves, other, move.day)
