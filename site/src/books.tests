@@ -1,6 +1,6 @@
 import json
 import test_tabs { BrowserTab, css, open_tab }
-import ./helpers { class_totals, fill_move, open_tally, record_move }
+import ./helpers { carry_forward, class_totals, fill_move, open_tally, record_move }
 import ./rules/herd { Group }
 import ./rules/moves { Move }
 import ./rules/statement { figure }
@@ -115,8 +115,7 @@ test "an open form stays in its season when another tab opens the next" {
   tab.click("Journal")
   tab.click("Change Jersey bulls: 4 on hand at opening")
   tab.type("How many", "5")
-  other.click("Season 2025/26")
-  other.click("Carry the herd into 2026/27")
+  carry_forward(other)
   tab.click("Save")
   expect saved_farm(tab).seasons.map(it => figure(it.ledger, :opening, :bulls)) == [5, 4]
 }

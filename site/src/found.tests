@@ -1,7 +1,8 @@
 // Found animals don't move up in the season in which they're found.
 import test_tabs { BrowserTab, css, open_tab }
 import ./helpers {
-  card, closing_counts, fill_move, open_backup, open_tally, record_move, start_books,
+  card, carry_forward, closing_counts, enter_count, fill_move, open_backup, record_move,
+  start_books,
 }
 
 with test_tabs
@@ -45,8 +46,7 @@ test "a yearling that goes missing and is found doesn't move up again until next
   expect closing_counts(tab) == ["90", "78", "68", "309", "4"]
 
   tab.click("Board")
-  tab.click("Season 2025/26")
-  tab.click("Carry the herd into 2026/27")
+  carry_forward(tab)
   tab.click("Yearly move up")
   tab.click("Move up 236 head")
   expect tab.texts(css(".of-heifers .at-away .mob-title")) == ["Yellow tags 71", "Wanderer 1"]
@@ -67,14 +67,12 @@ test "no suggestion moves found animals up, or says that the books did" {
   tab = open_tab("/")
   start_books(tab, "Rimu Downs")
   add_yearlings(tab, "Found", "Strays", 5)
-  open_tally(tab)
   (class, noun, buttons) = each(
     ("Older heifers", "older heifers", "Correct the count, Rule out"),
     ("Calves", "calves", "Reclass them, Correct the count, Rule out"),
   )
   for title in ["Calves", "Yearlings", "Older heifers", "Cows", "Bulls"] {
-    tab.type("{title} counted on the farm", if title == class { "5" } else { "0" })
-    tab.press("enter")
+    enter_count(tab, title, if title == class { 5 } else { 0 })
   }
 
   expect tab.texts(css(".finding h3, .finding p")) == [

@@ -1,5 +1,5 @@
 import json
-import test_tabs { BrowserTab, css }
+import test_tabs { BrowserTab, css, open_tab }
 import ./rules/farm { Farm }
 import ./rules/sample { sample_farm }
 
@@ -24,13 +24,42 @@ pub fn record_move(tab: BrowserTab, group: Str, choice: Str, head: Int, date: St
   tab.click("Record")
 }
 
+// What the open form says against its entry.
+pub fn refusal(tab: BrowserTab) -> List<Text> { tab.texts(css("dialog [role=alert]")) }
+
+// The labels of the open form's radio buttons that are on.
+pub fn chosen(tab: BrowserTab) -> List<Text> { tab.texts(css(".choices label:has(:checked)")) }
+
 pub fn open_tally(tab: BrowserTab) { tab.click(css("[role=tab]", showing: "Year-end tally")) }
+
+// Opens the tally, and enters how many of the class were counted on the farm.
+pub fn enter_count(tab: BrowserTab, class: Str, head: Int) {
+  open_tally(tab)
+  tab.type("{class} counted on the farm", "{head}")
+  tab.press("enter")
+}
 
 pub fn differences(tab: BrowserTab) -> List<Text> { tab.texts(css(".statement tfoot td")) }
 
 pub fn closing_counts(tab: BrowserTab) -> List<Text> {
   open_tally(tab)
   tab.texts(css(".closing .balance td"))[..5]
+}
+
+pub fn show_season(tab: BrowserTab, from: Str, to: Str) {
+  tab.click("Season {from}")
+  tab.click(to)
+}
+
+pub fn carry_forward(tab: BrowserTab, from: Str = "2025/26", into: Str = "2026/27") {
+  tab.click("Season {from}")
+  tab.click("Carry the herd into {into}")
+}
+
+pub fn open_second_season() -> BrowserTab {
+  tab = open_tab("/")
+  carry_forward(tab)
+  tab
 }
 
 pub fn start_books(tab: BrowserTab, name: Str) {

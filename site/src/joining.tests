@@ -1,8 +1,8 @@
 import json
 import test_tabs { BrowserTab, css, open_tab }
 import ./helpers {
-  adjust, card, closing_counts, fill_move, listed, open_backup, open_tally, record_move, saved_farm,
-  start_books,
+  adjust, card, carry_forward, chosen, closing_counts, fill_move, listed, open_backup, open_tally,
+  record_move, refusal, saved_farm, start_books,
 }
 import ./rules/calendar { Calendar }
 import ./rules/farm { Farm, Season }
@@ -22,8 +22,6 @@ fn mobs(tab: BrowserTab) -> List<Text> { tab.texts(css(".mobs label")) }
 fn cards_at_home(tab: BrowserTab, class: Str) -> List<Text> {
   tab.texts(css(".of-{class} .at-home .mob-title"))
 }
-
-fn refusal(tab: BrowserTab) -> List<Text> { tab.texts(css("dialog [role=alert]")) }
 
 fn open_join(tab: BrowserTab, group: Str, date: Str) {
   tab.type("Board date", date)
@@ -135,8 +133,7 @@ test "a join that a sale rests on can't be deleted, and the next season opens wi
   )
   expect saved_farm(tab) == before
   tab.click("Board")
-  tab.click("Season 2025/26")
-  tab.click("Carry the herd into 2026/27")
+  carry_forward(tab)
   expect tab.texts(css(".board .mob-title")) == ["Early 5"]
 }
 
@@ -154,7 +151,7 @@ test "a join comes back from a reload or a backup, and can then be changed and d
 
   tab.click("Journal")
   tab.click("Change Empties: 9 joined Milkers")
-  expect tab.texts(css(".choices label:has(:checked)")) == [join, "Milkers 233"]
+  expect chosen(tab) == [join, "Milkers 233"]
   tab.click(mob("Blue tags"))
   tab.type("How many", "4")
   tab.click("Save")
@@ -244,8 +241,7 @@ test "first calvers join the milkers, and none that are then reclassed move up u
   tab.click("Yearly move up")
   expect tab.texts(css(".due-groups label")) == ["Autumn born: 14 from calves to yearlings"]
   tab.click("Cancel")
-  tab.click("Season 2025/26")
-  tab.click("Carry the herd into 2026/27")
+  carry_forward(tab)
   expect tab.texts(reclassed) == ["Milkers 30 Due to move up"]
 }
 

@@ -1,7 +1,7 @@
 import json
 import test_tabs { css, open_tab }
 import ./helpers {
-  adjust, card, class_totals, differences, fill_move, listed, open_tally, record_move,
+  adjust, card, class_totals, differences, fill_move, listed, open_tally, record_move, show_season,
 }
 import ./rules/calendar { Calendar }
 import ./rules/farm { Farm, Season }
@@ -87,13 +87,11 @@ test "a late death is carried through three seasons of 1,500 entries" with test_
     seasons: [2023, 2024, 2025].map(travelling_season),
   }))
 
-  tab.click("Season 2025/26")
-  tab.click("2023/24")
+  show_season(tab, "2025/26", "2023/24")
   fill_move(tab, "Mob 03", "Died", 1, "2023-06-01")
   expect listed(tab).count(row => row.ends_with("200 199")) == 14 + 15 + 15
   tab.click(adjust)
-  tab.click("Season 2023/24")
-  tab.click("2025/26")
+  show_season(tab, "2023/24", "2025/26")
   expect class_totals(tab)[3] == "19999" and tab.count(css(".notice.warns")) == 0
 }
 

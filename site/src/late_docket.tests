@@ -1,7 +1,8 @@
 import json
 import test_tabs { BoundingBox, BrowserTab, css, open_tab, wait }
 import ./helpers {
-  adjust, closing_counts, fill_move, listed, open_tally, record_move, saved_farm, start_books,
+  adjust, closing_counts, fill_move, listed, open_second_season, open_tally, record_move, refusal,
+  saved_farm, show_season, start_books,
 }
 import ./rules/calendar { Calendar }
 import ./rules/farm { Farm, Season }
@@ -115,17 +116,6 @@ test "moves that are left with no animals are removed, and that day's sale stays
   expect saved_farm(tab).latest().ledger.moves.map(move => Int(move.head)) == [10, 5, 1, 4]
 }
 
-fn show_season(tab: BrowserTab, from: Str, to: Str) {
-  tab.click("Season {from}")
-  tab.click(to)
-}
-
-fn open_second_season() -> BrowserTab {
-  tab = open_tab("/")
-  show_season(tab, "2025/26", "Carry the herd into 2026/27")
-  tab
-}
-
 fn move_all_up(tab: BrowserTab) {
   tab.click("Yearly move up")
   tab.click("Move up 236 head")
@@ -163,7 +153,7 @@ test "a refusal that comes with an offer doesn't send her to the journal, in eit
   )
   fill_late(tab, group, "Died", 1, "2025-10-01")
   expect tab.is_visible(adjust)
-  expect tab.texts(css("dialog [role=alert]")) == ["That would leave {short} that day."]
+  expect refusal(tab) == ["That would leave {short} that day."]
 }
 
 test "a sale in the next season that would still be short is named, with its season" {

@@ -1,23 +1,14 @@
 import json
 import test_tabs { BrowserTab, css, open_tab }
-import ./helpers { adjust, class_totals, closing_counts, fill_move, open_tally, record_move }
+import ./helpers {
+  adjust, carry_forward, class_totals, closing_counts, enter_count, fill_move, open_second_season,
+  open_tally, record_move, refusal, show_season,
+}
 import ./rules/herd { Group }
 import ./rules/moves { Move }
 import ./rules/sample { sample_farm }
 
 with test_tabs
-
-fn open_second_season() -> BrowserTab {
-  tab = open_tab("/")
-  tab.click("Season 2025/26")
-  tab.click("Carry the herd into 2026/27")
-  tab
-}
-
-fn show_season(tab: BrowserTab, from: Str, to: Str) {
-  tab.click("Season {from}")
-  tab.click(to)
-}
 
 fn lose_a_bull_last_season(tab: BrowserTab) {
   show_season(tab, "2026/27", "2025/26")
@@ -89,9 +80,7 @@ test "carrying forward again keeps what has been entered this season" {
 test "the farmer's count goes in the season that's showing" {
   tab = open_second_season()
   show_season(tab, "2026/27", "2025/26")
-  open_tally(tab)
-  tab.type("Bulls counted on the farm", "9")
-  tab.press("enter")
+  enter_count(tab, "Bulls", 9)
   expect tab.texts(css(".counted .balance td")) == ["76", "92", "68", "296", "9", "541"]
   show_season(tab, "2025/26", "2026/27")
   expect tab.is_visible("5 to count")
@@ -110,8 +99,7 @@ test "a late purchase in last season is noticed too" {
 test "a third season opens with the second's closing herd, and is checked against it" {
   tab = open_second_season()
   record_move(tab, "Milkers", "Sold", 10, "2026-09-01")
-  tab.click("Season 2026/27")
-  tab.click("Carry the herd into 2027/28")
+  carry_forward(tab, from: "2026/27", into: "2027/28")
   expect class_totals(tab) == ["90", "78", "68", "299", "4"]
   expect not tab.is_visible("Carry forward again")
   show_season(tab, "2027/28", "2026/27")
@@ -146,8 +134,7 @@ test "a late trip to grazing in last season is noticed, though no class's count 
 
 test "a late change is pointed out in every season, until it has been carried through them all" {
   tab = open_second_season()
-  tab.click("Season 2026/27")
-  tab.click("Carry the herd into 2027/28")
+  carry_forward(tab, from: "2026/27", into: "2027/28")
   show_season(tab, "2027/28", "2025/26")
   record_move(tab, "Jersey bulls", "Died", 1, "2026-05-01")
   tab.reload()
@@ -174,8 +161,6 @@ test "carrying forward again keeps a note on the opening stock" {
   tab.click("Change Jersey bulls: 3 on hand at opening")
   expect tab.value("Note") == "Valued at $1,900 each"
 }
-
-fn refusal(tab: BrowserTab) -> List<Text> { tab.texts(css("dialog [role=alert]")) }
 
 fn expect_refused(tab: BrowserTab, reason: Str) {
   expect refusal(tab) == [reason] and tab.is_disabled("Record") and not tab.is_visible(adjust)
@@ -223,7 +208,7 @@ test "a bull that died last season can't be sold, though the herd hasn't been ca
 
 fn open_third_season() -> BrowserTab {
   tab = open_second_season()
-  show_season(tab, "2026/27", "Carry the herd into 2027/28")
+  carry_forward(tab, from: "2026/27", into: "2027/28")
   show_season(tab, "2027/28", "2026/27")
   lose_a_bull_last_season(tab)
   show_season(tab, "2026/27", "2027/28")

@@ -1,7 +1,7 @@
 // A button that changes the books at one press mustn't leave the focus where another would too.
 import json
 import test_tabs { BrowserTab, css, open_tab, wait }
-import ./helpers { card, class_totals, open_tally }
+import ./helpers { card, chosen, class_totals, open_tally }
 import ./rules/calendar { Calendar }
 import ./rules/farm { Farm, Season }
 import ./rules/herd { Class, Group }
@@ -108,16 +108,14 @@ fn press_enter(tab: BrowserTab, times: Int) {
   }
 }
 
-const chosen = css(".choices label:has(:checked)")
-
 test "Enter on a card opens its form with nothing chosen, and more presses record nothing" {
   tab = open_tab("/")
   tab.focus(card("Milkers"))
   press_enter(tab, 3)
   expect class_totals(tab)[3] == "309"
-  expect tab.is_visible("What happened?") and tab.count(chosen) == 0
+  expect tab.is_visible("What happened?") and chosen(tab).is_empty()
   tab.click("Died")
-  expect tab.texts(chosen) == ["Died"] and tab.value("How many") == "1"
+  expect chosen(tab) == ["Died"] and tab.value("How many") == "1"
   tab.click("Record")
   press_enter(tab, 2)
   expect class_totals(tab)[3] == "308" and tab.is_disabled("Record")

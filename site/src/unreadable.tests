@@ -1,7 +1,7 @@
 import json
 import random
 import test_tabs { BrowserTab, css, open_tab, wait }
-import ./helpers { open_backup, open_tally, record_move, start_books }
+import ./helpers { enter_count, open_backup, record_move, start_books }
 import ./rules/sample { sample_farm }
 
 with test_tabs
@@ -65,12 +65,6 @@ type Step =
   | damage
   | same_damage
 
-fn change_count(tab: BrowserTab, head: Int) {
-  open_tally(tab)
-  tab.type("Bulls counted on the farm", "{head}")
-  tab.press("enter")
-}
-
 // Checks after each step that just the texts that she hasn't dismissed are on offer, and that the
 // sample is only said to stand in while it does.
 fn follow(steps: [Step]) {
@@ -78,14 +72,14 @@ fn follow(steps: [Step]) {
   var owed = Set.of(["{damaged}"])
   for at, step in steps {
     match step {
-      :count => change_count(tab, 10 + at)
+      :count => enter_count(tab, "Bulls", 10 + at)
       :undo => tab.press("ctrl+z")
       :reload => tab.reload()
       :new_books => start_books(tab, "Farm {at}")
       :backup => open_backup(tab, json.encode(sample_farm()))
       :other_tab => {
         other = open_tab("/")
-        change_count(other, 10 + at)
+        enter_count(other, "Bulls", 10 + at)
         other.close()
       }
       :dismissal => if on_offer(tab).first() is some(text) {
@@ -94,7 +88,7 @@ fn follow(steps: [Step]) {
       }
       :damage | :same_damage => {
         // New work is saved, and then lost in its turn.
-        change_count(tab, 10 + at)
+        enter_count(tab, "Bulls", 10 + at)
         text: Text = if step == :damage { " \{\"Tōtara\r\n\t{at}\u{1f404} " } else { damaged }
         tab.store(:unsent, "farm", text)
         owed.add(text)

@@ -1,6 +1,6 @@
 import json
 import test_tabs { BrowserTab, css, open_tab }
-import ../helpers { open_tally, record_move }
+import ../helpers { enter_count, record_move }
 import ../rules/moves { Move }
 import ../rules/sample { sample_farm }
 
@@ -16,19 +16,13 @@ fn is_warned(tab: BrowserTab) -> Bool {
   not alerts.is_empty()
 }
 
-fn count_bulls(tab: BrowserTab, head: Int) {
-  open_tally(tab)
-  tab.type("Bulls counted on the farm", "{head}")
-  tab.press("enter")
-}
-
 test "the sample is only replaced without a warning while it's untouched" {
   tab = open_tab("/")
   expect not is_warned(tab)
   if each(true, false) {
     record_move(tab, "Milkers", "Died", 1, "2026-05-01")
   } else {
-    count_bulls(tab, 5)
+    enter_count(tab, "Bulls", 5)
   }
 
   expect is_warned(tab)
@@ -38,8 +32,8 @@ test "the sample is only replaced without a warning while it's untouched" {
 
 test "a sample that has been put back as it came needs no warning" {
   tab = open_tab("/")
-  count_bulls(tab, 5)
-  if each(true, false) { tab.click("Undo") } else { count_bulls(tab, 4) }
+  enter_count(tab, "Bulls", 5)
+  if each(true, false) { tab.click("Undo") } else { enter_count(tab, "Bulls", 4) }
   tab.reload()
   expect not is_warned(tab)
 }

@@ -1,6 +1,6 @@
 import json
 import test_tabs { BrowserTab, css, open_tab, wait }
-import ../helpers { adjust, card, closing_counts, fill_move, listed }
+import ../helpers { adjust, card, chosen, closing_counts, fill_move, listed }
 import ../rules/calendar { Calendar }
 import ../rules/farm { Farm, Season }
 import ../rules/herd { Class }
@@ -11,8 +11,6 @@ import ../rules/statement { figure }
 with test_tabs
 
 const other_card = css(".other-cards button")
-
-fn chosen(tab: BrowserTab) -> List<Text> { tab.texts(css(".choices label:has(:checked)")) }
 
 test "a death that's dated while the group was away is taken to the card that had them" {
   tab = open_tab("/")

@@ -1,6 +1,9 @@
 import json
 import test_tabs { BrowserTab, css, in_row, open_tab }
-import ../helpers { differences, open_backup, open_tally, record_move, start_books }
+import ../helpers {
+  carry_forward, differences, enter_count, open_backup, open_tally, record_move, show_season,
+  start_books,
+}
 import ../rules/calendar { Calendar }
 import ../rules/farm { Farm, Season }
 import ../rules/herd { Class, Group, Place }
@@ -11,11 +14,6 @@ import ../rules/sample { sample_farm }
 with test_tabs
 
 fn headlines(tab: BrowserTab) -> List<Text> { tab.texts(css(".finding h3")) }
-
-fn enter(tab: BrowserTab, class: Str, head: Int) {
-  tab.type("{class} counted on the farm", "{head}")
-  tab.press("enter")
-}
 
 test "the sample's three differences are explained and put right" {
   tab = open_tab("/")
@@ -53,8 +51,8 @@ test "a suggestion never offers a second move up" {
   tab = open_tab("/")
   open_tally(tab)
   tab.click("Record the move up")
-  enter(tab, "Older heifers", 0)
-  enter(tab, "Cows", 377)
+  enter_count(tab, "Older heifers", 0)
+  enter_count(tab, "Cows", 377)
   expect headlines(tab) == ["The 68 Green tags may have been counted as cows"]
   expect tab.texts(css(".finding button")) == ["Correct the count", "Rule out"]
   expect tab.is_visible("2 classes differ")
@@ -64,8 +62,8 @@ test "ruling a group out brings up the next likeliest" {
   tab = open_tab("/")
   open_tally(tab)
   tab.click("Record the move up")
-  enter(tab, "Older heifers", 77)
-  enter(tab, "Cows", 300)
+  enter_count(tab, "Older heifers", 77)
+  enter_count(tab, "Cows", 300)
   expect headlines(tab) == ["The 9 Empties may have been counted as older heifers"]
   tab.click("Rule out")
   expect headlines(tab) == ["9 of the 64 Blue tags may have been counted as older heifers"]
@@ -77,8 +75,7 @@ test "ruling a group out brings up the next likeliest" {
 test "extra animals can be recorded as found, at the season's end" {
   tab = open_tab("/")
   tab.type("Board date", "2025-09-01")
-  open_tally(tab)
-  enter(tab, "Bulls", 6)
+  enter_count(tab, "Bulls", 6)
   expect headlines(tab).has("Bulls: 2 over, still unexplained")
   tab.click("Record as found")
   tab.type("Group's name", "Strays")
@@ -144,16 +141,6 @@ fn is_ruled_out(tab: BrowserTab) -> Bool {
   tab.is_visible(look_again)
 }
 
-fn carry_forward(tab: BrowserTab) {
-  tab.click("Season 2025/26")
-  tab.click("Carry the herd into 2026/27")
-}
-
-fn show_first_season(tab: BrowserTab) {
-  tab.click("Season 2026/27")
-  tab.click("2025/26")
-}
-
 test "what's ruled out stays so on other screens, until she looks again" {
   tab = open_tab("/")
   open_tally(tab)
@@ -173,12 +160,12 @@ test "what's ruled out in one season stays there when the herd is carried forwar
   expect not tab.is_visible(look_again)
 
   // The same group is suspected here, and looking again at it leaves last season's alone.
-  enter(tab, "Calves", 76)
-  enter(tab, "Yearlings", 92)
+  enter_count(tab, "Calves", 76)
+  enter_count(tab, "Yearlings", 92)
   expect not is_ruled_out(tab)
   rule_out_autumn_born(tab)
   tab.click(look_again)
-  show_first_season(tab)
+  show_season(tab, "2026/27", "2025/26")
   expect is_ruled_out(tab)
 }
 
@@ -206,7 +193,7 @@ fn bring_about(tab: BrowserTab, event: Event) {
     }
     :other_season => {
       carry_forward(tab)
-      show_first_season(tab)
+      show_season(tab, "2026/27", "2025/26")
     }
     :other_tabs_entry => bring_about(open_tab("/"), :entry)
     :other_tabs_season => carry_forward(open_tab("/"))
