@@ -1,6 +1,8 @@
-import json
 import test_tabs { BrowserTab, css, open_tab }
-import ./helpers { carry_forward, class_totals, fill_move, open_tally, record_move }
+import ./helpers {
+  carry_forward, class_totals, fill_move, open_farm, open_tally, record_move, saved_farm,
+  store_farm,
+}
 import ./rules/herd { Group }
 import ./rules/moves { Move }
 import ./rules/statement { figure }
@@ -53,11 +55,7 @@ test "an entry that couldn't be saved isn't announced as if it had been" {
 fn open_next_season_unheard(tab: BrowserTab) {
   var newer = sample_farm()
   newer.add_season()
-  tab.store(:unsent, "farm", json.encode(newer), is_heard: false)
-}
-
-fn saved_farm(tab: BrowserTab) -> Farm {
-  json.try_decode<Farm>(tab.stored(:unsent, "farm") else "") else panic("no farm is saved")
+  store_farm(tab, newer, is_heard: false)
 }
 
 test "an entry stays in its season if another tab has just opened the next" {
@@ -92,7 +90,7 @@ test "an entry is refused if another tab has just started books for another year
   fill_move(tab, "Milkers", "Sold", 10, "2026-05-10")
   var other = sample_farm()
   other.seasons[0].calendar = Calendar { year: 2030 }
-  tab.store(:unsent, "farm", json.encode(other), is_heard: false)
+  store_farm(tab, other, is_heard: false)
   tab.click("Record")
   expect saved_farm(tab) == other
   expect tab.has_text(
@@ -190,7 +188,7 @@ test "any work goes in the season that it began in, though another tab opens the
   button = begin(tab, work)
   var newer = sample_farm()
   newer.add_season()
-  tab.store(:unsent, "farm", json.encode(newer), is_heard: each(true, false))
+  store_farm(tab, newer, is_heard: each(true, false))
   finish(tab, button)
   expect saved_farm(tab).seasons == [saved_farm(alone).seasons[0], newer.seasons[1]]
 }
@@ -211,7 +209,7 @@ test "no work goes in another farm's or year's books that have taken the place o
   tab = open_tab("/")
   button = begin(tab, each(Work.all))
   other = other_books(each(true, false))
-  tab.store(:unsent, "farm", json.encode(other), is_heard: false)
+  store_farm(tab, other, is_heard: false)
   finish(tab, button)
   expect saved_farm(tab) == other and tab.count(css("dialog")) == 0
   expect tab.texts(css(".toast"))
@@ -223,7 +221,7 @@ test "correcting the count doesn't erase a figure that another tab has just save
   open_tally(tab)
   var newer = sample_farm()
   newer.seasons[0].count.set(:bulls, :home, 9)
-  tab.store(:unsent, "farm", json.encode(newer), is_heard: false)
+  store_farm(tab, newer, is_heard: false)
   tab.click("Correct the count")
   expect saved_farm(tab) == newer
 
@@ -251,9 +249,8 @@ test "no button makes an edit that was worked out from books that have since cha
   set_time_limit(120s)
   button =
     each("Record the move up", "Correct the count", "Add them to the count", "Carry forward again")
-  tab = open_tab("/")
   var newer = farm_with_every_offer()
-  tab.store(:unsent, "farm", json.encode(newer))
+  tab = open_farm(newer)
   tab.reload()
   open_tally(tab)
 
@@ -266,7 +263,7 @@ test "no button makes an edit that was worked out from books that have since cha
     changed.apply(:record([Move { day: 300, head: 1, group: milkers, change: :leave(:died) }]))
   }
 
-  tab.store(:unsent, "farm", json.encode(newer), is_heard: false)
+  store_farm(tab, newer, is_heard: false)
   tab.click(button)
   expect saved_farm(tab) == newer
   expect tab.is_visible(

@@ -1,4 +1,4 @@
-import test_tabs { BrowserTab, css, open_tab }
+import test_tabs { css, open_tab }
 import ./helpers { class_totals, differences, open_backup, open_tally, record_move }
 import ./rules/sample { sample_farm }
 

@@ -1,11 +1,24 @@
 import json
 import test_tabs { BrowserTab, css, open_tab }
 import ./rules/farm { Farm }
-import ./rules/sample { sample_farm }
 
-pub fn saved_farm(tab: BrowserTab) -> Farm {
-  json.decode<Farm>(tab.stored(:unsent, "farm") else return sample_farm())
+// Saves the farm as another tab would. Without `is_heard`, the news hasn't reached this tab yet.
+pub fn store_farm(tab: BrowserTab, farm: Farm, is_heard: Bool = true) {
+  tab.store(:unsent, "farm", json.encode(farm), is_heard: is_heard)
 }
+
+pub fn open_farm(farm: Farm) -> BrowserTab {
+  tab = open_tab("/")
+  store_farm(tab, farm)
+  tab
+}
+
+// The sample isn't saved until it's changed, so this fails where `is_nothing_saved`.
+pub fn saved_farm(tab: BrowserTab) -> Farm {
+  json.decode<Farm>(tab.stored(:unsent, "farm") else panic("no farm is saved"))
+}
+
+pub fn is_nothing_saved(tab: BrowserTab) -> Bool { tab.stored(:unsent, "farm") is none }
 
 pub fn card(name: Str) -> Text { css(".board .mob", showing: name) }
 

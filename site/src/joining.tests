@@ -1,13 +1,12 @@
 import json
 import test_tabs { BrowserTab, css, open_tab }
 import ./helpers {
-  adjust, card, carry_forward, chosen, closing_counts, fill_move, listed, open_backup, open_tally,
-  record_move, refusal, saved_farm, start_books,
+  adjust, card, carry_forward, chosen, closing_counts, fill_move, is_nothing_saved, listed,
+  open_backup, open_farm, open_tally, record_move, refusal, saved_farm, start_books, store_farm,
 }
-import ./rules/calendar { Calendar }
-import ./rules/farm { Farm, Season }
+import ./rules/farm { Season }
+import ./rules/fixtures { farm_with }
 import ./rules/herd { Group }
-import ./rules/ledger { Ledger }
 import ./rules/moves { Move }
 import ./rules/sample { sample_farm }
 
@@ -99,7 +98,7 @@ test "the form says if there's no card to join, and records nothing" {
     "There's no card to join. No other of this class, sex and place has animals on 10 Jun 2025."
   )
   tab.press_in("How many", "enter")
-  expect mobs(tab).is_empty() and tab.is_disabled("Record") and saved_farm(tab) == sample_farm()
+  expect mobs(tab).is_empty() and tab.is_disabled("Record") and is_nothing_saved(tab)
 }
 
 test "the list follows the date, and a card that has dropped out of it can't be joined" {
@@ -179,7 +178,7 @@ test "two tabs can't both join the same animals" {
   open_join(tab, "Empties", "2026-05-31")
   tab.click(mob("Milkers"))
   record_join(other, "Empties", "Blue tags", "2026-05-31")
-  tab.store(:unsent, "farm", json.encode(saved_farm(other)), is_heard: false)
+  store_farm(tab, saved_farm(other), is_heard: false)
   tab.click("Record")
   expect saved_farm(tab) == saved_farm(other)
   expect tab.has_text(css(".toast"), "That would leave Empties 9 head short on 31 May 2026")
@@ -276,10 +275,7 @@ fn open_with_a_held_back_card(more: List<Move> = []) -> BrowserTab {
     Move { day: 70, head: 2, group: milkers, change: :move_back(:heifers) },
     Move { day: 72, head: 5, group: bought, change: :arrive(:bought) },
   ]
-  season = Season { calendar: Calendar { year: 2025 }, ledger: Ledger.of(moves + more) }
-  tab = open_tab("/")
-  tab.store(:unsent, "farm", json.encode(Farm { name: "Rimu Downs", seasons: [season] }))
-  tab
+  open_farm(farm_with(moves + more))
 }
 
 fn cautions(tab: BrowserTab) -> List<Text> { tab.texts(css("dialog p", showing: "As part of")) }

@@ -1,12 +1,11 @@
-import json
-import test_tabs { css, open_tab }
+import test_tabs { css }
 import ./helpers {
-  adjust, card, class_totals, differences, fill_move, listed, open_tally, record_move, show_season,
+  adjust, card, class_totals, differences, fill_move, listed, open_farm, open_tally, record_move,
+  show_season,
 }
-import ./rules/calendar { Calendar }
-import ./rules/farm { Farm, Season }
+import ./rules/farm { Season }
+import ./rules/fixtures { farm_of, farm_with, season_with }
 import ./rules/herd { Class, Group, sex_in }
-import ./rules/ledger { Ledger }
 import ./rules/moves { Head, Move, max_head }
 
 // A hundred groups of that size, twenty to a class, which each lose 14 animals one at a time.
@@ -21,7 +20,7 @@ fn large_season(year: Int, head: Head) -> Season {
     }
   }
 
-  var season = Season { calendar: Calendar { year }, ledger: Ledger.of(moves) }
+  var season = season_with(moves, year: year)
   for class in Class.all {
     season.count.set(class, :home, [3348, 4092, 3720, 3720, 3720][Int(class)])
   }
@@ -31,12 +30,9 @@ fn large_season(year: Int, head: Head) -> Season {
 
 test "a farm with three seasons of 1,500 entries can still be worked on" with test_tabs {
   set_time_limit(180s)
-  tab = open_tab("/")
-  tab.store(:unsent, "farm", json.encode(Farm {
-    name: "Station",
-    seasons: [large_season(2023, 228), large_season(2024, 214), large_season(2025, 200)],
-  }))
-
+  tab = open_farm(farm_of([
+    large_season(2023, 228), large_season(2024, 214), large_season(2025, 200),
+  ]))
   record_move(tab, "Mob 03", "Sold", 6, "2026-05-31")
   expect class_totals(tab) == ["3720", "3720", "3720", "3714", "3720"]
   open_tally(tab)
@@ -46,12 +42,7 @@ test "a farm with three seasons of 1,500 entries can still be worked on" with te
 
 test "so can one in which every group is out of step, as far as its true herd goes" with test_tabs {
   set_time_limit(180s)
-  tab = open_tab("/")
-  tab.store(:unsent, "farm", json.encode(Farm {
-    name: "Station",
-    seasons: [2023, 2024, 2025].map(year => large_season(year, 200)),
-  }))
-
+  tab = open_farm(farm_of([2023, 2024, 2025].map(year => large_season(year, 200))))
   record_move(tab, "Mob 03", "Sold", 158, "2026-05-31")
   expect class_totals(tab) == ["3720", "3720", "3720", "3562", "3720"]
   open_tally(tab)
@@ -76,17 +67,12 @@ fn travelling_season(year: Int) -> Season {
     }
   }
 
-  Season { calendar: Calendar { year }, ledger: Ledger.of(moves) }
+  season_with(moves, year: year)
 }
 
 test "a late death is carried through three seasons of 1,500 entries" with test_tabs {
   set_time_limit(180s)
-  tab = open_tab("/")
-  tab.store(:unsent, "farm", json.encode(Farm {
-    name: "Station",
-    seasons: [2023, 2024, 2025].map(travelling_season),
-  }))
-
+  tab = open_farm(farm_of([2023, 2024, 2025].map(travelling_season)))
   show_season(tab, "2025/26", "2023/24")
   fill_move(tab, "Mob 03", "Died", 1, "2023-06-01")
   expect listed(tab).count(row => row.ends_with("200 199")) == 14 + 15 + 15
@@ -99,15 +85,12 @@ test "a shortfall that goes round the largest trip still ends in a refusal" with
   set_time_limit(180s)
   group = Group { name: "Mob", class: :cows }
   out = Move { day: 100, head: max_head, group, change: :shift(:away) }
-  ledger = Ledger.of([
+  tab = open_farm(farm_with([
     Move { ..out, day: 0, change: :arrive(:opening) },
     out,
     Move { ..out, group: Group { ..group, place: :away }, change: :shift(:home) },
     Move { ..out, change: :leave(:sold) },
-  ])
-  season = Season { calendar: Calendar { year: 2025 }, ledger }
-  tab = open_tab("/")
-  tab.store(:unsent, "farm", json.encode(Farm { name: "Station", seasons: [season] }))
+  ]))
   tab.type("Board date", "2025-07-01")
   fill_move(tab, "Mob", "Died", 1, "2025-07-01")
   expect tab.has_text(css("dialog [role=alert]"), "1 head short on 9 Sep 2025, with 99999 sold")
@@ -131,18 +114,13 @@ fn boxed_season(year: Int) -> Season {
 
   moves.push(Move { day: 0, head: 10, group: heifers, change: :arrive(:opening) })
   moves.push(Move { day: 0, head: 10, group: heifers, change: :move_up(:cows) })
-  Season { calendar: Calendar { year }, ledger: Ledger.of(moves) }
+  season_with(moves, year: year)
 }
 
 test "a mob can be joined in a farm with three seasons of 1,500 entries, nearly all joins"
     with test_tabs {
   set_time_limit(180s)
-  tab = open_tab("/")
-  tab.store(:unsent, "farm", json.encode(Farm {
-    name: "Station",
-    seasons: [2023, 2024, 2025].map(boxed_season),
-  }))
-
+  tab = open_farm(farm_of([2023, 2024, 2025].map(boxed_season)))
   tab.press_in(card("Mob 03"), "enter")
   tab.click("Join another mob")
   expect tab.count(css(".mobs label")) == 99

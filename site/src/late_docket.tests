@@ -1,13 +1,11 @@
-import json
 import test_tabs { BoundingBox, BrowserTab, css, open_tab, wait }
 import ./helpers {
-  adjust, closing_counts, fill_move, listed, open_second_season, open_tally, record_move, refusal,
-  saved_farm, show_season, start_books,
+  adjust, closing_counts, fill_move, is_nothing_saved, listed, open_farm, open_second_season,
+  open_tally, record_move, refusal, saved_farm, show_season, start_books, store_farm,
 }
-import ./rules/calendar { Calendar }
-import ./rules/farm { Farm, Season }
+import ./rules/farm { Season }
+import ./rules/fixtures { farm_with }
 import ./rules/herd { Class, Group }
-import ./rules/ledger { Ledger }
 import ./rules/moves { Move, max_head }
 import ./rules/sample { sample_farm }
 import ./rules/statement { figure }
@@ -44,7 +42,7 @@ test "a late death goes in behind two later moves, as one change" {
   tab = open_tab("/")
   fill_late(tab, "Green tags", "Died", 1, "2025-06-10")
   for field in ["How many", "Note"] { tab.press_in(field, "enter") }
-  expect tab.is_disabled("Record") and saved_farm(tab) == sample_farm()
+  expect tab.is_disabled("Record") and is_nothing_saved(tab)
   expect listed(tab) == ["Season 2025/26", green_move_up, green_home]
   tab.click(adjust)
   expect tab.is_visible("Green tags: 1 died on 10 Jun 2025. Adjusted 2 later entries.")
@@ -66,7 +64,7 @@ test "fewer births take a later shift down, which keeps its note" {
   expect tab.is_visible("1 entry would change.")
   if each(true, false) {
     tab.click("Cancel")
-    expect saved_farm(tab) == sample_farm()
+    expect is_nothing_saved(tab)
     return
   }
 
@@ -196,7 +194,7 @@ test "the list follows another tab's change, and nothing is recorded if it hadn'
   other.type("How many", "60")
   other.click("Save")
   is_heard = each(true, false)
-  tab.store(:unsent, "farm", json.encode(saved_farm(other)), is_heard: is_heard)
+  store_farm(tab, saved_farm(other), is_heard: is_heard)
   if not is_heard {
     tab.click(adjust)
     expect saved_farm(tab) == saved_farm(other)
@@ -218,12 +216,12 @@ test "deleting births takes a later shift down, unless it's cancelled" {
   tab = open_tab("/")
   tab.click("Journal")
   tab.click(delete_births)
-  expect tab.is_disabled("Delete") and saved_farm(tab) == sample_farm()
+  expect tab.is_disabled("Delete") and is_nothing_saved(tab)
   expect listed(tab)
     == ["Season 2025/26", "1 May 2026 Red tags Calves, on the farm sent to grazing 76 44"]
   if each(true, false) {
     tab.click("Cancel")
-    expect saved_farm(tab) == sample_farm() and tab.is_disabled("Undo")
+    expect is_nothing_saved(tab) and tab.is_disabled("Undo")
     return
   }
 
@@ -245,7 +243,7 @@ test "no key that's held or pressed again takes the offer, or deletes another en
   for pause in [0s, 1s] {
     wait(pause)
     tab.press(key)
-    expect tab.is_visible(adjust) and saved_farm(tab) == sample_farm()
+    expect tab.is_visible(adjust) and is_nothing_saved(tab)
   }
 
   tab.press_in(adjust, key)
@@ -260,7 +258,7 @@ test "deleting a move up gets no offer" {
   tab = open_tab("/")
   tab.click("Journal")
   tab.click("Delete Green tags: 68 moved up to older heifers")
-  expect tab.count(css("dialog")) == 0 and saved_farm(tab) == sample_farm()
+  expect tab.count(css("dialog")) == 0 and is_nothing_saved(tab)
   expect tab.is_visible(
     "That would leave Green tags 68 head short on 1 May 2026, with 68 brought home that day."
   )
@@ -314,13 +312,10 @@ test "nothing in the list is cut off or has to be scrolled to, with the longest 
   set_time_limit(120s)
   name = "Taumatawhakatangihangakoauauotamateapokaiwhenua"
   group = Group { name, class: :yearlings }
-  ledger = Ledger.of([
+  tab = open_farm(farm_with([
     Move { day: 0, head: max_head, group, change: :arrive(:opening) },
     Move { day: 363, head: max_head, group, change: :split("{name}kitanatahu") },
-  ])
-  season = Season { calendar: Calendar { year: 2025 }, ledger }
-  tab = open_tab("/")
-  tab.store(:unsent, "farm", json.encode(Farm { name: "Station", seasons: [season] }))
+  ]))
   fill_late(tab, name, "Died", 1, "2025-10-01")
   expect tab.texts(css(".offer td.numeric")) == ["99999", "99998"]
   for width in [1280, 700, 560, 390] {

@@ -1,8 +1,7 @@
-import json
-import test_tabs { BrowserTab, css, open_tab }
+import test_tabs { BrowserTab, css }
 import ./helpers {
-  adjust, carry_forward, class_totals, closing_counts, enter_count, fill_move, open_second_season,
-  open_tally, record_move, refusal, show_season,
+  adjust, carry_forward, class_totals, closing_counts, enter_count, fill_move, open_farm,
+  open_second_season, open_tally, record_move, refusal, show_season,
 }
 import ./rules/herd { Group }
 import ./rules/moves { Move }
@@ -23,8 +22,7 @@ fn open_with_a_dead_bull_sold() -> BrowserTab {
   farm.add_season()
   farm.seasons[0].apply(:record([Move { day: 334, head: 1, group, change: :leave(:died) }]))
   farm.seasons[1].apply(:record([Move { day: 30, head: 4, group, change: :leave(:sold) }]))
-  tab = open_tab("/")
-  tab.store(:unsent, "farm", json.encode(farm))
+  tab = open_farm(farm)
   tab.reload()
   tab
 }

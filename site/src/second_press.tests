@@ -1,26 +1,19 @@
 // A button that changes the books at one press mustn't leave the focus where another would too.
-import json
 import test_tabs { BrowserTab, css, open_tab, wait }
-import ./helpers { card, chosen, class_totals, open_tally }
-import ./rules/calendar { Calendar }
-import ./rules/farm { Farm, Season }
+import ./helpers { card, chosen, class_totals, is_nothing_saved, open_farm, open_tally, saved_farm }
+import ./rules/fixtures { farm_of, season_with }
 import ./rules/herd { Class, Group }
-import ./rules/ledger { Ledger }
 import ./rules/moves { Move }
 
 with test_tabs
 
 fn open_with(moves: List<Move>, counts: [Int]) -> BrowserTab {
-  var season = Season { calendar: Calendar { year: 2025 }, ledger: Ledger.of(moves) }
+  var season = season_with(moves)
   for at, head in counts { season.count.set(Class.all[at], :home, head) }
-  tab = open_tab("/")
-  tab.store(:unsent, "farm", json.encode(Farm { name: "Rimu Downs", seasons: [season] }))
-  tab
+  open_farm(farm_of([season]))
 }
 
-fn saved_moves(tab: BrowserTab) -> List<Move> {
-  json.decode<Farm>(tab.stored(:unsent, "farm") else "").latest().ledger.moves
-}
+fn saved_moves(tab: BrowserTab) -> List<Move> { saved_farm(tab).latest().ledger.moves }
 
 // Presses the button, and expects that holding the key and pressing it again change nothing more.
 fn press_again_and_again(tab: BrowserTab, button: Str, key: Str, area: Str) {
@@ -133,7 +126,7 @@ test "whichever card or button on the board has the focus, Enter alone never cha
   for target in cards + ["Yearly move up", "Add animals"] {
     tab.focus(target)
     press_enter(tab, 3)
-    expect tab.count(css("dialog")) == 1 and tab.stored(:unsent, "farm") is none
+    expect tab.count(css("dialog")) == 1 and is_nothing_saved(tab)
     tab.click("Cancel")
   }
 }

@@ -1,10 +1,9 @@
-import json
-import test_tabs { BrowserTab, css, open_tab, wait }
-import ../helpers { adjust, card, chosen, closing_counts, fill_move, listed }
-import ../rules/calendar { Calendar }
-import ../rules/farm { Farm, Season }
+import test_tabs { css, open_tab, wait }
+import ../helpers {
+  adjust, card, chosen, closing_counts, fill_move, is_nothing_saved, listed, open_farm, saved_farm,
+}
+import ../rules/fixtures { farm_with }
 import ../rules/herd { Class }
-import ../rules/ledger { Ledger }
 import ../rules/moves { Move }
 import ../rules/statement { figure }
 
@@ -25,7 +24,7 @@ test "a death that's dated while the group was away is taken to the card that ha
     == ["Season 2025/26", "1 May 2026 Green tags Older heifers, away grazing brought home 68 67"]
   tab.click(adjust)
   expect closing_counts(tab) == ["90", "78", "67", "309", "4"]
-  ledger = json.decode<Farm>(tab.stored(:unsent, "farm") else "").latest().ledger
+  ledger = saved_farm(tab).latest().ledger
   expect Class.all.map(class => figure(ledger, :died, class)) == [2, 0, 1, 3, 0]
 }
 
@@ -55,7 +54,7 @@ test "a second Enter on the card that's chosen records nothing" {
   tab.press_in(other_card, "enter")
   wait(1s)
   tab.press("enter")
-  expect tab.count(css("dialog:focus-within")) == 1 and tab.stored(:unsent, "farm") is none
+  expect tab.count(css("dialog:focus-within")) == 1 and is_nothing_saved(tab)
 }
 
 test "the form says if no card had any, but not for a bad date or an entry that's being changed" {
@@ -81,16 +80,13 @@ test "every card of that name and sex is listed, and no other" {
     change: :arrive(:bought),
   }
 
-  ledger = Ledger.of([
+  tab = open_farm(farm_with([
     opening,
     bought,
     Move { ..opening, group: Group { ..reds, sex: :male } },
     Move { ..opening, group: Group { ..reds, name: "Blues" } },
     Move { ..bought, day: 300, group: Group { ..bought.group, class: :cows } },
-  ])
-  season = Season { calendar: Calendar { year: 2025 }, ledger }
-  tab = open_tab("/")
-  tab.store(:unsent, "farm", json.encode(Farm { name: "Rimu Downs", seasons: [season] }))
+  ]))
   tab.press_in(css(".of-cows .mob"), "enter")
   tab.type("Date", "2025-07-01")
   expect tab.texts(other_card) == ["1 calf, on the farm", "2 calves, on the farm New this season"]

@@ -2,6 +2,7 @@
 import json
 import ./aging { due_moves }
 import ./counts { count_group }
+import ./fixtures { farm_with }
 import ./herd { Group, Place, sex_in }
 import ./history { steps_of }
 import ./mixing { mixing_in }
@@ -27,13 +28,6 @@ const changes: List<Change> = [
   :move_back(:calves), :move_back(:yearlings), :arrive(:bought), :arrive(:found),
   :join("A", :carried_in), :join("B", :new), :join("A", :moved_up),
 ]
-
-fn farm_with(opening: List<Move>) -> Farm {
-  Farm {
-    name: "Rimu Downs",
-    seasons: [Season { calendar: Calendar { year: 2025 }, ledger: Ledger.of(opening) }],
-  }
-}
 
 fn edit_for(season: Season, action: Action) -> Edit? {
   moves = season.ledger.moves

@@ -1,5 +1,6 @@
 import json
 import ./aging { due_moves }
+import ./fixtures { entry }
 import ./herd { Standing }
 import ./ledger { Ledger, Refusal }
 import ./moves { Change, Day, Head }
@@ -8,10 +9,6 @@ const milkers = Group { name: "Milkers", class: :cows }
 const heifers = Group { name: "Blue tags", class: :heifers }
 const calvers = Group { ..heifers, class: :cows, standing: :moved_up }
 const reclassed = Group { ..milkers, class: :heifers }
-
-fn entry(day: Day, head: Head, group: Group, change: Change) -> Move {
-  Move { day, head, group, change }
-}
 
 fn joining(day: Day, head: Head, group: Group, other: Group) -> Move {
   entry(day, head, group, :join(other.name, other.standing))

@@ -5,9 +5,10 @@ import ./calendar { Calendar }
 import ./carry_forward { opening_after }
 import ./counts { count_group }
 import ./farm { Edit, Farm, Objection, Season }
+import ./fixtures { farm_with, stock }
 import ./herd { Group }
 import ./ledger { Ledger }
-import ./moves { Change, Head, Move, is_allowed }
+import ./moves { Change, Move }
 import ./offer { offer_for }
 
 const days = [0, 10, 20, 30]
@@ -63,9 +64,7 @@ const changes: List<Change> = [
 fn busy_farm(seed: u64, season_count: Int) -> Farm {
   var rng = random.new(seed)
   calves = Group { name: "A", class: :calves }
-  stock = Move { day: 0, head: 9, group: calves, change: :arrive(:opening) }
-  first = Season { calendar: Calendar { year: 2025 }, ledger: Ledger.of([stock]) }
-  var farm = Farm { name: "Rimu Downs", seasons: [first] }
+  var farm = farm_with([stock(9, calves)])
   for at in 0..season_count {
     if at > 0 { farm.add_season() }
     for step in 0..20 {

@@ -1,12 +1,8 @@
-import ./moves { Change }
+import ./fixtures { entry, stock }
 
 const reds = Group { name: "Reds", class: :yearlings }
 const reds_away = Group { ..reds, place: :away }
 const smalls = Group { ..reds, name: "Smalls" }
-
-fn entry(day: Day, head: Head, group: Group, change: Change) -> Move {
-  Move { day, head, group, change }
-}
 
 // Ten Reds make these moves, and some of them turn out to have died on day 10.
 fn after_deaths(head: Head, moves: [Move]) -> List<Revision> {
@@ -57,10 +53,6 @@ test "a shortfall that goes round a trip is noticed, and one that stops on the w
   expect cuts_a_round_trip(after_deaths(1, [out, entry(20, 10, reds_away, :shift(:home)), sale]))
   expect not cuts_a_round_trip(after_deaths(1, [out, entry(20, 3, reds_away, :shift(:home))]))
   expect not cuts_a_round_trip(after_deaths(1, [out, entry(21, 10, reds_away, :shift(:home))]))
-}
-
-fn stock(head: Head, group: Group, note: Str = "") -> Move {
-  Move { day: 0, head, group, change: :arrive(:opening), note }
 }
 
 fn numbers(revisions: [Revision]) -> List<(Int, Int)> {

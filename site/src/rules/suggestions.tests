@@ -1,6 +1,5 @@
-import ./calendar { Calendar }
+import ./fixtures { season_with }
 import ./herd { Place, sex_in }
-import ./ledger { Ledger }
 import ./moves { Head, Move }
 import ./statement { closing }
 import ./suspects { book_entries }
@@ -16,7 +15,7 @@ fn bought(stock: Move) -> Move {
 
 // A season in which the farmer's count is out by these gaps.
 fn season_of(moves: List<Move>, gaps: [Int]) -> Season {
-  var season = Season { calendar: Calendar { year: 2025 }, ledger: Ledger.of(moves) }
+  var season = season_with(moves)
   for class in Class.all {
     season.count.set(class, :home, max(0, closing(season.ledger, class) + gaps[Int(class)]))
   }
@@ -178,7 +177,7 @@ test "if one mob is misclassified, no mob in the other place is named" (
   slip = moves[which_mob % moves.size]
   mistakes = lookalikes(slip.group)
   (counted_as, head) = (mistakes[which_class % mistakes.size], min(Int(part), slip.head))
-  var season = Season { calendar: Calendar { year: 2025 }, ledger: Ledger.of(copy moves) }
+  var season = season_with(moves)
   for class in Class.all {
     for place in Place.all {
       var counted = moves

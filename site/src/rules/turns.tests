@@ -1,4 +1,5 @@
 import ./counts { all_cards }
+import ./fixtures { entry }
 import ./herd { Class }
 import ./moves { Change, Head, is_allowed }
 
@@ -6,12 +7,8 @@ const at_home = Group { name: "Milkers", class: :cows }
 const away = Group { ..at_home, place: :away }
 const ten_cows = Move { day: 0, head: 10, group: at_home, change: :arrive(:opening) }
 
-fn entry(head: Head, group: Group, change: Change) -> Move {
-  Move { day: 100, head, group, change }
-}
-
 fn trip(head: Head) -> List<Move> {
-  [entry(head, at_home, :shift(:away)), entry(head, away, :shift(:home))]
+  [entry(100, head, at_home, :shift(:away)), entry(100, head, away, :shift(:home))]
 }
 
 test "a trip to grazing and back on one day can only take the animals that there are" {
@@ -23,8 +20,8 @@ test "a trip to grazing and back on one day can only take the animals that there
 
 test "animals that have been on one trip can go on another, but can't be counted twice" {
   expect find_holdup([ten_cows] + trip(10) + trip(10)) is none
-  out = entry(10, at_home, :shift(:away))
-  expect find_holdup([ten_cows, out, out, entry(20, away, :shift(:home))]) is not none
+  out = entry(100, 10, at_home, :shift(:away))
+  expect find_holdup([ten_cows, out, out, entry(100, 20, away, :shift(:home))]) is not none
 }
 
 test "a trip can't use animals that arrive the next day" {
@@ -41,21 +38,18 @@ test "a trip can't use animals that arrive the next day" {
 }
 
 test "a trip comes before that day's sale, whichever was entered first" {
-  expect find_holdup([ten_cows, entry(4, at_home, :leave(:sold))] + trip(10)) is none
+  expect find_holdup([ten_cows, entry(100, 4, at_home, :leave(:sold))] + trip(10)) is none
 }
 
 test "a trip can take the animals that were bought that day" {
-  moves = [
-    Move { ..entry(5, at_home, :arrive(:bought)), day: 50 },
-    entry(5, at_home, :arrive(:bought)),
-  ]
+  moves = [entry(50, 5, at_home, :arrive(:bought)), entry(100, 5, at_home, :arrive(:bought))]
     + trip(10)
-    + [entry(5, at_home, :split("Dries"))]
+    + [entry(100, 5, at_home, :split("Dries"))]
   expect find_holdup(moves) is none
 }
 
 test "on the day of a round trip, shifts and splits are taken as they were entered" {
-  split = entry(6, at_home, :split("Dries"))
+  split = entry(100, 6, at_home, :split("Dries"))
   expect find_holdup([ten_cows] + trip(10) + [split]) is none
   expect find_holdup([ten_cows, split] + trip(10)) is not none
 }
@@ -65,11 +59,11 @@ test "a trip can take the first calvers that joined that day, before that day's 
   moves = [
     ten_cows,
     Move { ..ten_cows, head: 5, group: Group { name: "Blue tags", class: :heifers } },
-    entry(5, Group { name: "Blue tags", class: :heifers }, :move_up(:cows)),
-    entry(5, calvers, :join("Milkers", :carried_in)),
+    entry(100, 5, Group { name: "Blue tags", class: :heifers }, :move_up(:cows)),
+    entry(100, 5, calvers, :join("Milkers", :carried_in)),
   ]
     + trip(15)
-    + [entry(10, at_home, :leave(:sold))]
+    + [entry(100, 10, at_home, :leave(:sold))]
   expect find_holdup(moves) is none
 }
 
@@ -96,7 +90,7 @@ test "a day's entries are never held up if they were entered as they happened" (
     if cards.is_empty() { break }
     card = cards[which_card % cards.size]
     allowed = changes.filter(change => is_allowed(card.group, change))
-    moves.push(entry(min(head, card.head), card.group, allowed[which_change % allowed.size]))
+    moves.push(entry(100, min(head, card.head), card.group, allowed[which_change % allowed.size]))
   }
 
   expect find_holdup(moves) is none

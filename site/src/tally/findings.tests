@@ -1,13 +1,12 @@
 import json
 import test_tabs { BrowserTab, css, in_row, open_tab }
 import ../helpers {
-  carry_forward, differences, enter_count, open_backup, open_tally, record_move, show_season,
-  start_books,
+  carry_forward, differences, enter_count, open_backup, open_farm, open_tally, record_move,
+  show_season, start_books, store_farm,
 }
-import ../rules/calendar { Calendar }
-import ../rules/farm { Farm, Season }
+import ../rules/farm { Farm }
+import ../rules/fixtures { farm_of, season_with }
 import ../rules/herd { Class, Group, Place }
-import ../rules/ledger { Ledger }
 import ../rules/moves { Head, Move }
 import ../rules/sample { sample_farm }
 
@@ -102,12 +101,10 @@ fn open_two_mobs(grazing: Head, figures: List<(Class, Place, Int)>) -> BrowserTa
   group = Group { name: "Home mob", class: :calves }
   home = Move { day: 0, head: 20, group, change: :arrive(:opening) }
   away = Move { ..home, head: grazing, group: Group { ..group, name: "Grazing mob", place: :away } }
-  ledger = Ledger.of(if each(true, false) { [away, home] } else { [home, away] })
-  var season = Season { calendar: Calendar { year: 2025 }, ledger }
+  var season = season_with(if each(true, false) { [away, home] } else { [home, away] })
   for class in Class.all { season.count.set(class, :home, 0) }
   for (class, place, head) in figures { season.count.set(class, place, head) }
-  tab = open_tab("/")
-  tab.store(:unsent, "farm", json.encode(Farm { name: "Rimu Downs", seasons: [season] }))
+  tab = open_farm(farm_of([season]))
   open_tally(tab)
   tab
 }
@@ -211,8 +208,7 @@ fn bring_about(tab: BrowserTab, event: Event) {
       start_books(tab, "Tōtara Flats")
       tab.click("Undo")
     }
-    :other_tabs_farm =>
-      tab.store(:unsent, "farm", json.encode(Farm { ..sample_farm(), name: "Rimu Downs" }))
+    :other_tabs_farm => store_farm(tab, Farm { ..sample_farm(), name: "Rimu Downs" })
   }
 }
 

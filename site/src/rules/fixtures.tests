@@ -1,0 +1,23 @@
+// Entries, seasons and farms for tests to start from.
+import ./calendar { Calendar }
+import ./farm { Farm, Season }
+import ./herd { Group }
+import ./ledger { Ledger }
+import ./moves { Change, Day, Head, Move }
+
+pub fn entry(day: Day, head: Head, group: Group, change: Change) -> Move {
+  Move { day, head, group, change }
+}
+
+pub fn stock(head: Head, group: Group, note: Str = "") -> Move {
+  Move { day: 0, head, group, change: :arrive(:opening), note }
+}
+
+pub fn season_with(moves: List<Move>, year: Int = 2025) -> Season {
+  Season { calendar: Calendar { year }, ledger: Ledger.of(moves) }
+}
+
+pub fn farm_of(seasons: List<Season>) -> Farm { Farm { name: "Rimu Downs", seasons } }
+
+// A farm whose only season, 2025/26, has these entries.
+pub fn farm_with(moves: List<Move>) -> Farm { farm_of([season_with(moves)]) }
