@@ -1,20 +1,14 @@
 // Found animals don't move up in the season in which they're found.
 import test_tabs { BrowserTab, css, open_tab }
 import ./helpers {
-  card, carry_forward, closing_counts, enter_count, fill_move, open_backup, record_move,
-  start_books,
+  add_animals, card, carry_forward, closing_counts, enter_count, fill_move, open_backup,
+  record_move, start_books,
 }
 
 with test_tabs
 
 fn add_yearlings(tab: BrowserTab, arrival: Str, name: Str, head: Int) {
-  tab.click("Add animals")
-  tab.click(css(".choices label", text: arrival))
-  tab.type("Group's name", name)
-  tab.type("Class", "Yearlings")
-  tab.type("How many", "{head}")
-  tab.type("Date", "2025-10-01")
-  tab.click("Record")
+  add_animals(tab, arrival, name, "Yearlings", head, "2025-10-01")
 }
 
 fn offers_move_up(tab: BrowserTab, target: Str) -> Bool {

@@ -37,6 +37,19 @@ pub fn record_move(tab: BrowserTab, group: Str, choice: Str, head: Int, date: St
   tab.click("Record")
 }
 
+pub fn add_animals(tab: BrowserTab, arrival: Str, name: Str, class: Str, head: Int, date: Str) {
+  tab.click("Add animals")
+
+  // The class can't be chosen for those that are born.
+  tab.click("Bought")
+  tab.type("Class", class)
+  tab.click(css(".choices label", text: arrival))
+  tab.type("Group's name", name)
+  tab.type("How many", "{head}")
+  tab.type("Date", date)
+  tab.click("Record")
+}
+
 // What the open form says against its entry.
 pub fn refusal(tab: BrowserTab) -> List<Text> { tab.texts(css("dialog [role=alert]")) }
 

@@ -1,11 +1,12 @@
 import json
 import test_tabs { BrowserTab, css, open_tab }
 import ./helpers {
-  adjust, card, carry_forward, chosen, closing_counts, fill_move, is_nothing_saved, listed,
-  open_backup, open_farm, open_tally, record_move, refusal, saved_farm, start_books, store_farm,
+  add_animals, adjust, card, carry_forward, chosen, closing_counts, fill_move, is_nothing_saved,
+  listed, open_backup, open_farm, open_tally, record_move, refusal, saved_farm, start_books,
+  store_farm,
 }
 import ./rules/farm { Season }
-import ./rules/fixtures { farm_with }
+import ./rules/fixtures { farm_with, stock }
 import ./rules/herd { Group }
 import ./rules/moves { Move }
 import ./rules/sample { sample_farm }
@@ -329,4 +330,39 @@ test "a held-back card's join is refused as before, and isn't said to make it du
   tab.click(mob(each("Late calvers", "Bought in")))
   expect cautions(tab).is_empty() and tab.is_disabled("Record")
   expect refusal(tab)[0].starts_with("After a join, Milkers may include animals")
+}
+
+test "a shift that puts a due mob on a held-back card says so, and they're then not due" {
+  milkers = Group { name: "Milkers", class: :cows }
+  tab = open_farm(farm_with([
+    stock(200, milkers),
+    stock(40, Group { name: "Blue tags", class: :heifers }),
+    stock(6, Group { ..milkers, class: :heifers, place: :away }),
+  ]))
+  record_move(tab, "Blue tags", "Move up to cows", 40, "2025-07-20")
+  record_join(tab, "Blue tags", "Milkers", "2025-08-01")
+  record_move(tab, "240", "Reclass as older heifers", 2, "2025-08-10")
+  tab.type("Board date", "2025-08-15")
+  expect tab.texts(reclassed) == ["Milkers 2", "Milkers 6 Due to move up"]
+  fill_move(tab, "Due to move up", "Bring home", 6, "2025-08-15")
+  expect cautions(tab) == [no_move_up]
+  tab.click("Record")
+  expect tab.texts(css(".of-heifers .mob")) == ["Milkers 8"]
+}
+
+test "a found calf can't join calves that can move up, and those that join it are warned" {
+  tab = open_tab("/")
+  add_animals(tab, "Found", "Stray", "Calves", 1, "2025-10-01")
+  open_join(tab, "Stray", "2025-10-01")
+  tab.click(mob("Red tags"))
+  expect tab.is_disabled("Record")
+    and refusal(tab) == [
+      "Stray can't join Red tags, which can still move up. "
+        + "They were found this season, so they don't move up until the next.",
+    ]
+  tab.click("Cancel")
+  open_join(tab, "Autumn born", "2025-10-01")
+  expect mobs(tab) == ["Red tags 76 New this season", "Stray 1 Found this season"]
+  tab.click(mob("Stray"))
+  expect cautions(tab) == ["As part of Stray, they won't be able to move up this season."]
 }

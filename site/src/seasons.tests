@@ -1,7 +1,7 @@
 import test_tabs { BrowserTab, css }
 import ./helpers {
-  adjust, carry_forward, class_totals, closing_counts, enter_count, fill_move, open_farm,
-  open_second_season, open_tally, record_move, refusal, show_season,
+  add_animals, adjust, carry_forward, class_totals, closing_counts, enter_count, fill_move,
+  open_farm, open_second_season, open_tally, record_move, refusal, show_season,
 }
 import ./rules/herd { Group }
 import ./rules/moves { Move }
@@ -25,17 +25,6 @@ fn open_with_a_dead_bull_sold() -> BrowserTab {
   tab = open_farm(farm)
   tab.reload()
   tab
-}
-
-fn add_calves(tab: BrowserTab, arrival: Str, head: Int, date: Str) {
-  tab.click("Add animals")
-  tab.click("Bought")
-  tab.type("Class", "Calves")
-  tab.click(css(".choices label", text: arrival))
-  tab.type("Group's name", "Pink tags")
-  tab.type("How many", "{head}")
-  tab.type("Date", date)
-  tab.click("Record")
 }
 
 test "a new season opens with the closing herd, which may all move up again" {
@@ -68,7 +57,7 @@ test "carrying forward again is refused if this season has sold those animals" {
 test "carrying forward again keeps what has been entered this season" {
   arrival = each("Born", "Bought", "Found")
   tab = open_second_season()
-  add_calves(tab, arrival, 7, "2026-08-01")
+  add_animals(tab, arrival, "Pink tags", "Calves", 7, "2026-08-01")
   record_move(tab, "Milkers", "Sold", 10, "2026-09-01")
   lose_a_bull_last_season(tab)
   tab.click("Carry forward again")
@@ -87,7 +76,7 @@ test "the farmer's count goes in the season that's showing" {
 test "a late purchase in last season is noticed too" {
   tab = open_second_season()
   show_season(tab, "2026/27", "2025/26")
-  add_calves(tab, "Bought", 7, "2026-05-01")
+  add_animals(tab, "Bought", "Pink tags", "Calves", 7, "2026-05-01")
   show_season(tab, "2025/26", "2026/27")
   expect tab.is_visible("This season's opening count of calves isn't what 2025/26 closed with.")
   tab.click("Carry forward again")
@@ -303,4 +292,32 @@ test "the CSV ends with a warning just while its season, or one before it, is ou
   expect end_of_csv(tab) == [csv_warning.replace("2026/27", "2027/28")]
   tab.click("Carry forward again")
   expect end_of_csv(tab).is_empty()
+}
+
+test "the CSV's warning names every season up to its own that's out of step" {
+  tab = open_third_season()
+  show_season(tab, "2027/28", "2026/27")
+  record_move(tab, "Empties", "Died", 1, "2027-05-01")
+  expect end_of_csv(tab) == [csv_warning]
+  show_season(tab, "2026/27", "2027/28")
+  expect end_of_csv(tab) == [csv_warning.replace("2026/27", "2026/27 and 2027/28")]
+}
+
+test "undoing “Carry forward again” leaves the season out of step, and redoing it doesn't" {
+  notice = "This season's opening count of bulls isn't what 2025/26 closed with."
+  tab = open_second_season()
+  lose_a_bull_last_season(tab)
+  tab.click("Carry forward again")
+  tab.click("Undo")
+  expect tab.is_visible(notice)
+  if each(true, false) {
+    fill_move(tab, "Jersey bulls", "Sold", 4, "2026-07-01")
+    expect_refused(
+      tab,
+      "That would leave Jersey bulls 1 head short on 1 Jul 2026, with 4 sold that day. {carry_again}",
+    )
+  } else {
+    tab.press("ctrl+shift+z")
+    expect tab.count(css(".notice.warns")) == 0 and class_totals(tab)[4] == "3"
+  }
 }

@@ -1,5 +1,5 @@
 import test_tabs { css, open_tab }
-import ../helpers { class_totals, record_move }
+import ../helpers { card, class_totals, open_second_season, record_move }
 
 with test_tabs
 
@@ -27,4 +27,14 @@ test "a backdated move up leaves the animals that die later, and a group can be 
   tab.click("Move up 12 head")
   expect tab.value("Board date") == "2025-07-01"
   expect class_totals(tab) == ["2", "90", "132", "298", "4"]
+}
+
+test "a group stays unticked when the date is changed, and is still due afterwards" {
+  tab = open_second_season()
+  tab.click("Yearly move up")
+  tab.click("Keeper bulls: 6 from yearlings to bulls")
+  tab.type("Date", "2026-07-01")
+  tab.click("Move up 230 head")
+  expect class_totals(tab) == ["0", "96", "72", "377", "4"]
+  expect tab.texts(card("Keeper bulls")) == ["Keeper bulls 6 Due to move up Males"]
 }

@@ -79,3 +79,39 @@ test "a form with a bad number or date can't be sent, and Escape records nothing
   tab.press("escape")
   expect tab.count(css("dialog")) == 0 and tab.is_disabled("Undo")
 }
+
+test "animals that have moved up are warned of before a reclass, and keep their tag after it" {
+  tab = open_tab("/")
+  fill_move(tab, "Blue tags", "Reclass as older heifers", 5, "2026-05-31")
+  expect tab.is_visible(
+    "They won't be able to move up again this season. "
+      + "To take back the move up itself, change it in the journal."
+  )
+  tab.click("Record")
+  expect tab.texts(card("Blue tags")) == ["Blue tags 5 Moved up", "Blue tags 59 Moved up"]
+  expect tab.texts(css(".of-yearlings .at-home .tags > span")) == ["Moved up", "Males"]
+  expect tab.texts(card("Keeper bulls")) == ["Keeper bulls 6 Moved up Males"]
+  expect tab.texts(card("Jersey bulls")) == ["Jersey bulls 4"]
+}
+
+test "a sale that's changed to a split keeps its number, and its name while she looks at a join" {
+  name = "Name for those split off"
+  tab = open_tab("/")
+  tab.click("Journal")
+  tab.click("Change Milkers: 21 sold")
+  tab.click("Split")
+  expect tab.value("How many") == "21" and tab.is_disabled("Save")
+  tab.type(name, "Culls")
+  expect tab.is_enabled("Save")
+  tab.click("Join another mob")
+  expect tab.texts(css(".mobs label")) == ["Blue tags 64 Moved up", "Empties 9"]
+  expect tab.is_disabled("Save")
+  tab.click("Split")
+  expect tab.value(name) == "Culls"
+  tab.click("Save")
+  tab.click("Board")
+  tab.type("Board date", "2026-05-31")
+  expect class_totals(tab)[3] == "330"
+  expect tab.texts(css(".of-cows .at-home .mob-title"))
+    == ["Milkers 224", "Blue tags 64", "Empties 9", "Culls 21"]
+}
