@@ -4,7 +4,8 @@ import storage
 import extra/undo
 import widgets/toasts
 import ./rules/calendar { Calendar }
-import ./rules/farm { Edit, Farm, Objection }
+import ./rules/edits { Edit }
+import ./rules/farm { Farm, Objection }
 import ./rules/herd { Class, Place }
 import ./rules/mixing { mixing_in }
 import ./rules/moves { Day, Move, closing_day }

@@ -5,11 +5,11 @@ import ./helpers {
   listed, open_backup, open_farm, open_tally, record_move, refusal, saved_farm, start_books,
   store_farm,
 }
-import ./rules/farm { Season }
 import ./rules/fixtures { farm_with, stock }
 import ./rules/herd { Group }
 import ./rules/moves { Move }
 import ./rules/sample { sample_farm }
+import ./rules/season { Season }
 
 with test_tabs
 

@@ -3,10 +3,10 @@ import ./helpers {
   adjust, card, class_totals, differences, fill_move, listed, open_farm, open_tally, record_move,
   show_season,
 }
-import ./rules/farm { Season }
 import ./rules/fixtures { farm_of, farm_with, season_with }
 import ./rules/herd { Class, Group, sex_in }
 import ./rules/moves { Head, Move, max_head }
+import ./rules/season { Season }
 
 // A hundred groups of that size, twenty to a class, which each lose 14 animals one at a time.
 fn large_season(year: Int, head: Head) -> Season {

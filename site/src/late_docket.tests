@@ -3,11 +3,11 @@ import ./helpers {
   adjust, closing_counts, fill_move, is_nothing_saved, listed, open_farm, open_second_season,
   open_tally, record_move, refusal, saved_farm, show_season, start_books, store_farm,
 }
-import ./rules/farm { Season }
 import ./rules/fixtures { farm_with }
 import ./rules/herd { Class, Group }
 import ./rules/moves { Move, max_head }
 import ./rules/sample { sample_farm }
+import ./rules/season { Season }
 import ./rules/statement { figure }
 
 with test_tabs

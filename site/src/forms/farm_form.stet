@@ -3,7 +3,8 @@ import locale
 import unicode
 import ../books
 import ../rules/calendar { Calendar, Year }
-import ../rules/farm { Farm, Season }
+import ../rules/farm { Farm }
+import ../rules/season { Season }
 import ./parts { FormDialog }
 
 fn this_season() -> Year? { Calendar.around(try locale.local_date(Clock.now()))?.year }

@@ -3,9 +3,9 @@ import time { Date }
 import unicode
 import ../books
 import ../rules/counts { Card, count_group }
+import ../rules/edits { unchecked_moves_after }
 import ../rules/herd { Class, Group, Name }
 import ../rules/moves { Change, Day, Head, Move, is_allowed }
-import ../rules/offer { moves_with }
 import ../rules/outlook { new_outlook }
 import ../rules/words { action_title, caution, kind_of }
 import ./mobs_to_join { MobsToJoin }
@@ -65,7 +65,8 @@ fn mobs_for(group: Group, day: Int, original: Move?) -> List<Card> {
 }
 
 fn caution_for(move: Move, original: Move?) -> Text? {
-  outlook = try new_outlook(try moves_with(books.ledger.moves, edit_for(move, original)), move)
+  moves = try unchecked_moves_after(books.ledger.moves, edit_for(move, original))
+  outlook = try new_outlook(moves, move)
   caution(outlook, try move.destination(), books.calendar)
 }
 

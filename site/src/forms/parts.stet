@@ -2,7 +2,7 @@
 import time { Date }
 import widgets/dialog
 import ../books
-import ../rules/farm { Edit }
+import ../rules/edits { Edit }
 import ../rules/moves { Day, Head, Move }
 import ../rules/offer { Offer }
 import ../rules/words { describe }

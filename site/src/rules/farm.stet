@@ -1,141 +1,19 @@
 // All that's saved about a farm.
 import json { Json }
 import ./calendar { Calendar }
-import ./carry_forward {
-  Mismatch, is_carried_from, is_in_step, mismatch_between, opening_after, with_notes_from,
-}
+import ./carry_forward { Mismatch, is_carried_from, is_in_step, mismatch_between, opening_after }
+import ./edits { Edit, moves_after, older_find_added_by }
 import ./herd { Class, Group }
-import ./ledger { Ledger, Refusal, keeps_the_rules }
-import ./mending { LedgerV1 }
-import ./mixing { a_found_animal_stays_down, is_trail }
-import ./moves { Move }
-import ./paddock { PaddockCount }
+import ./ledger { Ledger, Refusal }
+import ./season { Season, is_edited }
 import ./true_herd { added_shortfall, adds_no_shortfall, drift_begins }
-
-pub data Season {
-  calendar: Calendar,
-  ledger: Ledger = Ledger(),
-  count: PaddockCount = PaddockCount {},
-} where every move in ledger.moves { move.day <= calendar.last_day() }
 
 pub data Farm { name: Text, seasons: List<Season>, is_sample: Bool = false }
   where seasons.size > 0 and every at in 1..seasons.size {
     seasons[at].calendar.year == seasons[at - 1].calendar.year + 1
   }
 
-pub Season is Json {
-  version = 2
-
-  fn upgrade(take old: SeasonV1) -> Season {
-    Season { calendar: old.calendar, ledger: old.ledger.mended, count: old.count }
-  }
-}
-
 pub Farm is Json { is_saved = true }
-
-// A season as the first version of the page saved it.
-data SeasonV1 {
-  calendar: Calendar,
-  ledger: LedgerV1 = LedgerV1 {},
-  count: PaddockCount = PaddockCount {},
-} where every move in ledger.mended.moves { move.day <= calendar.last_day() }
-
-pub SeasonV1 is Json
-
-// Something that the bookkeeper does to a season's books.
-pub type Edit =
-  | record(List<Move>)
-  | amend(Move, Move)
-  | delete(Move)
-  | recount(PaddockCount)
-  // These take the place of all the opening stock, and take over its notes.
-  | reopen(List<Move>)
-
-// The entries that an edit asks for, or none if it's about an entry that isn't there.
-pub spec fn moves_after(moves: [Move], change: Edit) -> List<Move>? {
-  match change {
-    :record(added) => moves + added
-    :amend(move, amended) => moves.with_item_at(try moves.find(move), amended)
-    :delete(move) => moves.without(try moves.find(move))
-    :recount(_) => moves
-    :reopen(opening) =>
-      with_notes_from(moves, opening) + moves.filter(move => move.change != :arrive(:opening))
-  }
-}
-
-// An entry that the edit would add, which would leave found animals free to move up.
-fn older_find_added_by(change: Edit) -> Move? {
-  match change {
-    :record(moves) | :reopen(moves) => moves.first_where(move => move.is_older_find())
-    :amend(move, amended) if amended.is_older_find() and not move.is_older_find() => amended
-    else => none
-  }
-}
-
-spec fn is_acceptable(season: Season, change: Edit) -> Bool {
-  older_find_added_by(change) is none
-    and moves_after(season.ledger.moves, change) is some(wanted)
-    and keeps_the_rules(wanted)
-}
-
-// Whether the edit is the one difference between the two.
-spec fn is_edited(before: Season, change: Edit, after: Season) -> Bool {
-  after.calendar == before.calendar
-    and moves_after(before.ledger.moves, change) == after.ledger.moves
-    and identical(after.count, if change is :recount(count) { count } else { before.count })
-}
-
-pub fn Season.apply(edit self, change: Edit) {
-  claim succeeds == is_acceptable(old self, change)
-  claim if fails { identical(self, old self) } else { is_edited(old self, change, self) }
-
-  // Carrying forward again loses none of the season's own births, purchases, sales or deaths.
-  claim if change is :reopen(_) {
-    every move in old @ledger.moves { move.change == :arrive(:opening) or @ledger.moves.has(move) }
-  }
-
-  if older_find_added_by(change) is some(move) { fail Refusal.not_allowed(move) }
-  match change {
-    :record(moves) => @ledger.record(moves)
-    :amend(move, amended) => @ledger.amend(move, amended)
-    :delete(move) => @ledger.delete(move)
-    :recount(count) => @count = count
-    :reopen(opening) => {
-      later = @ledger.moves.filter(move => move.change != :arrive(:opening))
-      @ledger = Ledger.of(with_notes_from(@ledger.moves, opening) + later)
-    }
-  }
-}
-
-// Whatever edit enters an animal as found, nothing that happens to it that season moves it up. The
-// one exception is a change to a found entry from older books, which had them among the new ones.
-// `later` is the season's books after any number of further edits.
-pub proof fn a_found_animal_does_not_move_up(
-  season: Season,
-  change: Edit,
-  later: Ledger,
-  path: [Move],
-) {
-  require is_acceptable(season, change) and is_trail(path, later.moves)
-  require path[0].change == :arrive(:found)
-  require moves_after(season.ledger.moves, change) is some(after)
-    and after.count(move => move == path[0]) > season.ledger.moves.count(move => move == path[0])
-  require not (change is :amend(was, _)
-    and was.change == :arrive(:found)
-    and was.group.standing == :new)
-
-  claim every move in path { move.change is not :move_up(_) }
-
-  // Reopening keeps the season's own entries as they are, so an extra one came with the stock.
-  if change is :reopen(opening) {
-    spec before = season.ledger.moves
-    prove before.filter(move => move.change != :arrive(:opening)).count(move => move == path[0])
-      == before.count(move => move == path[0])
-    prove with_notes_from(before, opening).has(path[0])
-  }
-
-  a_found_animal_stays_down(path, later.moves)
-}
 
 // `calendar` is the season that refuses an edit, which may be later than the one that's edited.
 pub data Objection { calendar: Calendar, refusal: Refusal }

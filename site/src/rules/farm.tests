@@ -6,7 +6,7 @@ import ./fixtures { farm_with }
 import ./herd { Group, Place, sex_in }
 import ./history { steps_of }
 import ./mixing { mixing_in }
-import ./moves { Change, Day, closing_day, max_head }
+import ./moves { Change, Day, Move, closing_day, max_head }
 import ./offer { offer_for }
 import ./report { Row, away_row, closing_row }
 

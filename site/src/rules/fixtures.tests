@@ -1,9 +1,10 @@
 // Entries, seasons and farms for tests to start from.
 import ./calendar { Calendar }
-import ./farm { Farm, Season }
+import ./farm { Farm }
 import ./herd { Group }
 import ./ledger { Ledger }
 import ./moves { Change, Day, Head, Move }
+import ./season { Season }
 
 pub fn entry(day: Day, head: Head, group: Group, change: Change) -> Move {
   Move { day, head, group, change }

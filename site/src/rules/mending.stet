@@ -1,9 +1,20 @@
 // The first version of the page let two kinds of impossible entry into its books. They're mended as
 // those books are read, since refusing them would lock the bookkeeper out of all her seasons.
 import json { Json }
+import ./calendar { Calendar }
 import ./ledger { Ledger }
 import ./moves { Head, Move }
+import ./paddock { PaddockCount }
 import ./turns { Holdup, find_holdup }
+
+// A season as the first version of the page saved it.
+pub data SeasonV1 {
+  calendar: Calendar,
+  ledger: LedgerV1 = LedgerV1 {},
+  count: PaddockCount = PaddockCount {},
+} where every move in ledger.mended.moves { move.day <= calendar.last_day() }
+
+pub SeasonV1 is Json
 
 // `moves` is just what was saved.
 pub data LedgerV1 { moves: List<Move> = [], mended: Ledger = Ledger() }

@@ -1,7 +1,8 @@
 // The offer to put a late docket in behind later moves, by making those moves smaller.
 import ./calendar { Calendar }
 import ./carry_forward { opening_after }
-import ./farm { Edit, Farm, Objection, Season, moves_after }
+import ./edits { Edit, moves_after, unchecked_moves_after }
+import ./farm { Farm, Objection }
 import ./ledger { Ledger, Refusal }
 import ./moves { Day, Move }
 import ./revisions {
@@ -9,6 +10,7 @@ import ./revisions {
   moves_before_all, trimming_keeps_the_herds_size, cuts_a_round_trip, moves_after_all, reopened,
   trimmed, unrevised,
 }
+import ./season { Season }
 import ./true_herd { adds_no_shortfall }
 import ./words { outcome }
 
@@ -41,21 +43,6 @@ fn docket(move: Move, calendar: Calendar, ending: Str) -> Docket {
     day: move.day,
     cause: "{move.head} {outcome(move.change)} on {calendar.label(move.day)}{ending}",
   }
-}
-
-// The season's entries with the docket among them, whether or not they keep the rules.
-pub fn moves_with(moves: [Move], change: Edit) -> List<Move>? {
-  claim result is none or result == moves_after(moves, change)
-
-  var edited: List<Move> = moves
-  match change {
-    :record(added) => edited.extend(added)
-    :amend(move, amended) => edited[try moves.find(move)] = amended
-    :delete(move) => _ = edited.remove(try moves.find(move))
-    else => return none
-  }
-
-  edited
 }
 
 // A season as it would be, with a revision for each of its entries.
@@ -197,7 +184,7 @@ pub fn offer_for(farm: Farm, calendar: Calendar, change: Edit) -> Offer? {
   if objection.refusal is not :short(_, _) { fail objection }
   late = docket_in(change, calendar) else fail objection
   first = farm.seasons.find_where(it => it.calendar == calendar) else fail objection
-  moves = moves_with(farm.seasons[first].ledger.moves, change) else fail objection
+  moves = unchecked_moves_after(farm.seasons[first].ledger.moves, change) else fail objection
   seasons = adjusted_from(farm.seasons[first..], moves, late) else fail objection
 
   // The adjusting went by her season's own opening stock, which may be out of step.

@@ -4,12 +4,14 @@ import random
 import ./calendar { Calendar }
 import ./carry_forward { opening_after }
 import ./counts { count_group }
-import ./farm { Edit, Farm, Objection, Season }
+import ./edits { Edit }
+import ./farm { Farm, Objection }
 import ./fixtures { farm_with, stock }
 import ./herd { Group }
 import ./ledger { Ledger }
 import ./moves { Change, Move }
 import ./offer { offer_for }
+import ./season { Season }
 
 const days = [0, 10, 20, 30]
 

@@ -1,10 +1,11 @@
 // The rows of the year-end table, which the page and the spreadsheet share.
 import csv
 import ./counts { class_count }
-import ./farm { Farm, Season }
+import ./farm { Farm }
 import ./herd { Class }
 import ./moves { Move, closing_day }
 import ./paddock { difference }
+import ./season { Season }
 import ./statement { Line, Side, closing, every_class_reconciles, figure, line_total }
 
 // There's a figure for each of `Class.all`, which is none where the farmer hasn't counted.

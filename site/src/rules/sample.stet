@@ -1,10 +1,11 @@
 // A made-up farm's season, which the page opens with.
 import ./calendar { Calendar }
-import ./farm { Farm, Season }
+import ./farm { Farm }
 import ./herd { Group }
 import ./ledger { Ledger }
 import ./moves { Change, Day, Head, Move }
 import ./paddock { PaddockCount }
+import ./season { Season }
 
 const yellow_tags = Group { name: "Yellow tags", class: :calves, place: :away }
 const autumn_born = Group { name: "Autumn born", class: :calves }

@@ -1,11 +1,11 @@
 // Looks for misclassified groups that would explain how the farmer's count differs from the books.
 // It takes the best fit, sets that aside, and looks again, so no two suggestions share a group.
 import ./counts { Card }
-import ./farm { Season }
 import ./herd { Class, Group }
 import ./mixing { Mixing, mixing_in }
 import ./moves { closing_day }
 import ./paddock { PaddockCount, difference }
+import ./season { Season }
 import ./suspects { Suspect, corrected_count, lookalikes }
 
 // How many more the farmer counted than the books have, for each of `Class.all`.

@@ -6,7 +6,7 @@ import ../forms/arrival_form { ArrivalDraft }
 import ../forms/forms
 import ../forms/move_form { MoveDraft }
 import ../rules/calendar { Calendar }
-import ../rules/farm { Edit }
+import ../rules/edits { Edit }
 import ../rules/herd { Class, Group }
 import ../rules/moves { Head, closing_day }
 import ../rules/paddock { verdict }
