@@ -3,9 +3,10 @@
 import storage
 import extra/undo
 import widgets/toasts
+import ./rules/across_seasons { Objection }
 import ./rules/calendar { Calendar }
 import ./rules/edits { Edit }
-import ./rules/farm { Farm, Objection }
+import ./rules/farm { Farm }
 import ./rules/herd { Class, Place }
 import ./rules/mixing { mixing_in }
 import ./rules/moves { Day, Move, closing_day }

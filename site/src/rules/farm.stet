@@ -1,12 +1,13 @@
 // All that's saved about a farm.
 import json { Json }
+import ./across_seasons { Objection, carry_objection, true_herd_objection }
 import ./calendar { Calendar }
 import ./carry_forward { Mismatch, is_carried_from, is_in_step, mismatch_between, opening_after }
 import ./edits { Edit, moves_after, older_find_added_by }
 import ./herd { Class, Group }
-import ./ledger { Ledger, Refusal }
+import ./ledger { Ledger }
 import ./season { Season, is_edited }
-import ./true_herd { added_shortfall, adds_no_shortfall, drift_begins }
+import ./true_herd { adds_no_shortfall, drift_begins }
 
 pub data Farm { name: Text, seasons: List<Season>, is_sample: Bool = false }
   where seasons.size > 0 and every at in 1..seasons.size {
@@ -15,55 +16,16 @@ pub data Farm { name: Text, seasons: List<Season>, is_sample: Bool = false }
 
 pub Farm is Json { is_saved = true }
 
-// `calendar` is the season that refuses an edit, which may be later than the one that's edited.
-pub data Objection { calendar: Calendar, refusal: Refusal }
-
-// Whether the season's own entries would have their animals, if it opened with that closing herd.
-spec fn can_follow(earlier: Ledger, season: Season) -> Bool {
-  any reopened: Ledger {
-    moves_after(season.ledger.moves, :reopen(opening_after(earlier))) == reopened.moves
-  }
-}
-
-// Why the later seasons can't let a ledger change from `before` to `after`. A season that's already
-// short of animals doesn't object, since it may take several edits to put that right.
-fn objection_from(later: [Season], before: Ledger, after: Ledger) -> Objection? {
-  claim if later.is_empty() or before == after { result is none }
-  claim if result is none and later.first() is some(next) and can_follow(before, next) {
-    can_follow(after, next)
-  }
-
-  if before == after { return none }
-  next = later.first() else return none
-  var as_it_is = next, as_it_would_be = next
-  as_it_is.apply(:reopen(opening_after(before))) catch _ { return none }
-  as_it_would_be.apply(:reopen(opening_after(after))) catch refusal {
-    return Objection { calendar: next.calendar, refusal }
-  }
-
-  objection_from(later[1..], as_it_is.ledger, as_it_would_be.ledger)
-}
-
 pub fn Farm.ledgers(self) -> List<Ledger> { @seasons.map(season => season.ledger) }
 
-// Why these can't take the place of the seasons' ledgers, going by the herd that each would open
-// with if they were all carried forward again.
-pub fn Farm.objection_to(self, ledgers: [Ledger]) -> Objection? {
-  require ledgers.size == @seasons.size
-
-  claim if result is none { adds_no_shortfall(@ledgers(), ledgers) }
-
-  short = try added_shortfall(@ledgers(), ledgers)
-  Objection { calendar: @seasons[short.at].calendar, refusal: :short(short.move, short.by) }
-}
-
+// The edit has to pass its own season, and then both of the checks in across_seasons.stet.
 pub fn Farm.apply(edit self, calendar: Calendar, change: Edit) {
   claim adds_no_shortfall((old self).ledgers(), @ledgers())
   claim succeeds == any at, season in old @seasons {
     season.calendar == calendar and older_find_added_by(change) is none and any edited: Ledger {
       moves_after(season.ledger.moves, change) == edited.moves
-        and objection_from((old @seasons)[at + 1..], season.ledger, edited) is none
-        and (old self).objection_to((old self).ledgers().with_item_at(at, edited)) is none
+        and carry_objection((old @seasons)[at + 1..], season.ledger, edited) is none
+        and true_herd_objection(old @seasons, (old self).ledgers().with_item_at(at, edited)) is none
     }
   }
 
@@ -85,13 +47,13 @@ pub fn Farm.apply(edit self, calendar: Calendar, change: Edit) {
   edited.apply(change) catch refusal { fail Objection { calendar, refusal } }
   prove is_edited(@seasons[at], change, edited)
   prove every other, season in @seasons { season.calendar != calendar or other == at }
-  if objection_from(@seasons[at + 1..], @seasons[at].ledger, edited.ledger) is some(objection) {
+  if carry_objection(@seasons[at + 1..], @seasons[at].ledger, edited.ledger) is some(objection) {
     fail objection
   }
 
   var ledgers = @ledgers()
   ledgers[at] = edited.ledger
-  if @objection_to(ledgers) is some(objection) { fail objection }
+  if true_herd_objection(@seasons, ledgers) is some(objection) { fail objection }
   @seasons[at] = edited
 }
 

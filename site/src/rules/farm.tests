@@ -5,6 +5,7 @@ import ./counts { count_group }
 import ./fixtures { farm_with }
 import ./herd { Group, Place, sex_in }
 import ./history { steps_of }
+import ./ledger { Refusal }
 import ./mixing { mixing_in }
 import ./moves { Change, Day, Move, closing_day, max_head }
 import ./offer { offer_for }

@@ -1,8 +1,9 @@
 // The offer to put a late docket in behind later moves, by making those moves smaller.
+import ./across_seasons { Objection, true_herd_objection }
 import ./calendar { Calendar }
 import ./carry_forward { opening_after }
 import ./edits { Edit, moves_after, unchecked_moves_after }
-import ./farm { Farm, Objection }
+import ./farm { Farm }
 import ./ledger { Ledger, Refusal }
 import ./moves { Day, Move }
 import ./revisions {
@@ -85,13 +86,6 @@ fn adjusted(
   if cuts_a_round_trip(revisions) { none } else { Adjusted { calendar, revisions, ledger } }
 }
 
-// The season's entries after "Carry forward again", unless it would refuse that herd.
-fn carried_into(season: Season, earlier: Ledger) -> Ledger? {
-  var trial = copy season
-  trial.apply(:reopen(opening_after(earlier))) catch _ { return none }
-  trial.ledger
-}
-
 // Whether the docket's own season only has its moves made smaller, from the docket's day on.
 spec fn is_trimmed_from(edited: [Move], first_day: Int, season: Adjusted) -> Bool {
   moves_before_all(season.revisions) == edited
@@ -127,8 +121,10 @@ fn adjusted_from(seasons: [Season], moves: [Move], late: Docket) -> List<Adjuste
   var carried = copy seasons[0].ledger
   for at in 1..seasons.size {
     season = seasons[at]
-    carried =
-      carried_into(season, carried) else carried_into(season, seasons[at - 1].ledger) else break
+    carried = season.if_carried_from(carried) catch _ {
+      season.if_carried_from(seasons[at - 1].ledger) catch _ { break }
+    }
+
     proposed = reopened(season.ledger.moves, opening_after(all[at - 1].ledger))
     all.push(try adjusted(season.calendar, proposed, 0, late.cause))
   }
@@ -171,7 +167,8 @@ spec fn is_offer_for(offer: Offer, farm: Farm, calendar: Calendar, change: Edit)
     }
 }
 
-fn objection_to(take farm: Farm, calendar: Calendar, change: Edit) -> Objection? {
+// Why the edit is refused with nothing adjusted.
+fn unadjusted_objection(take farm: Farm, calendar: Calendar, change: Edit) -> Objection? {
   farm.apply(calendar, change) catch objection { return objection }
   none
 }
@@ -180,15 +177,16 @@ fn objection_to(take farm: Farm, calendar: Calendar, change: Edit) -> Objection?
 pub fn offer_for(farm: Farm, calendar: Calendar, change: Edit) -> Offer? {
   claim if succeeds and result is some(offer) { is_offer_for(offer, farm, calendar, change) }
 
-  objection = try objection_to(farm, calendar, change)
+  objection = try unadjusted_objection(farm, calendar, change)
   if objection.refusal is not :short(_, _) { fail objection }
   late = docket_in(change, calendar) else fail objection
   first = farm.seasons.find_where(it => it.calendar == calendar) else fail objection
   moves = unchecked_moves_after(farm.seasons[first].ledger.moves, change) else fail objection
   seasons = adjusted_from(farm.seasons[first..], moves, late) else fail objection
 
-  // The adjusting went by her season's own opening stock, which may be out of step.
-  if farm.objection_to(ledgers_with(farm, first, seasons)) is some(still) {
+  // Of the two checks across seasons, only this one is left. The adjusting has carried the herd
+  // forward, but from her season's own opening stock, which may be out of step.
+  if true_herd_objection(farm.seasons, ledgers_with(farm, first, seasons)) is some(still) {
     fail if still.refusal is :short(move, _) and move.change is :leave(_) {
       still
     } else {

@@ -1,11 +1,12 @@
 // A slow, plain version of the ticket's rules, which takes one animal at a time off a move.
 import json
 import random
+import ./across_seasons { Objection }
 import ./calendar { Calendar }
 import ./carry_forward { opening_after }
 import ./counts { count_group }
 import ./edits { Edit }
-import ./farm { Farm, Objection }
+import ./farm { Farm }
 import ./fixtures { farm_with, stock }
 import ./herd { Group }
 import ./ledger { Ledger }

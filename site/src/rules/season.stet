@@ -1,7 +1,7 @@
 // One season's books, and the edits that they accept on their own.
 import json { Json }
 import ./calendar { Calendar }
-import ./carry_forward { with_notes_from }
+import ./carry_forward { opening_after, with_notes_from }
 import ./edits { Edit, moves_after, older_find_added_by }
 import ./ledger { Ledger, Refusal, keeps_the_rules }
 import ./mending { SeasonV1 }
@@ -54,4 +54,12 @@ pub fn Season.apply(edit self, change: Edit) {
       @ledger = Ledger.of(with_notes_from(@ledger.moves, opening) + later)
     }
   }
+}
+
+// The entries that the season would have after "Carry forward again" from that ledger. It fails if
+// they don't fit that herd.
+pub fn Season.if_carried_from(self, earlier: Ledger) -> Ledger {
+  var trial = copy self
+  trial.apply(:reopen(opening_after(earlier)))
+  trial.ledger
 }
