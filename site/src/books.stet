@@ -7,8 +7,8 @@ import ./rules/across_seasons { Objection }
 import ./rules/calendar { Calendar }
 import ./rules/edits { Edit }
 import ./rules/farm { Farm }
+import ./rules/held_back { held_back_in }
 import ./rules/herd { Class, Place }
-import ./rules/mixing { mixing_in }
 import ./rules/moves { Day, Move, closing_day }
 import ./rules/offer { Offer, offer_for }
 import ./rules/paddock { Counted }
@@ -41,7 +41,7 @@ pub live heading = (@farm.name, @calendar)
 pub live ledger = @season.ledger
 pub live day: Day = min(@chosen_day, @calendar.last_day())
 pub live cards = @ledger.cards(@day)
-pub live mixed = mixing_in(@ledger.moves)
+pub live held_back = held_back_in(@ledger.moves)
 pub live has_her_work = @farm != sample_farm()
 pub live is_unreadable = @saved.is_unreadable
 pub live can_undo = @history.can_undo()

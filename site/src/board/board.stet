@@ -5,6 +5,7 @@ import ../forms/forms
 import ../rules/counts { Card, count_class }
 import ../rules/herd { Class, Group, Place }
 import ../rules/moves { Departure }
+import ../rules/words { due_tag, males_tag, standing_tag }
 import ./drag { DropHint }
 import ./pictures { Animal, Dots }
 
@@ -74,19 +75,18 @@ view CardFace(card: Card) {
   <Tags group={card.group}/>
 }
 
-fn is_due(group: Group) -> Bool {
-  group.is_due() and not books.mixed.may_hold_settled(group, books.day)
-}
-
 view Tags(group: Group) {
   <span class="tags">
-    if group.standing == :moved_up { <span><Icon name={icons.check}/>"Moved up"</span> }
-    if group.standing == :new { <span>"New this season"</span> }
-    if group.standing == :found { <span>"Found this season"</span> }
-    if is_due(group) {
-      <span class="due"><Icon name={icons.arrow_right}/>"Due to move up"</span>
+    if standing_tag(group.standing) is some(text) {
+      <span>
+        if group.standing == :moved_up { <Icon name={icons.check}/> }
+        {text}
+      </span>
     }
-    if group.sex == :male and group.class != :bulls { <span>"Males"</span> }
+    if books.held_back.is_due(group, books.day) {
+      <span class="due"><Icon name={icons.arrow_right}/>{due_tag}</span>
+    }
+    if group.sex == :male and group.class != :bulls { <span>{males_tag}</span> }
   </span>
 }
 

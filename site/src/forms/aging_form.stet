@@ -7,11 +7,11 @@ import ./parts { DateField, FormDialog, day_in_season }
 
 pub view AgingForm(on.close) {
   var date: Date? = books.calendar.date(books.day)
-  var held_back = Set<Group>()
+  var unticked = Set<Group>()
 
   live day = day_in_season(@date)
   live due = due_moves(books.ledger, @day else books.day)
-  live chosen = @due.filter(move => not @held_back.has(move.group))
+  live chosen = @due.filter(move => not @unticked.has(move.group))
   live head = @chosen.sum(move => Int(move.head))
 
   fn record() {
@@ -43,12 +43,12 @@ pub view AgingForm(on.close) {
         <label>
           <input
             type="checkbox"
-            checked={not @held_back.has(move.group)}
+            checked={not @unticked.has(move.group)}
             on.change={
               if checked {
-                _ = @held_back.swap_remove(move.group)
+                _ = @unticked.swap_remove(move.group)
               } else {
-                @held_back.add(move.group)
+                @unticked.add(move.group)
               }
             }
           />

@@ -15,7 +15,7 @@ test "the yearly move up leaves this season's calves, and finds nobody the secon
   expect tab.is_disabled("Move up 0 head")
 }
 
-test "a backdated move up leaves the animals that die later, and a group can be held back" {
+test "a backdated move up leaves the animals that die later, and a group can be unticked" {
   tab = open_tab("/")
   record_move(tab, "Autumn born", "Died", 2, "2025-10-01")
   tab.click("Yearly move up")

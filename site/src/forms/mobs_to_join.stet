@@ -2,7 +2,7 @@
 import ../books
 import ../rules/counts { Card }
 import ../rules/herd { Group }
-import ./other_cards { tag }
+import ../rules/words { standing_tag }
 
 pub view MobsToJoin(group: Group, day: Int, cards: List<Card>, edit joined: Group?) {
   if cards.is_empty() {
@@ -24,7 +24,9 @@ pub view MobsToJoin(group: Group, day: Int, cards: List<Card>, edit joined: Grou
         />
         <span>
           "{card.group.name} "<b>"{card.head}"</b>
-          if tag(card.group.standing) is some(text) { " "<small class="muted">{text}</small> }
+          if standing_tag(card.group.standing) is some(text) {
+            " "<small class="muted">{text}</small>
+          }
         </span>
       </label>
     }

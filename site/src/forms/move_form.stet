@@ -89,7 +89,7 @@ pub view MoveForm(draft: MoveDraft, original: Move? = none, keeps_head: Bool = f
   live shown_day = day_in_season(@date) else draft.day
   live present = count_group(books.ledger.moves, @group, @shown_day)
   live mobs = mobs_for(@group, @shown_day, original)
-  live is_mixed = not @group.is_settled() and books.mixed.may_hold_settled(@group, @shown_day)
+  live is_held_back = books.held_back.has(@group, @shown_day)
   live choices = choices_for(@group)
 
   // If she has switched to a card that doesn't allow what she chose, the form doesn't guess.
@@ -168,7 +168,7 @@ pub view MoveForm(draft: MoveDraft, original: Move? = none, keeps_head: Bool = f
       <p class="muted">
         "They won't be able to move up again this season. To take back the move up itself, change it in the journal."
       </p>
-    } else if @choice is :move_back(_) and @is_mixed {
+    } else if @choice is :move_back(_) and @is_held_back and not @group.is_settled() {
       <p class="muted">
         "After a join, they may include animals that have moved up or were found, so they won't be able to move up this season."
       </p>

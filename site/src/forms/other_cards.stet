@@ -1,15 +1,7 @@
 // Says where a group's animals were, on a day when the card that she opened had none.
 import ../books
-import ../rules/herd { Group, Standing }
-import ../rules/words { singular }
-
-// Cards can differ in this alone.
-pub table tag(standing: Standing) -> Str? {
-  :carried_in => none
-  :new        => "New this season"
-  :found      => "Found this season"
-  :moved_up   => "Moved up"
-}
+import ../rules/herd { Group }
+import ../rules/words { singular, standing_tag }
 
 pub view OtherCards(group: Group, day: Int, on.choose: Group) {
   live cards = books.ledger.namesakes(group, day)
@@ -27,7 +19,7 @@ pub view OtherCards(group: Group, day: Int, on.choose: Group) {
       Group { class, place, standing, .. } = card.group
       <button type="button" on.click={on.choose(card.group)}>
         "{card.head.with_noun(singular(class), class.noun)}, {place.title.lower_ascii()}"
-        if tag(standing) is some(text) { " "<small class="muted">{text}</small> }
+        if standing_tag(standing) is some(text) { " "<small class="muted">{text}</small> }
       </button>
     }
   </div>

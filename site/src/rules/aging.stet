@@ -1,17 +1,17 @@
 // Finds the animals that are still due their yearly move up.
 import ./counts { count_group }
+import ./held_back { held_back_in }
 import ./herd { Group }
 import ./ledger { Ledger }
-import ./mixing { mixing_in }
 import ./moves { Day, Head, Move }
 import ./turns { find_holdup }
 
 // A move for each group that's due on the day. It leaves behind the animals that a later entry
 // takes from the group, since they're sold, lost or moved while they're still in the younger class.
 pub fn due_moves(ledger: Ledger, day: Day) -> List<Move> {
-  mixed = mixing_in(ledger.moves)
-  cards = ledger.cards(day).filter(card => not mixed.may_hold_settled(card.group, day))
-  due = cards.filter(card => card.group.is_due()).filter_map(card => Move {
+  held_back = held_back_in(ledger.moves)
+  cards = ledger.cards(day).filter(card => held_back.is_due(card.group, day))
+  due = cards.filter_map(card => Move {
     day,
     head: try Head.of(fewest_from(ledger, card.group, day)),
     group: card.group,

@@ -1,9 +1,9 @@
 // The books only count groups. This proves that there could be single animals behind the counts, so
 // that a rule about one animal is a rule about the books. None of it runs.
 import ./counts { group_count }
+import ./held_back { an_animal_moves_up_once, is_trail }
 import ./herd { Group, suits }
 import ./ledger { Ledger }
-import ./mixing { an_animal_moves_up_once, is_trail }
 import ./moves { Move, closing_day, is_allowed, is_one_animals_path }
 import ./turns { is_in_turn, order_of, turns_leave_no_group_short }
 

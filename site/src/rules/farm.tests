@@ -3,10 +3,10 @@ import json
 import ./aging { due_moves }
 import ./counts { count_group }
 import ./fixtures { farm_with }
+import ./held_back { held_back_in }
 import ./herd { Group, Place, sex_in }
 import ./history { steps_of }
 import ./ledger { Refusal }
-import ./mixing { mixing_in }
 import ./moves { Change, Day, Move, closing_day, max_head }
 import ./offer { offer_for }
 import ./report { Row, away_row, closing_row }
@@ -93,7 +93,7 @@ fn expect_a_full_move_up(take ledger: Ledger, day: Day) {
     class = card.group.next_class() else continue
     var trial = copy ledger
     one_more = Move { day, head: 1, group: card.group, change: :move_up(class) }
-    if mixing_in(ledger.moves).may_hold_settled(card.group, day) {
+    if held_back_in(ledger.moves).has(card.group, day) {
       expect trial.record([one_more]) fails Refusal.settled(one_more)
     } else {
       expect trial.record([one_more]) fails Refusal.short(_, _)

@@ -1,8 +1,8 @@
 // The proof that animals don't move up in the season in which they're found.
 import ./carry_forward { with_notes_from }
 import ./edits { Edit, moves_after }
+import ./held_back { a_found_animal_stays_down, is_trail }
 import ./ledger { Ledger }
-import ./mixing { a_found_animal_stays_down, is_trail }
 import ./moves { Move }
 import ./season { Season, is_acceptable }
 

@@ -26,7 +26,7 @@ pub type Standing = carried_in | new | found | moved_up
 pub type Name = Text where not it.is_empty(), "Give the group a name."
 
 // Animals that are alike in all of these ways make one group, which is one card on the board. So
-// only a join can mix animals that have moved up in with those that haven't (see mixing.stet).
+// only a join can mix animals that have moved up in with those that haven't (see held_back.stet).
 pub data Group {
   name: Name,
   class: Class,
@@ -73,8 +73,11 @@ pub fn Group.next_class(self) -> Class? {
 }
 
 // Whether the group would be expected to move up before the season ends. New animals may move up,
-// but they're usually entered in the class that they'll end the season in.
-pub fn Group.is_due(self) -> Bool { @standing == :carried_in and @next_class() is not none }
+// but they're usually entered in the class that they'll end the season in. To ask about a card in
+// the books, use `HeldBack.is_due`.
+pub fn Group.is_due_unless_held_back(self) -> Bool {
+  @standing == :carried_in and @next_class() is not none
+}
 
 // Whether they're different cards of one class, sex and place.
 pub fn Group.runs_with(self, other: Group) -> Bool {

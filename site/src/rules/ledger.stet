@@ -3,8 +3,8 @@ import json { Json }
 import ./counts {
   Card, all_cards, class_count, count_group, group_count, head_of_class, head_of_group,
 }
+import ./held_back { held_back_in, keeps_settled_animals_down }
 import ./herd { Class, Group }
-import ./mixing { keeps_settled_animals_down, mixing_in }
 import ./moves { Move }
 import ./turns { all_get_a_turn, find_holdup }
 
@@ -37,14 +37,12 @@ pub fn Ledger.of(take moves: List<Move>) -> Ledger {
   claim succeeds == keeps_the_rules(moves)
   claim if succeeds { result.moves == moves }
 
-  mixed = mixing_in(moves)
+  held_back = held_back_in(moves)
 
   // Going by date means that a refusal names the first day on which the books go wrong.
   for move in moves.sorted_by(move => move.day) {
     if not move.is_possible() { fail Refusal.not_allowed(move) }
-    if move.leads_up() and mixed.may_hold_settled(move.group, move.day) {
-      fail Refusal.settled(move)
-    }
+    if move.leads_up() and held_back.has(move.group, move.day) { fail Refusal.settled(move) }
 
     if move.source() is some(group) {
       left = count_group(moves, group, move.day)

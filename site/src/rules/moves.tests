@@ -27,6 +27,7 @@ test "a correction can't make animals older, or change their sex" {
 
 test "only calves are born, and they aren't due to move up" {
   newborn = Group { ..calves, standing: :new }
-  expect is_allowed(newborn, :arrive(:born)) and not newborn.is_due() and calves.is_due()
+  expect is_allowed(newborn, :arrive(:born))
+  expect not newborn.is_due_unless_held_back() and calves.is_due_unless_held_back()
   expect not is_allowed(Group { ..newborn, class: :cows }, :arrive(:born))
 }

@@ -1,8 +1,8 @@
 // Looks for misclassified groups that would explain how the farmer's count differs from the books.
 // It takes the best fit, sets that aside, and looks again, so no two suggestions share a group.
 import ./counts { Card }
+import ./held_back { HeldBack, held_back_in }
 import ./herd { Class, Group }
-import ./mixing { Mixing, mixing_in }
 import ./moves { closing_day }
 import ./paddock { PaddockCount, difference }
 import ./season { Season }
@@ -23,14 +23,14 @@ pub data Review { suggestions: List<Suggestion>, unexplained: List<Int> }
 
 pub fn review(season: Season, take ruled_out: List<Group>) -> Review {
   cards = season.ledger.cards(closing_day)
-  mixed = mixing_in(season.ledger.moves)
+  held_back = held_back_in(season.ledger.moves)
   var count = season.count
   var away_gaps: AwayGaps =
     Class.all.map(class => (try season.count.get(class, :away)) - head_away(cards, class))
   var suggestions = List<Suggestion>()
   loop {
     gaps = Class.all.map(class => difference(season.ledger, count, class) else 0)
-    suspects = whole_groups(cards, count, mixed).filter(it => not ruled_out.has(it.card.group))
+    suspects = whole_groups(cards, count, held_back).filter(it => not ruled_out.has(it.card.group))
     best = best_fit(suspects, gaps, away_gaps, count)
       else return Review { suggestions, unexplained: gaps }
     count = corrected_count(best, count) else return Review { suggestions, unexplained: gaps }
@@ -41,19 +41,21 @@ pub fn review(season: Season, take ruled_out: List<Group>) -> Review {
 }
 
 // Each way that a whole card could have been miscounted, among the classes that have been counted.
-fn whole_groups(cards: [Card], count: PaddockCount, mixed: Mixing) -> List<Suspect> {
+fn whole_groups(cards: [Card], count: PaddockCount, held_back: HeldBack) -> List<Suspect> {
   var suspects = List<Suspect>()
   for card in cards {
     if count.total(card.group.class) is none { continue }
-    if may_be_left_out(card, cards, count) {
-      suspects.push(Suspect { card, head: card.head, counted_as: none })
+    whole = Suspect {
+      card,
+      head: card.head,
+      counted_as: none,
+      is_due: held_back.is_due(card.group, closing_day),
+      is_held_back: held_back.has(card.group, closing_day),
     }
 
-    may_be_settled = mixed.may_hold_settled(card.group, closing_day)
+    if may_be_left_out(card, cards, count) { suspects.push(whole) }
     for class in lookalikes(card.group) {
-      if count.total(class) is not none {
-        suspects.push(Suspect { card, head: card.head, counted_as: class, may_be_settled })
-      }
+      if count.total(class) is not none { suspects.push(Suspect { ..whole, counted_as: class }) }
     }
   }
 

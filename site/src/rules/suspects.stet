@@ -6,8 +6,8 @@ import ./moves { Day, Head, Move, is_allowed }
 import ./paddock { Counted, PaddockCount }
 
 // `head` may be fewer than the card has. `counted_as` is none if they weren't counted at all.
-// `may_be_settled` says that some may have moved up or been found, which a join can hide.
-pub data Suspect { card: Card, head: Int, counted_as: Class?, may_be_settled: Bool = false }
+// `is_due` and `is_held_back` are about the card at the season's end.
+pub data Suspect { card: Card, head: Int, counted_as: Class?, is_due: Bool, is_held_back: Bool }
 
 // The classes that a group could be taken for. Bulls run with the cows, and get counted with them.
 pub fn lookalikes(group: Group) -> List<Class> {
@@ -20,8 +20,7 @@ pub fn lookalikes(group: Group) -> List<Class> {
 
 // The usual slips are a mob at the grazier's that's forgotten, and a move up that isn't recorded.
 pub fn Suspect.is_usual(self) -> Bool {
-  @counted_as is none
-    or (@card.group.is_due() and not @may_be_settled and @card.group.next_class() == @counted_as)
+  @counted_as is none or (@is_due and @card.group.next_class() == @counted_as)
 }
 
 // Whether the farmer would still be calling the group by the class that it has moved up from.
@@ -42,7 +41,7 @@ pub fn book_entries(suspects: [Suspect], day: Day) -> List<Move>? {
     group = suspect.card.group
     change = try change_for(group, :paddock(try suspect.counted_as, group.place))
     if not is_allowed(group, change) { return none }
-    if change is :move_up(_) and suspect.may_be_settled { return none }
+    if change is :move_up(_) and suspect.is_held_back { return none }
     moves.push(Move {
       day,
       head: try Head.of(suspect.head),

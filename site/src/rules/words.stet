@@ -1,6 +1,6 @@
 // How moves and refusals are put to the bookkeeper.
 import ./calendar { Calendar }
-import ./herd { Class, Group, class_above }
+import ./herd { Class, Group, Standing, class_above }
 import ./ledger { Refusal }
 import ./moves { Change, Move }
 import ./outlook { Outlook }
@@ -50,6 +50,17 @@ pub fn outcome(change: Change) -> Text {
 }
 
 pub fn kind_of(group: Group) -> Text { "{group.class.title}, {group.place.title.lower_ascii()}" }
+
+// The tags on a card. Cards can differ in their standing alone, so a form's list shows that too.
+pub table standing_tag(standing: Standing) -> Str? {
+  :carried_in => none
+  :new        => "New this season"
+  :found      => "Found this season"
+  :moved_up   => "Moved up"
+}
+
+pub const due_tag = "Due to move up"
+pub const males_tag = "Males"
 
 pub table singular(class: Class) -> Str {
   :calves    => "calf"

@@ -1,5 +1,7 @@
-// A join can put settled animals on a card whose own animals aren't, as when first calvers go in
-// with the milkers. The books can't tell them apart after that, so this finds wherever they may be.
+// Animals are settled once they've moved up or been found, and a card that may have any is held
+// back from moving up. A card that's tagged as moved up or found always is. But a join can put
+// settled animals on another, as when first calvers go in with the milkers. The books can't tell
+// them apart after that, so this finds wherever they may be.
 import ./herd { Group }
 import ./moves { Move, is_allowed, is_one_animals_path }
 
@@ -19,67 +21,70 @@ spec fn brings_settled(trail: Trail, moves: [Move], group: Group, day: Int) -> B
     and trail.legs[trail.legs.size - 1].day <= day
 }
 
-pub spec fn may_hold_settled(moves: [Move], group: Group, day: Int) -> Bool {
+pub spec fn is_held_back(moves: [Move], group: Group, day: Int) -> Bool {
   group.is_settled() or any trail: Trail { brings_settled(trail, moves, group, day) }
 }
 
 pub spec fn keeps_settled_animals_down(moves: [Move]) -> Bool {
   every move in moves {
-    not (move.leads_up() and may_hold_settled(moves, move.group, move.day))
+    not (move.leads_up() and is_held_back(moves, move.group, move.day))
   }
 }
 
-// The first day on which settled animals could have reached each group that isn't settled itself.
-pub type Mixing { since: Map<Group, Int> }
+// A season's held-back cards. `since` has the first day on which settled animals could have reached
+// each group that isn't settled itself.
+pub type HeldBack { since: Map<Group, Int> }
 
-pub fn Mixing.may_hold_settled(self, group: Group, day: Int) -> Bool {
+pub fn HeldBack.has(self, group: Group, day: Int) -> Bool {
   group.is_settled() or (@since.get(group) is some(first) and first <= day)
 }
 
-pub fn Mixing.first_day(self, group: Group) -> Int? { @since.get(group) }
-
-// Whether the move could take settled animals to a group that isn't yet known to have them by then.
-fn Mixing.is_spread_by(self, move: Move) -> Bool {
-  @may_hold_settled(move.group, move.day)
-    and move.destination() is some(group)
-    and not @may_hold_settled(group, move.day)
+// Whether the card is expected to move up, as things stand on that day. The board's tag, "Yearly
+// move up", the suggestions and the forms' cautions all go by this.
+pub fn HeldBack.is_due(self, group: Group, day: Int) -> Bool {
+  group.is_due_unless_held_back() and not @has(group, day)
 }
 
-pub fn mixing_in(moves: [Move]) -> Mixing {
+pub fn HeldBack.first_day(self, group: Group) -> Int? { @since.get(group) }
+
+// Whether the move could take settled animals to a group that isn't yet known to have them by then.
+fn HeldBack.is_spread_by(self, move: Move) -> Bool {
+  @has(move.group, move.day) and move.destination() is some(group) and not @has(group, move.day)
+}
+
+pub fn held_back_in(moves: [Move]) -> HeldBack {
   claim every group: Group {
-    every day: Int {
-      result.may_hold_settled(group, day) == may_hold_settled(moves, group, day)
-    }
+    every day: Int { result.has(group, day) == is_held_back(moves, group, day) }
   }
 
-  var mixing = Mixing { since: Map() }
-  while moves.first_where(move => mixing.is_spread_by(move)) is some(move) {
-    invariant every group, first in mixing.since {
-      every day: Int { day < first or may_hold_settled(moves, group, day) }
+  var held_back = HeldBack { since: Map() }
+  while moves.first_where(move => held_back.is_spread_by(move)) is some(move) {
+    invariant every group, first in held_back.since {
+      every day: Int { day < first or is_held_back(moves, group, day) }
     }
 
     proof a_move_may_take_settled_animals(moves, move)
-    mixing.since[move.destination() else panic("it spreads to a group")] = move.day
+    held_back.since[move.destination() else panic("it spreads to a group")] = move.day
   }
 
   prove every trail: Trail {
     if is_trail(trail.legs, moves)
         and trail.legs[0].group.is_settled()
         and trail.legs[trail.legs.size - 1].destination() is some(group) {
-      mixing.may_hold_settled(group, trail.legs[trail.legs.size - 1].day)
+      held_back.has(group, trail.legs[trail.legs.size - 1].day)
     }
   } by {
-    every_trail_is_followed(mixing, moves, trail.legs)
+    every_trail_is_followed(held_back, moves, trail.legs)
   }
 
-  mixing
+  held_back
 }
 
 proof fn a_move_may_take_settled_animals(moves: [Move], move: Move) {
-  require moves.has(move) and may_hold_settled(moves, move.group, move.day)
+  require moves.has(move) and is_held_back(moves, move.group, move.day)
 
   claim every day: Int {
-    if move.day <= day and move.destination() is some(group) { may_hold_settled(moves, group, day) }
+    if move.day <= day and move.destination() is some(group) { is_held_back(moves, group, day) }
   }
 
   group = move.destination() else return
@@ -98,17 +103,17 @@ proof fn a_move_may_take_settled_animals(moves: [Move], move: Move) {
   }
 }
 
-proof fn every_trail_is_followed(mixing: Mixing, moves: [Move], legs: [Move]) {
-  require every move in moves { not mixing.is_spread_by(move) }
+proof fn every_trail_is_followed(held_back: HeldBack, moves: [Move], legs: [Move]) {
+  require every move in moves { not held_back.is_spread_by(move) }
 
   claim if is_trail(legs, moves)
       and legs[0].group.is_settled()
       and legs[legs.size - 1].destination() is some(group) {
-    mixing.may_hold_settled(group, legs[legs.size - 1].day)
+    held_back.has(group, legs[legs.size - 1].day)
   }
 
   if legs.size > 1 {
-    every_trail_is_followed(mixing, moves, legs[..legs.size - 1])
+    every_trail_is_followed(held_back, moves, legs[..legs.size - 1])
   }
 }
 
@@ -138,12 +143,12 @@ pub proof fn an_animal_moves_up_once(path: [Move], moves: [Move]) {
   claim if path[path.size - 1].destination() is some(last) {
     // No mix of splits, shifts, joins and corrections leaves it more than one class older either.
     last.class.stage <= path[0].group.class.stage + moves_up
-      and (moves_up == 0 or may_hold_settled(moves, last, path[path.size - 1].day))
+      and (moves_up == 0 or is_held_back(moves, last, path[path.size - 1].day))
   }
 
   if path.size > 1 { an_animal_moves_up_once(path[..path.size - 1], moves) }
   spec move = path[path.size - 1]
-  if may_hold_settled(moves, move.group, move.day) { a_move_may_take_settled_animals(moves, move) }
+  if is_held_back(moves, move.group, move.day) { a_move_may_take_settled_animals(moves, move) }
 }
 
 pub proof fn a_found_animal_stays_down(path: [Move], moves: [Move]) {
