@@ -1,17 +1,16 @@
 // Only one form is open at a time, and any part of the page can open it.
 import ../books
+import ../rules/choices { choice_of, usual_head }
 import ../rules/counts { Card }
 import ../rules/moves { Change, Move }
 import ./aging_form { AgingForm }
 import ./arrival_form { ArrivalDraft, ArrivalForm }
 import ./deletion_form { DeletionForm }
 import ./farm_form { FarmForm }
-import ./move_form { MoveDraft, MoveForm, usual_head }
+import ./move_form { MoveDraft, MoveForm }
 
 pub type Form =
   | new_entry(MoveDraft)
-  // A new entry whose number comes from the farmer's count.
-  | shortfall(MoveDraft)
   | recorded(Move)
   // An entry that can only be deleted if later ones are adjusted.
   | deletion(Move)
@@ -28,9 +27,10 @@ pub fn open(form: Form) { @current = form }
 pub fn start_move(card: Card, change: Change?) {
   open(:new_entry(MoveDraft {
     day: books.day,
-    head: usual_head(change, card.head),
+    head: usual_head(change.map(choice_of), card.head),
     group: card.group,
     change,
+    keeps_head: false,
   }))
 }
 
@@ -52,13 +52,13 @@ pub view OpenForm() {
     :arrival(draft) => <ArrivalForm draft={draft} original={none} on.close={close()}/>
     :deletion(move) => <DeletionForm move={move} on.close={close()}/>
     :new_entry(draft) => <MoveForm draft={draft} on.close={close()}/>
-    :shortfall(draft) => <MoveForm draft={draft} keeps_head on.close={close()}/>
     :recorded(move) => if move.change is :arrive(arrival) {
       draft = ArrivalDraft { arrival, day: move.day, class: move.group.class, head: move.head }
       <ArrivalForm draft={draft} original={move} on.close={close()}/>
     } else {
-      draft = MoveDraft { day: move.day, head: move.head, group: move.group, change: move.change }
-      <MoveForm draft={draft} original={move} keeps_head on.close={close()}/>
+      Move { day, head, group, change, .. } = move
+      draft = MoveDraft { day, head, group, change, keeps_head: true }
+      <MoveForm draft={draft} original={move} on.close={close()}/>
     }
   }
 }

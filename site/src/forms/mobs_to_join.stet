@@ -2,7 +2,22 @@
 import ../books
 import ../rules/counts { Card }
 import ../rules/herd { Group }
+import ../rules/moves { Move }
 import ../rules/words { standing_tag }
+
+// A join that's in the books can still be changed, even if its card was emptied again that day.
+pub fn mobs_for(group: Group, day: Int, original: Move?) -> List<Card> {
+  var mobs = books.ledger.cards_to_join(group, day)
+  if original is some(move)
+      and move.change is :join(_, _)
+      and move.day == day
+      and move.destination() is some(joined)
+      and not mobs.any(card => card.group == joined) {
+    mobs.push(Card { group: joined, head: 0 })
+  }
+
+  mobs
+}
 
 pub view MobsToJoin(group: Group, day: Int, cards: List<Card>, edit joined: Group?) {
   if cards.is_empty() {

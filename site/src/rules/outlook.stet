@@ -1,6 +1,6 @@
 // Animals move up, or don't, with the card that they're put on. This finds what that means for
 // them.
-import ./held_back { held_back_in, is_held_back }
+import ./held_back { HeldBack, held_back_in, is_held_back }
 import ./herd { Group }
 import ./moves { Move }
 
@@ -59,4 +59,28 @@ pub fn new_outlook(moves: [Move], move: Move) -> Outlook? {
   } else {
     :by_hand
   }
+}
+
+// A reclass makes animals younger, but doesn't give them back their move up.
+pub type ReclassWarning = moved_up | held_back_by_join
+
+// What she should know before she reclasses the group's animals on that day. A found card's tag
+// already says that they don't move up.
+pub fn reclass_warning(held_back: HeldBack, group: Group, day: Int) -> ReclassWarning? {
+  match group.standing {
+    :moved_up => :moved_up
+    :carried_in | :new if held_back.has(group, day) => :held_back_by_join
+    else => none
+  }
+}
+
+test "a reclass is only warned of if its animals may have moved up, and aren't tagged as found" {
+  milkers = Group { name: "Milkers", class: :cows }
+  calvers = Group { ..milkers, name: "Blue tags", standing: :moved_up }
+  join = Move { day: 20, head: 5, group: calvers, change: :join("Milkers", :carried_in) }
+  held_back = held_back_in([join])
+  expect reclass_warning(held_back, calvers, 19) == :moved_up
+  expect reclass_warning(held_back, milkers, 19) is none
+  expect reclass_warning(held_back, milkers, 20) == :held_back_by_join
+  expect reclass_warning(held_back, Group { ..milkers, standing: :found }, 20) is none
 }

@@ -1,9 +1,13 @@
 // How moves and refusals are put to the bookkeeper.
 import ./calendar { Calendar }
+import ./choices { Choice }
 import ./herd { Class, Group, Standing, class_above }
 import ./ledger { Refusal }
 import ./moves { Change, Move }
-import ./outlook { Outlook }
+import ./outlook { Outlook, ReclassWarning }
+
+const split_title = "Split"
+const join_title = "Join another mob"
 
 // What a change is called while it's being chosen.
 pub fn action_title(change: Change) -> Text {
@@ -19,8 +23,16 @@ pub fn action_title(change: Change) -> Text {
     :move_back(class) => "Reclass as {class.noun}"
     :shift(:away) => "Send to grazing"
     :shift(:home) => "Bring home"
-    :split(_) => "Split"
-    :join(_, _) => "Join another mob"
+    :split(_) => split_title
+    :join(_, _) => join_title
+  }
+}
+
+pub fn choice_title(choice: Choice) -> Text {
+  match choice {
+    :ready(change) => action_title(change)
+    :split => split_title
+    :join => join_title
   }
 }
 
@@ -81,6 +93,16 @@ pub fn caution(outlook: Outlook, other: Group, calendar: Calendar) -> Text {
     :by_hand => "they'll be left out of “Yearly move up”."
     :only_before(day) => "they won't be able to move up from {calendar.label(day)} on."
     :no_move_up => "they won't be able to move up this season."
+  }
+}
+
+pub fn reclass_caution(warning: ReclassWarning) -> Text {
+  match warning {
+    :moved_up => "They won't be able to move up again this season. "
+      + "To take back the move up itself, change it in the journal."
+    :held_back_by_join =>
+      "After a join, they may include animals that have moved up or were found, "
+        + "so they won't be able to move up this season."
   }
 }
 

@@ -157,8 +157,9 @@ view MissingMenu(class: Class, head: Int) {
         head: Head.of(min(head, card.head)) else 1,
         group: card.group,
         change: :leave(:missing),
+        keeps_head: true,
       }
-      <menus.MenuItem on.click={forms.open(:shortfall(draft))}>
+      <menus.MenuItem on.click={forms.open(:new_entry(draft))}>
         "From {card.group.name} ({card.head})"
       </menus.MenuItem>
     }
