@@ -10,10 +10,11 @@ import ./rules/farm { Farm }
 import ./rules/held_back { held_back_in }
 import ./rules/herd { Class, Place }
 import ./rules/moves { Day, Move, closing_day }
-import ./rules/offer { Offer, offer_for }
+import ./rules/offer { Offer }
 import ./rules/paddock { Counted }
+import ./rules/refusals { Refused, reason_for, refusal_of }
 import ./rules/sample { sample_farm }
-import ./rules/words { deletion_summary, explain }
+import ./rules/words { deletion_summary }
 
 // The books, with their edition and the words for the change that made them so.
 data Version { farm: Farm, edition: Int, summary: Text }
@@ -106,72 +107,30 @@ pub fn replace_farm(other: Farm, summary: Str) -> Bool {
   true
 }
 
-// `offer` would make the edit fit, by adjusting later entries.
-pub data Refused { reason: Text, offer: Offer? = none }
-
 // Why the edit would be refused, so that a form can say so before it's sent.
-pub fn objection_to(change: Edit) -> Refused? {
-  found = offer_for(@farm, @calendar, change) catch objection {
-    return Refused { reason: reason_for(change, objection) + journal_advice(objection) }
-  }
+pub fn why_refused(change: Edit) -> Refused? { refusal_of(@farm, @season, change) }
 
-  offer = try found
-  Refused { reason: reason_for(change, offer.objection), offer }
-}
-
-fn reason_for(change: Edit, objection: Objection) -> Text {
-  reason = explain(objection.refusal, objection.calendar)
-  :short(move, _) = objection.refusal else return reason
-  stale = @farm.season_to_carry(@calendar, move.group) else return reason
-
-  // That's just what she has tried.
-  if change is :reopen(_) and stale == @calendar { return reason }
-  "{reason} The opening stock for {stale.title()} is out of step, so carry forward again in that season."
-}
-
-fn journal_advice(objection: Objection) -> Text {
-  if objection.calendar != @calendar {
-    " If that entry is wrong, change it in the journal for {objection.calendar.title()} first."
-  } else if objection.refusal is :short(move, _) and @ledger.moves.has(move) {
-    " If that entry is wrong, change it in the journal first."
-  } else {
-    ""
-  }
-}
-
-// Makes the edit and says so, or else says why not and returns false.
-pub fn apply(change: Edit, summary: Str) -> ignorable Bool {
-  is_saved = catch_up() and save(change, summary)
-  if is_saved { announce(summary) }
-  is_saved
-}
-
-// Deletes the entry, or else says why not. It returns true, and does neither, if there's an offer
-// to show her instead.
-pub fn delete_unless_offered(move: Move) -> Bool {
+// Saves the edit and says so, or else says why not. It returns whether it saved. An edit that the
+// page has worked out for her is only right for the books as they were on the screen, so it needs
+// `only_if_unchanged`.
+pub fn save(change: Edit, summary: Str, only_if_unchanged: Bool = false) -> ignorable Bool {
+  seen: Farm? = if only_if_unchanged { copy @farm } else { none }
   if not catch_up() { return false }
-  summary = deletion_summary(move)
-  store(:delete(move), summary) catch objection {
-    // Only an arrival can get the offer.
-    refused = if move.change is :arrive(_) { objection_to(:delete(move)) } else { none }
-    if refused?.offer is not none { return true }
-    say_refused(refused?.reason else reason_for(:delete(move), objection))
+  if only_if_unchanged and seen != @farm {
+    say_books_have_changed()
+    return false
+  }
+
+  write(change, summary) catch objection {
+    say_objection(change, objection)
     return false
   }
 
   announce(summary)
-  false
+  true
 }
 
-// Makes an edit that the page has worked out for her, which is only right for the books as they
-// were on the screen.
-pub fn apply_offered(change: Edit, summary: Str) {
-  seen = copy @farm
-  if not catch_up() { return }
-  if @farm == seen { apply(change, summary) } else { say_books_have_changed() }
-}
-
-// Records an edit along with the changes that were listed for it, or else says why not.
+// As `save`, for an edit along with the changes that were listed for it.
 pub fn take_offer(offer: Offer, edit_summary: Str) -> Bool {
   if not catch_up() { return false }
   before = copy @farm
@@ -187,19 +146,49 @@ pub fn take_offer(offer: Offer, edit_summary: Str) -> Bool {
   true
 }
 
-fn say_books_have_changed() {
-  say_refused("Another tab has just changed the books, so this wasn't done. Have another look.")
-}
+// With `has_offer`, nothing has been done or said, and it's for the caller to show the offer.
+pub type Deletion = deleted | refused | has_offer
 
-fn say_refused(reason: Str) { toasts.show(reason, kind: :error, duration: 10s) }
+// Deletes the entry at one press, with no form to say beforehand whether it can go.
+pub fn delete(move: Move) -> Deletion {
+  if not catch_up() { return :refused }
+  (change, summary) = (Edit.delete(move), deletion_summary(move))
+  write(change, summary) catch objection {
+    // Only an arrival can get the offer.
+    found = if move.change is :arrive(_) { why_refused(change) } else { none }
+    if found?.offer is not none { return :has_offer }
+    match found {
+      some(refused) => say_refused(refused.reason)
+      none => say_objection(change, objection)
+    }
+
+    return :refused
+  }
+
+  announce(summary)
+  :deleted
+}
 
 // This says nothing, since the field already shows the figure.
 pub fn enter_count(class: Class, place: Place, head: Counted?) {
   if not catch_up() { return }
   var count = @season.count
   count.set(class, place, head)
-  _ = save(:recount(count), "Changed the count of {class.noun}.")
+  change = Edit.recount(count)
+  write(change, "Changed the count of {class.noun}.") catch objection {
+    say_objection(change, objection)
+  }
 }
+
+fn say_objection(change: Edit, objection: Objection) {
+  say_refused(reason_for(@farm, @calendar, change, objection))
+}
+
+fn say_books_have_changed() {
+  say_refused("Another tab has just changed the books, so this wasn't done. Have another look.")
+}
+
+fn say_refused(reason: Str) { toasts.show(reason, kind: :error, duration: 10s) }
 
 // Reads the slot again, and returns whether the books that were on the screen are still there.
 fn catch_up() -> Bool {
@@ -208,16 +197,8 @@ fn catch_up() -> Bool {
   @heading == shown
 }
 
-fn save(change: Edit, summary: Str) -> Bool {
-  store(change, summary) catch objection {
-    say_refused(reason_for(change, objection))
-    return false
-  }
-
-  true
-}
-
-fn store(change: Edit, summary: Str) {
+// Makes the edit in the season that's showing, as one step for Undo, or fails with the objection.
+fn write(change: Edit, summary: Str) {
   shown = copy @calendar
   before = copy @farm
   @saved.change(it => it.apply(shown, change))

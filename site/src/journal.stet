@@ -82,7 +82,7 @@ view Actions(move: Move) {
     class="icon ghost small"
     aria-label="Delete {describe(move)}"
     data-tip="Delete"
-    on.click={if books.delete_unless_offered(move) { forms.open(:deletion(move)) }}
+    on.click={if books.delete(move) == :has_offer { forms.open(:deletion(move)) }}
   >
     <Icon name={icons.trash_2}/>
   </button>

@@ -45,9 +45,10 @@ view OutOfStepNotice(season: OutOfStep) {
     if is_shown {
       <button
         class="small"
-        on.click={books.apply_offered(
+        on.click={books.save(
           :reopen(opening_after(season.earlier.ledger)),
           "Replaced the opening stock.",
+          only_if_unchanged: true,
         )}
       >
         "Carry forward again"

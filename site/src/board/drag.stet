@@ -9,7 +9,8 @@ import ../rules/counts { Card }
 import ../rules/drops { Target, all_targets, change_for, landing }
 import ../rules/herd { Group }
 import ../rules/moves { is_allowed }
-import ../rules/words { action_title, why_not }
+import ../rules/refusals { why_not }
+import ../rules/words { action_title }
 
 pub var held: Card? = none
 var aimed_at: Target? = none

@@ -16,7 +16,7 @@ pub view AgingForm(on.close) {
 
   fn record() {
     on_day = @day else return
-    if not books.apply(
+    if not books.save(
       :record(@chosen),
       "{@head} head moved up on {books.calendar.label(on_day)}.",
     ) {
@@ -31,7 +31,7 @@ pub view AgingForm(on.close) {
     title="Yearly move up"
     detail="These animals were here at opening and haven't moved up. Any that a later entry needs in their present group are left out."
     accept="Move up {@head} head"
-    objection={books.objection_to(:record(@chosen))?.reason}
+    objection={books.why_refused(:record(@chosen))?.reason}
     is_complete={@day is not none and @head > 0}
     on.accept={record()}
     on.close={on.close()}

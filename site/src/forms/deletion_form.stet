@@ -6,16 +6,16 @@ import ./parts { FormDialog }
 
 // If another tab makes room meanwhile, the offer goes, and the entry can simply be deleted.
 pub view DeletionForm(move: Move, on.close) {
-  live objection = books.objection_to(:delete(move))
+  live refused = books.why_refused(:delete(move))
 
   <FormDialog
     title="Delete “{describe(move)}”?"
     detail={kind_of(move.group)}
     accept="Delete"
-    objection={@objection?.reason}
-    offer={@objection?.offer}
+    objection={@refused?.reason}
+    offer={@refused?.offer}
     is_complete
-    on.accept={if books.apply(:delete(move), deletion_summary(move)) { on.close() }}
+    on.accept={if books.save(:delete(move), deletion_summary(move)) { on.close() }}
     on.adjust={if books.take_offer(value, deletion_summary(move)) { on.close() }}
     on.close={on.close()}
   >

@@ -49,14 +49,14 @@ pub view EntryDialog(
   children: view(),
 ) {
   live change = move.map(it => edit_for(it, original))
-  live objection = if @change is some(change) { books.objection_to(change) } else { none }
+  live refused = if @change is some(change) { books.why_refused(change) } else { none }
 
   fn record(offer: Offer?) {
     entry = move else return
     summary = "{describe(entry)} on {books.calendar.label(entry.day)}."
     is_saved = match offer {
       some(taken) => books.take_offer(taken, summary)
-      none => books.apply(edit_for(entry, original), summary)
+      none => books.save(edit_for(entry, original), summary)
     }
 
     if not is_saved { return }
@@ -68,8 +68,8 @@ pub view EntryDialog(
     title={title}
     detail={detail}
     accept={if original is none { "Record" } else { "Save" }}
-    objection={@objection?.reason}
-    offer={@objection?.offer}
+    objection={@refused?.reason}
+    offer={@refused?.offer}
     is_complete={move is not none}
     on.accept={record(none)}
     on.adjust={record(value)}

@@ -1,8 +1,7 @@
-// How moves and refusals are put to the bookkeeper.
+// How moves and cards are put to the bookkeeper. refusals.stet has the words for a refusal.
 import ./calendar { Calendar }
 import ./choices { Choice }
-import ./herd { Class, Group, Standing, class_above }
-import ./ledger { Refusal }
+import ./herd { Class, Group, Standing }
 import ./moves { Change, Move }
 import ./outlook { Outlook, ReclassWarning }
 
@@ -103,48 +102,5 @@ pub fn reclass_caution(warning: ReclassWarning) -> Text {
     :held_back_by_join =>
       "After a join, they may include animals that have moved up or were found, "
         + "so they won't be able to move up this season."
-  }
-}
-
-pub fn explain(refusal: Refusal, calendar: Calendar) -> Text {
-  match refusal {
-    :short(move, by) => "That would leave {move.group.name} {by} head short on "
-      + "{calendar.label(move.day)}, with {move.head} {outcome(move.change)} that day."
-    :not_allowed(move) => why_not(move.group, move.change)
-    :settled(move) => why_settled(move, calendar)
-    :gone => "That entry is no longer in the books."
-  }
-}
-
-fn why_settled(move: Move, calendar: Calendar) -> Text {
-  name = move.group.name
-  if move.group.is_settled() and move.change is :join(other, _) {
-    why = if move.group.standing == :found {
-      "were found this season, so they don't move up until the next"
-    } else {
-      "have already moved up this season, and an animal only moves up once a year"
-    }
-
-    return "{name} can't join {other}, which can still move up. They {why}."
-  }
-
-  "After a join, {name} may include animals that have already moved up or were found this season. "
-    + "So the books can't have {move.head} {outcome(move.change)} on {calendar.label(move.day)}."
-}
-
-// The reason for a change that isn't allowed.
-pub fn why_not(group: Group, change: Change) -> Text {
-  match change {
-    :move_up(_) if group.standing == :moved_up =>
-      "{group.name} have already moved up this season, and an animal only moves up once a year."
-    :move_up(_) if group.standing == :found and class_above(group.class, group.sex) is not none =>
-      "{group.name} were found this season, so they don't move up until the next."
-    :move_up(_) => match group.next_class() {
-      some(class) => "{group.name} can only move up to {class.noun}."
-      none => "{group.name} are fully grown, so they don't move up."
-    }
-    :move_back(class) => "{group.name} can't be {class.noun}."
-    :split(_) => "Give the animals that are split off a different name."
-    else => "That can't be recorded for {group.name}."
   }
 }

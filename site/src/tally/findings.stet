@@ -62,7 +62,7 @@ pub view Findings() {
 
 // The same button may now offer something else, so it mustn't keep the focus for a second Enter.
 fn follow(change: Edit, summary: Str) {
-  books.apply_offered(change, summary)
+  books.save(change, summary, only_if_unchanged: true)
   Window.focus("findings")
 }
 
