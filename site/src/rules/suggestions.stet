@@ -1,19 +1,13 @@
 // Looks for misclassified groups that would explain how the farmer's count differs from the books.
 // It takes the best fit, sets that aside, and looks again, so no two suggestions share a group.
 import ./counts { Card }
+import ./gaps { Gaps, head_away }
 import ./held_back { HeldBack, held_back_in }
 import ./herd { Class, Group }
 import ./moves { closing_day }
-import ./paddock { PaddockCount, difference }
+import ./paddock { PaddockCount }
 import ./season { Season }
 import ./suspects { Suspect, corrected_count, lookalikes }
-
-// How many more the farmer counted than the books have, for each of `Class.all`.
-type Gaps = List<Int>
-
-// The same for those away grazing. It's none for a class if its grazier's figure hasn't been
-// entered.
-type AwayGaps = List<Int?>
 
 // One suspect, or several that only fit the differences together.
 pub type Suggestion = List<Suspect>
@@ -24,20 +18,44 @@ pub data Review { suggestions: List<Suggestion>, unexplained: List<Int> }
 pub fn review(season: Season, take ruled_out: List<Group>) -> Review {
   cards = season.ledger.cards(closing_day)
   held_back = held_back_in(season.ledger.moves)
-  var count = season.count
-  var away_gaps: AwayGaps =
-    Class.all.map(class => (try season.count.get(class, :away)) - head_away(cards, class))
-  var suggestions = List<Suggestion>()
-  loop {
-    gaps = Class.all.map(class => difference(season.ledger, count, class) else 0)
+  var count = season.count, gaps = Gaps.of(season, cards), suggestions = List<Suggestion>()
+  while gaps.size() > 0 {
     suspects = whole_groups(cards, count, held_back).filter(it => not ruled_out.has(it.card.group))
-    best = best_fit(suspects, gaps, away_gaps, count)
-      else return Review { suggestions, unexplained: gaps }
-    count = corrected_count(best, count) else return Review { suggestions, unexplained: gaps }
-    away_gaps = away_gaps_after(best, away_gaps)
-    ruled_out += best.map(suspect => suspect.card.group)
-    suggestions.push(best)
+    best = best_of(whole_fits(suspects, gaps, count) + partial_fits(suspects, gaps)) else break
+    count = corrected_count(best.suggestion, count) else break
+    gaps = best.left
+    ruled_out += best.suggestion.map(suspect => suspect.card.group)
+    suggestions.push(best.suggestion)
   }
+
+  Review { suggestions, unexplained: Class.all.map(class => gaps.total(class)) }
+}
+
+// A suggestion that could be made, with the gaps that it would leave.
+data Fit { suggestion: Suggestion, is_whole: Bool, left: Gaps }
+
+// Of the fits that explain the class totals as well as the likeliest does, the one that leaves the
+// least difference by place.
+fn best_of(fits: [Fit]) -> Fit? {
+  likeliest = try fits.min_by(fit => fit.rank())
+  fits
+    .filter(fit => fit.explains_as_much_as(likeliest))
+    .min_by(fit => (fit.left.misplaced(), fit.rank()))
+}
+
+// The lowest is the likeliest, going by the class totals alone. Whole groups come before any part
+// of one.
+fn Fit.rank(self) -> (Int, Int, Int, Int, Int) {
+  doubt = @suggestion.sum(suspect => suspect.doubt())
+  if @is_whole {
+    (0, -@left.classes_agreeing(), @suggestion.size, doubt, @left.size())
+  } else {
+    (1, -@suggestion[0].head, doubt, -@suggestion[0].card.head, 0)
+  }
+}
+
+fn Fit.explains_as_much_as(self, other: Fit) -> Bool {
+  @left.classes_agreeing() >= other.left.classes_agreeing() and @left.size() <= other.left.size()
 }
 
 // Each way that a whole card could have been miscounted, among the classes that have been counted.
@@ -68,57 +86,12 @@ fn may_be_left_out(card: Card, cards: [Card], count: PaddockCount) -> Bool {
     and head_away(cards, class) - (count.get(class, :away) else 0) >= card.head
 }
 
-fn head_away(cards: [Card], class: Class) -> Int {
-  cards.filter(it => it.group.class == class and it.group.place == :away).sum(it => it.head)
-}
-
-// The likeliest fit gives way to one that explains the class totals as well as it does, and leaves
-// less difference by place.
-fn best_fit(
-  suspects: [Suspect],
-  gaps: Gaps,
-  away_gaps: AwayGaps,
-  count: PaddockCount,
-) -> Suggestion? {
-  if size_of(gaps) == 0 { return none }
-  var wholes = combinations(suspects)
-    .filter(it => fits(it, gaps) and corrected_count(it, copy count) is not none)
-  var parts = partial_fits(suspects, gaps)
-  to_match = gaps_after(try likeliest(wholes, parts, gaps), copy gaps)
-  wholes.retain(it => explains_as_much(it, gaps, to_match))
-  parts.retain(it => explains_as_much(it, gaps, to_match))
-
-  least = try (wholes + parts).map(it => misplaced_after(it, gaps, away_gaps)).min()
-  wholes.retain(it => misplaced_after(it, gaps, away_gaps) == least)
-  parts.retain(it => misplaced_after(it, gaps, away_gaps) == least)
-  likeliest(wholes, parts, gaps)
-}
-
-// Whole groups come before any part of one.
-fn likeliest(wholes: [Suggestion], parts: [Suggestion], gaps: Gaps) -> Suggestion? {
-  if wholes.is_empty() {
-    return parts.min_by(it => (-it[0].head, it[0].doubt(), -it[0].card.head))
-  }
-
-  wholes.min_by(suggestion => {
-    after = gaps_after(suggestion, copy gaps)
-    (-settled(gaps, after), suggestion.size, suggestion.sum(it => it.doubt()), size_of(after))
-  })
-}
-
-fn explains_as_much(suggestion: Suggestion, gaps: Gaps, to_match: Gaps) -> Bool {
-  after = gaps_after(suggestion, copy gaps)
-  settled(gaps, after) >= settled(gaps, to_match) and size_of(after) <= size_of(to_match)
-}
-
-// How far the two places would still be out, beyond what their classes' totals would.
-fn misplaced_after(suggestion: Suggestion, gaps: Gaps, away_gaps: AwayGaps) -> Int {
-  totals = gaps_after(suggestion, copy gaps)
-  aways = away_gaps_after(suggestion, away_gaps)
-  Class.all.sum(class => {
-    total = totals[Int(class)]
-    away = aways[Int(class)] else return 0
-    away.abs() + (total - away).abs() - total.abs()
+fn whole_fits(suspects: [Suspect], gaps: Gaps, count: PaddockCount) -> List<Fit> {
+  combinations(suspects).filter_map(suggestion => {
+    left = gaps.after(suggestion)
+    if not is_close_enough(suggestion, gaps, left) { return none }
+    if corrected_count(suggestion, copy count) is none { return none }
+    Fit { suggestion, is_whole: true, left }
   })
 }
 
@@ -139,44 +112,22 @@ fn combinations(suspects: [Suspect]) -> List<Suggestion> {
 }
 
 // Almost any group would narrow a large gap, so only a usual slip is offered without an exact fit.
-fn fits(suggestion: Suggestion, gaps: Gaps) -> Bool {
-  after = gaps_after(suggestion, gaps)
-  narrowed_by = size_of(gaps) - size_of(after)
+fn is_close_enough(suggestion: Suggestion, gaps: Gaps, left: Gaps) -> Bool {
+  narrowed_by = gaps.size() - left.size()
   if narrowed_by <= 0 { return false }
-  [only] = suggestion else return settled(gaps, after) >= 2
+  more_agreeing = left.classes_agreeing() - gaps.classes_agreeing()
+  [only] = suggestion else return more_agreeing >= 2
   classes_touched = if only.counted_as is none { 1 } else { 2 }
-  settled(gaps, after) >= 1 or (only.is_usual() and narrowed_by == only.head * classes_touched)
+  more_agreeing >= 1 or (only.is_usual() and narrowed_by == only.head * classes_touched)
 }
 
 // Part of a group, from a class that's short to one that's over.
-fn partial_fits(suspects: [Suspect], gaps: Gaps) -> List<Suggestion> {
-  parts = suspects.filter_map(suspect => {
-    (short, over) = (-gaps[Int(suspect.card.group.class)], gaps[Int(try suspect.counted_as)])
-    Suspect { ..suspect, head: min(suspect.head, min(short, over)) }
+fn partial_fits(suspects: [Suspect], gaps: Gaps) -> List<Fit> {
+  suspects.filter_map(suspect => {
+    (short, over) = (-gaps.total(suspect.card.group.class), gaps.total(try suspect.counted_as))
+    head = min(suspect.head, min(short, over))
+    if head <= 0 { return none }
+    suggestion: Suggestion = [Suspect { ..suspect, head }]
+    Fit { left: gaps.after(suggestion), suggestion, is_whole: false }
   })
-
-  parts.filter(it => it.head > 0).map(it => [it])
-}
-
-fn gaps_after(suggestion: Suggestion, take gaps: Gaps) -> Gaps {
-  for suspect in suggestion {
-    gaps[Int(suspect.card.group.class)] += suspect.head
-    if suspect.counted_as is some(class) { gaps[Int(class)] -= suspect.head }
-  }
-
-  gaps
-}
-
-// Animals that are put in the wrong class are still counted where they are.
-fn away_gaps_after(suggestion: Suggestion, away_gaps: AwayGaps) -> AwayGaps {
-  away = suggestion.filter(it => it.card.group.place == :away)
-  after = gaps_after(away, away_gaps.map(gap => gap else 0))
-  List.filled_by(after.size, at => away_gaps[at].map(_ => after[at]))
-}
-
-fn size_of(gaps: Gaps) -> Int { gaps.sum(gap => gap.abs()) }
-
-// How many more classes agree than did before.
-fn settled(before: Gaps, after: Gaps) -> Int {
-  after.count(gap => gap == 0) - before.count(gap => gap == 0)
 }

@@ -1,6 +1,7 @@
 import ./fixtures { season_with }
 import ./herd { Place, sex_in }
 import ./moves { Head, Move }
+import ./paddock { difference }
 import ./statement { closing }
 import ./suspects { book_entries }
 
@@ -146,7 +147,8 @@ test "following every suggestion leaves just what was called unexplained" (
     gaps.map(gap => Int(gap)),
   )
   found = review(season, [])
-  expect size_of(found.unexplained) + found.suggestions.size <= gaps.sum(gap => Int(gap).abs())
+  left = found.unexplained.sum(gap => gap.abs())
+  expect left + found.suggestions.size <= gaps.sum(gap => Int(gap).abs())
   for suspects in found.suggestions {
     if trusts_farmer and book_entries(suspects, 364) is some(moves) {
       season.apply(:record(moves))
