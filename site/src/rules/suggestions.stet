@@ -1,7 +1,7 @@
 // Looks for misclassified groups that would explain how the farmer's count differs from the books.
 // It takes the best fit, sets that aside, and looks again, so no two suggestions share a group.
 import ./counts { Card }
-import ./gaps { Gaps, head_away }
+import ./gaps { Gaps, Score, head_away }
 import ./held_back { HeldBack, held_back_in }
 import ./herd { Class, Group }
 import ./moves { closing_day }
@@ -19,11 +19,12 @@ pub fn review(season: Season, take ruled_out: List<Group>) -> Review {
   cards = season.ledger.cards(closing_day)
   held_back = held_back_in(season.ledger.moves)
   var count = season.count, gaps = Gaps.of(season, cards), suggestions = List<Suggestion>()
-  while gaps.size() > 0 {
+  while gaps.score().size > 0 {
     suspects = whole_groups(cards, count, held_back).filter(it => not ruled_out.has(it.card.group))
-    best = best_of(whole_fits(suspects, gaps, count) + partial_fits(suspects, gaps)) else break
+    fits = whole_fits(suspects, gaps, count) + partial_fits(suspects, gaps)
+    best = best_of(fits, gaps) else break
     count = corrected_count(best.suggestion, count) else break
-    gaps = best.left
+    gaps = gaps.after(best.suggestion)
     ruled_out += best.suggestion.map(suspect => suspect.card.group)
     suggestions.push(best.suggestion)
   }
@@ -31,16 +32,16 @@ pub fn review(season: Season, take ruled_out: List<Group>) -> Review {
   Review { suggestions, unexplained: Class.all.map(class => gaps.total(class)) }
 }
 
-// A suggestion that could be made, with the gaps that it would leave.
-data Fit { suggestion: Suggestion, is_whole: Bool, left: Gaps }
+// A suggestion that could be made, with the score of the gaps that it would leave.
+data Fit { suggestion: Suggestion, is_whole: Bool, left: Score }
 
 // Of the fits that explain the class totals as well as the likeliest does, the one that leaves the
 // least difference by place.
-fn best_of(fits: [Fit]) -> Fit? {
+fn best_of(fits: [Fit], gaps: Gaps) -> Fit? {
   likeliest = try fits.min_by(fit => fit.rank())
   fits
     .filter(fit => fit.explains_as_much_as(likeliest))
-    .min_by(fit => (fit.left.misplaced(), fit.rank()))
+    .min_by(fit => (gaps.after(fit.suggestion).misplaced(), fit.rank()))
 }
 
 // The lowest is the likeliest, going by the class totals alone. Whole groups come before any part
@@ -48,14 +49,14 @@ fn best_of(fits: [Fit]) -> Fit? {
 fn Fit.rank(self) -> (Int, Int, Int, Int, Int) {
   doubt = @suggestion.sum(suspect => suspect.doubt())
   if @is_whole {
-    (0, -@left.classes_agreeing(), @suggestion.size, doubt, @left.size())
+    (0, -@left.classes_agreeing, @suggestion.size, doubt, @left.size)
   } else {
     (1, -@suggestion[0].head, doubt, -@suggestion[0].card.head, 0)
   }
 }
 
 fn Fit.explains_as_much_as(self, other: Fit) -> Bool {
-  @left.classes_agreeing() >= other.left.classes_agreeing() and @left.size() <= other.left.size()
+  @left.classes_agreeing >= other.left.classes_agreeing and @left.size <= other.left.size
 }
 
 // Each way that a whole card could have been miscounted, among the classes that have been counted.
@@ -87,9 +88,10 @@ fn may_be_left_out(card: Card, cards: [Card], count: PaddockCount) -> Bool {
 }
 
 fn whole_fits(suspects: [Suspect], gaps: Gaps, count: PaddockCount) -> List<Fit> {
+  now = gaps.score()
   combinations(suspects).filter_map(suggestion => {
-    left = gaps.after(suggestion)
-    if not is_close_enough(suggestion, gaps, left) { return none }
+    left = gaps.score_after(suggestion)
+    if not is_close_enough(suggestion, now, left) { return none }
     if corrected_count(suggestion, copy count) is none { return none }
     Fit { suggestion, is_whole: true, left }
   })
@@ -112,10 +114,10 @@ fn combinations(suspects: [Suspect]) -> List<Suggestion> {
 }
 
 // Almost any group would narrow a large gap, so only a usual slip is offered without an exact fit.
-fn is_close_enough(suggestion: Suggestion, gaps: Gaps, left: Gaps) -> Bool {
-  narrowed_by = gaps.size() - left.size()
+fn is_close_enough(suggestion: Suggestion, now: Score, left: Score) -> Bool {
+  narrowed_by = now.size - left.size
   if narrowed_by <= 0 { return false }
-  more_agreeing = left.classes_agreeing() - gaps.classes_agreeing()
+  more_agreeing = left.classes_agreeing - now.classes_agreeing
   [only] = suggestion else return more_agreeing >= 2
   classes_touched = if only.counted_as is none { 1 } else { 2 }
   more_agreeing >= 1 or (only.is_usual() and narrowed_by == only.head * classes_touched)
@@ -128,6 +130,6 @@ fn partial_fits(suspects: [Suspect], gaps: Gaps) -> List<Fit> {
     head = min(suspect.head, min(short, over))
     if head <= 0 { return none }
     suggestion: Suggestion = [Suspect { ..suspect, head }]
-    Fit { left: gaps.after(suggestion), suggestion, is_whole: false }
+    Fit { left: gaps.score_after(suggestion), suggestion, is_whole: false }
   })
 }
