@@ -1,6 +1,6 @@
 // Each check refuses something that the other lets through.
 import ./edits { Edit }
-import ./fixtures { entry, season_with, stock }
+import ./fixtures { entry, farm_by_season, stock }
 import ./herd { Group }
 import ./moves { Move }
 
@@ -11,7 +11,7 @@ const sale = entry(30, 4, bulls, :leave(:sold))
 
 // What the two checks say of an edit to the season at that position.
 fn objections(entries: List<List<Move>>, at: Int, change: Edit) -> (Refusal?, Refusal?) {
-  seasons = List.filled_by(entries.size, it => season_with(entries[it], year: 2025 + it))
+  seasons = farm_by_season(entries).seasons
   var edited = copy seasons
   edited[at].apply(change)
   (

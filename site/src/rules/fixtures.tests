@@ -22,3 +22,8 @@ pub fn farm_of(seasons: List<Season>) -> Farm { Farm { name: "Rimu Downs", seaso
 
 // A farm whose only season, 2025/26, has these entries.
 pub fn farm_with(moves: List<Move>) -> Farm { farm_of([season_with(moves)]) }
+
+// A farm with these entries in 2025/26, 2026/27 and so on.
+pub fn farm_by_season(seasons: List<List<Move>>) -> Farm {
+  farm_of(List.filled_by(seasons.size, at => season_with(seasons[at], year: 2025 + at)))
+}

@@ -1,15 +1,10 @@
-import ./fixtures { entry, farm_of, season_with, stock }
+import ./fixtures { entry, farm_by_season, stock }
 import ./herd { Group }
 
 const this_year = Calendar { year: 2025 }
 const reds = Group { name: "Reds", class: :cows }
 const reds_away = Group { ..reds, place: :away }
 const blues = Group { ..reds, name: "Blues" }
-
-// A farm with these entries in 2025/26, 2026/27 and so on.
-fn farm_by_season(seasons: List<List<Move>>) -> Farm {
-  farm_of(List.filled_by(seasons.size, at => season_with(seasons[at], year: 2025 + at)))
-}
 
 const death = Move { day: 10, head: 1, group: reds, change: :leave(:died) }
 const trip_out = Move { day: 20, head: 10, group: reds, change: :shift(:away) }
